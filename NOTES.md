@@ -1,0 +1,23 @@
+# Notes
+
+## Open questions about the spec
+- **Which syntax?** SPEC.md names none, but its example is a Structured Field (RFC 8941), so the
+  package uses that syntax, and what it writes can be read by any parser for it. Its limits come
+  along: an integer has at most 15 digits, a decimal has 12 before the point and 3 after, a key is
+  in lower case, and a string is printable ASCII.
+- **Are the RFC's other types wanted?** SPEC.md lists its types, and byte sequences, dates and
+  display strings aren't among them. They're refused as malformed, even in an unknown member.
+- **Does the order of keys matter?** It's taken not to, since there's to be one spelling for each
+  value. So keys are written in sorted order, where the RFC keeps the order that they came in.
+- **What does a repeated key mean?** The last one wins, as in the RFC. The earlier ones still have
+  to fit the shape.
+
+## Rules that must always hold
+1. What I write reads back as an equal value, and equal values are written the same way.
+2. What I read or write has the types that I declared. No number is outside its range, and nothing
+   that I required is missing.
+3. A quoted string is never taken for a bare token, nor a token for a string.
+4. A list or a dictionary means the same whether it came on one line or was split between members.
+5. A member or a parameter that I didn't declare isn't lost, and is never handed to me as one that
+   I did.
+6. A malformed header gives me an error that says where. It never crashes or hangs my service.
