@@ -1,0 +1,38 @@
+test "each type of value has its spelling" {
+  (value, spelling) = each<(Value, Str)>(
+    (:integer(0), "0"),
+    (:integer(-max_integer), "-999999999999999"),
+    (:decimal(2), "2.0"),
+    (:decimal(-0.05), "-0.05"),
+    (:decimal(1.5), "1.5"),
+    (:decimal(1.001), "1.001"),
+    (:decimal(max_fractional), "999999999999.999"),
+    (:token("text/html"), "text/html"),
+    (:string(""), `""`),
+    (:string(`say "a\b"`), `"say \"a\\b\""`),
+    (:flag(true), "?1"),
+    (:flag(false), "?0"),
+  )
+
+  expect "{value}" == spelling
+}
+
+test "a quoted string isn't the token with the same letters" (token: Token) {
+  bare = Value.token(token)
+  quoted = Value.string(token)
+  expect bare != quoted and "{bare}" != "{quoted}"
+  expect bare.as_token() == token and bare.as_string() is none
+  expect quoted.as_string() == token and quoted.as_token() is none
+}
+
+test "a number or a flag is returned only as its own type" {
+  expect Value.integer(1).as_integer() == 1 and Value.integer(1).as_decimal() is none
+  expect Value.decimal(1).as_decimal() == 1.0 and Value.decimal(1).as_integer() is none
+  expect Value.flag(false).as_flag() == false and Value.integer(1).as_flag() is none
+}
+
+test "what can't be spelled isn't a value" {
+  expect Token.of(each("", "1st", "a b", "a,b", "a;b", `a"`, "é")) is none
+  expect Printable.of(each("a\r\nSet-Cookie: b", "\t", "é")) is none
+  expect Integer.of(each(max_integer + 1, -max_integer - 1)) is none
+}

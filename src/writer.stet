@@ -1,0 +1,40 @@
+// Writes values in their canonical spelling.
+
+import ./values { Fractional, Printable, Value }
+
+pub fn add_value(edit out: Text, value: Value) {
+  match value {
+    :integer(number) => out.add_int(number)
+    :decimal(number) => add_decimal(edit out, number)
+    :token(token) => out.add(token)
+    :string(string) => add_string(edit out, string)
+    :flag(is_on) => out.add(if is_on { "?1" } else { "?0" })
+  }
+}
+
+// There's always a digit after the point, which is what tells a decimal from an integer.
+fn add_decimal(edit out: Text, number: Fractional) {
+  if number < 0 { out.push('-') }
+  thousandths = number.units.abs()
+  out.add_int(thousandths / 1000)
+  out.push('.')
+  add_fraction(edit out, thousandths % 1000)
+}
+
+fn add_fraction(edit out: Text, thousandths: Int) {
+  require 0 <= thousandths < 1000
+
+  out.push('0' + u8(thousandths / 100))
+  if thousandths % 100 != 0 { out.push('0' + u8(thousandths / 10 % 10)) }
+  if thousandths % 10 != 0 { out.push('0' + u8(thousandths % 10)) }
+}
+
+fn add_string(edit out: Text, string: Printable) {
+  out.push('"')
+  for c in string.bytes {
+    if c is '"' | '\\' { out.push('\\') }
+    out.push(c)
+  }
+
+  out.push('"')
+}
