@@ -1,0 +1,42 @@
+// Why a header is refused. No message repeats a value from the header, so they're safe to log.
+
+import ./shapes { ValueShape }
+
+pub type Problem =
+  // The text is malformed.
+  | expected_value
+  | expected_digit
+  | too_many_digits
+  | invalid_flag
+  | unclosed_string
+  | invalid_escape
+  | unprintable
+  | expected_end
+  // It doesn't have the declared shape.
+  | wrong_type(ValueShape)
+  | out_of_range(ValueShape)
+
+Problem is Shown {
+  fn text(self) -> Text {
+    match self {
+      :expected_value => "expected a value"
+      :expected_digit => "expected a digit"
+      :too_many_digits =>
+        "an integer has at most 15 digits, and a decimal 12 before its point and 3 after"
+      :invalid_flag => "a flag is ?0 or ?1"
+      :unclosed_string => "the string has no closing quote"
+      :invalid_escape => "only a quote or a backslash can follow a backslash"
+      :unprintable => "a string can hold only printable ASCII"
+      :expected_end => "expected the end of the header"
+      :wrong_type(shape) => "expected {shape}"
+      :out_of_range(shape) => "out of range: expected {shape}"
+    }
+  }
+}
+
+// Both numbers count from 1, and the column counts bytes.
+pub data ReadError { line: Int, column: Int, problem: Problem }
+
+ReadError is Shown {
+  fn text(self) -> Text { "line {@line}, column {@column}: {@problem}" }
+}

@@ -1,0 +1,84 @@
+// Reads one value. Each function starts at the offset `at` in a line, and moves it past what it
+// read.
+
+import ./errors { Problem }
+import ./values { Fractional, Printable, Thousandths, Token, Value }
+
+// A problem at a byte offset in the line that's being read.
+pub data Fault { at: Size, problem: Problem }
+
+// Moves past `c` if it comes next, and returns whether it did.
+pub fn eat(line: Str, edit at: Size, c: u8) -> Bool {
+  if line.get(at) != c { return false }
+  at += 1
+  true
+}
+
+pub fn read_value(line: Str, edit at: Size) -> Value fails Fault {
+  first = line.get(at) else fail Fault { at, problem: :expected_value }
+  match first {
+    '-' | '0'..='9' => read_number(line, edit at)
+    '"' => :string(read_string(line, edit at))
+    '?' => :flag(read_flag(line, edit at))
+    _ if values.token_starts.has(first) => :token(read_token(line, edit at))
+    else => fail Fault { at, problem: :expected_value }
+  }
+}
+
+fn read_number(line: Str, edit at: Size) -> Value fails Fault {
+  sign = if eat(line, edit at, '-') { -1 } else { 1 }
+  whole_start = at
+  whole = read_digits(line, edit at, 15)
+  whole_size = at - whole_start
+  if not eat(line, edit at, '.') { return :integer(sign * whole) }
+  if whole_size > 12 { fail Fault { at: whole_start, problem: :too_many_digits } }
+  :decimal(Thousandths.units(sign * (whole * 1000 + read_fraction(line, edit at))))
+}
+
+// Reads the digits after a decimal point, as a number of thousandths.
+fn read_fraction(line: Str, edit at: Size) -> Int fails Fault {
+  start = at
+  fraction = read_digits(line, edit at, 3)
+  match at - start {
+    1 => fraction * 100
+    2 => fraction * 10
+    else => fraction
+  }
+}
+
+fn read_digits(line: Str, edit at: Size, max_digits: Int) -> Int fails Fault {
+  start = at
+  at = line.bytes.skip(start, values.digits)
+  if at == start { fail Fault { at, problem: :expected_digit } }
+  if at - start > max_digits { fail Fault { at: start, problem: :too_many_digits } }
+  line.bytes[start..at].parse_digits(10) else panic("so few digits fit in an Int")
+}
+
+fn read_string(line: Str, edit at: Size) -> Printable fails Fault {
+  opening = at
+  at += 1
+  var string = ""
+  while not eat(line, edit at, '"') {
+    is_escaped = eat(line, edit at, '\\')
+    c = line.get(at) else fail Fault { at: opening, problem: :unclosed_string }
+    if is_escaped and c is not '"' | '\\' { fail Fault { at, problem: :invalid_escape } }
+    if c is not ' '..='~' { fail Fault { at, problem: :unprintable } }
+    string.push(c)
+    at += 1
+  }
+
+  string
+}
+
+fn read_flag(line: Str, edit at: Size) -> Bool fails Fault {
+  at += 1
+  if eat(line, edit at, '1') { return true }
+  if eat(line, edit at, '0') { return false }
+  fail Fault { at, problem: :invalid_flag }
+}
+
+fn read_token(line: Str, edit at: Size) -> Token {
+  start = at
+  at = line.bytes.skip(start, values.token_characters)
+  line[start..at]
+}
