@@ -9,6 +9,9 @@ pub const token_starts = ascii_set_where(c => c is 'a'..='z' | 'A'..='Z' | '*')
 pub const token_characters =
   ascii_set("abcdefghijklmnopqrstuvwxyzABCDEFGHIJKLMNOPQRSTUVWXYZ0123456789!#$%&'*+-.^_`|~:/")
 
+pub const key_starts = ascii_set_where(c => c is 'a'..='z' | '*')
+pub const key_characters = ascii_set("abcdefghijklmnopqrstuvwxyz0123456789_-.*")
+
 // The limits on numbers are those of RFC 8941.
 pub const max_integer = 999_999_999_999_999
 pub const max_fractional: Thousandths = 999_999_999_999.999
@@ -16,6 +19,9 @@ pub const max_fractional: Thousandths = 999_999_999_999.999
 pub type Integer = Int where -max_integer <= it <= max_integer
 pub type Thousandths = Decimal(3)
 pub type Fractional = Thousandths where -max_fractional <= it <= max_fractional
+
+// The key of a parameter or of a dictionary's member, such as `max-age`.
+pub type Name = Text where is_name(it)
 
 // A bare word, such as `north` or `text/html`.
 pub type Token = Text where is_token(it)
@@ -37,6 +43,10 @@ Value is Shown {
     writer.add_value(edit out, self)
     out
   }
+}
+
+fn is_name(text: Str) -> Bool {
+  text.size > 0 and key_starts.has(text[0]) and text.bytes.all(c => key_characters.has(c))
 }
 
 fn is_token(text: Str) -> Bool {
