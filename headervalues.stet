@@ -4,12 +4,20 @@
 pub module
 
 import ./src/errors
+import ./src/keyed
+import ./src/members
 import ./src/reader
-import ./src/shapes
+import ./src/shapes { ItemShape }
 import ./src/values { max_fractional, max_integer }
 
 // ## What's read and written
 
+pub type Item = members.Item
+pub type Parameters = members.Parameters
+pub type Keyed<T: Copy + Owned> = keyed.Keyed<T>
+pub type Entry<T: Copy + Owned> = keyed.Entry<T>
+
+pub type Name = values.Name
 pub type Value = values.Value
 pub type Integer = values.Integer
 pub type Fractional = values.Fractional
@@ -23,6 +31,7 @@ pub type Problem = errors.Problem
 // ## Declaring a shape
 
 pub type ValueShape = shapes.ValueShape
+pub type Field<Shape: Copy + Owned> = shapes.Field<Shape>
 
 // An integer from `low` to `high`, both included.
 pub fn integer(low: Integer = -max_integer, high: Integer = max_integer) -> ValueShape {
@@ -44,18 +53,32 @@ pub fn token() -> ValueShape { :token }
 // Text in double quotes.
 pub fn string() -> ValueShape { :string }
 
-// `?1` or `?0`.
+// `?1` or `?0`. A key with no value, such as `strict`, is a flag that's on.
 pub fn flag() -> ValueShape { :flag }
 
 // Any of those five, for the caller to tell apart.
 pub fn any_value() -> ValueShape { :anything }
 
+// A key that has to be there. Each list of fields may name a key only once.
+pub fn required<Shape: Copy + Owned>(key: Name, take shape: Shape) -> Field<Shape> {
+  Field { key, shape, is_required: true }
+}
+
+// A key that may be left out.
+pub fn optional<Shape: Copy + Owned>(key: Name, take shape: Shape) -> Field<Shape> {
+  Field { key, shape, is_required: false }
+}
+
 // ## A header that's one item
 
-pub type ItemHeader { value: ValueShape }
+pub type ItemHeader { shape: ItemShape }
 
-pub fn ItemHeader.new(value: ValueShape) -> ItemHeader { ItemHeader { value } }
+pub fn ItemHeader.new(value: ValueShape, parameters: [Field<ValueShape>] = []) -> ItemHeader {
+  require shapes.has_distinct_keys(parameters)
 
-pub fn ItemHeader.read(self, line: Str) -> Value fails ReadError {
-  reader.read_item_header(line, @value)
+  ItemHeader { shape: ItemShape { value, parameters } }
+}
+
+pub fn ItemHeader.read(self, line: Str) -> Item fails ReadError {
+  reader.read_item_header(line, @shape)
 }

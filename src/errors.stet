@@ -1,9 +1,11 @@
 // Why a header is refused. No message repeats a value from the header, so they're safe to log.
 
 import ./shapes { ValueShape }
+import ./values { Name }
 
 pub type Problem =
   // The text is malformed.
+  | expected_key
   | expected_value
   | expected_digit
   | too_many_digits
@@ -15,10 +17,12 @@ pub type Problem =
   // It doesn't have the declared shape.
   | wrong_type(ValueShape)
   | out_of_range(ValueShape)
+  | missing(Name)
 
 Problem is Shown {
   fn text(self) -> Text {
     match self {
+      :expected_key => "expected a key, in lower case"
       :expected_value => "expected a value"
       :expected_digit => "expected a digit"
       :too_many_digits =>
@@ -30,6 +34,7 @@ Problem is Shown {
       :expected_end => "expected the end of the header"
       :wrong_type(shape) => "expected {shape}"
       :out_of_range(shape) => "out of range: expected {shape}"
+      :missing(key) => "{key} is required"
     }
   }
 }

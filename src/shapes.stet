@@ -1,7 +1,8 @@
 // What a header is declared to hold, and the rules for whether a value fits that.
 
 import ./errors { Problem }
-import ./values { Fractional, Integer, Thousandths, Value, max_fractional, max_integer }
+import ./keyed { Keyed }
+import ./values { Fractional, Integer, Name, Thousandths, Value, max_fractional, max_integer }
 
 // A range includes both of its ends.
 pub type ValueShape =
@@ -11,6 +12,11 @@ pub type ValueShape =
   | string
   | flag
   | anything
+
+// Declares one key of a dictionary, or one parameter.
+pub data Field<Shape: Copy + Owned> { key: Name, shape: Shape, is_required: Bool }
+
+pub data ItemShape { value: ValueShape, parameters: List<Field<ValueShape>> }
 
 ValueShape is Shown {
   fn text(self) -> Text {
@@ -48,4 +54,22 @@ pub fn ValueShape.accept(self, take value: Value) -> Value fails Problem {
 
   @check(value)
   value
+}
+
+// Returns the shape that's declared for a key, or none if the key is unknown.
+pub fn shape_of<Shape: Copy + Owned>(fields: [Field<Shape>], key: Str) -> read Shape? {
+  (try fields.first_where(field => field.key == key)).shape
+}
+
+pub fn check_required<Shape: Copy + Owned, T: Copy + Owned>(fields: [Field<Shape>], found: Keyed<T>)
+    fails Problem {
+  for field in fields {
+    if field.is_required and found.get(field.key) is none { fail :missing(field.key) }
+  }
+}
+
+pub fn has_distinct_keys<Shape: Copy + Owned>(fields: [Field<Shape>]) -> Bool {
+  every i in 0..fields.size {
+    every j in 0..i { fields[i].key != fields[j].key }
+  }
 }

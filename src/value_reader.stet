@@ -1,8 +1,8 @@
-// Reads one value. Each function starts at the offset `at` in a line, and moves it past what it
-// read.
+// Reads a key or a value. Each function starts at the offset `at` in a line, and moves it past what
+// it read.
 
 import ./errors { Problem }
-import ./values { Fractional, Printable, Thousandths, Token, Value }
+import ./values { Name, Printable, Thousandths, Token, Value }
 
 // A problem at a byte offset in the line that's being read.
 pub data Fault { at: Size, problem: Problem }
@@ -12,6 +12,16 @@ pub fn eat(line: Str, edit at: Size, c: u8) -> Bool {
   if line.get(at) != c { return false }
   at += 1
   true
+}
+
+pub fn read_key(line: Str, edit at: Size) -> Name fails Fault {
+  if not (line.get(at) is some(first) and values.key_starts.has(first)) {
+    fail Fault { at, problem: :expected_key }
+  }
+
+  start = at
+  at = line.bytes.skip(start, values.key_characters)
+  line[start..at]
 }
 
 pub fn read_value(line: Str, edit at: Size) -> Value fails Fault {

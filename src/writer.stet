@@ -1,6 +1,27 @@
 // Writes values in their canonical spelling.
 
+import ./members { Item, Parameters }
 import ./values { Fractional, Printable, Value }
+
+pub fn add_item(edit out: Text, item: Item) {
+  add_value(edit out, item.value)
+  add_parameters(edit out, item.parameters)
+}
+
+fn add_parameters(edit out: Text, parameters: Parameters) {
+  for entry in parameters.entries {
+    out.push(';')
+    out.add(entry.key)
+    add_assignment(edit out, entry.value)
+  }
+}
+
+// A flag that's on is written as its key alone.
+fn add_assignment(edit out: Text, value: Value) {
+  if value is :flag(true) { return }
+  out.push('=')
+  add_value(edit out, value)
+}
 
 pub fn add_value(edit out: Text, value: Value) {
   match value {

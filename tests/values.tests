@@ -3,7 +3,9 @@ import headervalues {
 }
 import ./helpers { at_column }
 
-fn value_of(line: Str, shape: ValueShape = any_value()) -> Value { ItemHeader(shape).read(line) }
+fn value_of(line: Str, shape: ValueShape = any_value()) -> Value {
+  ItemHeader(shape).read(line).value
+}
 
 test "each type of value is read" {
   (line, value) = each<(Str, Value)>(
