@@ -7,11 +7,17 @@ import ./src/errors
 import ./src/keyed
 import ./src/members
 import ./src/reader
-import ./src/shapes { ItemShape }
+import ./src/shapes
 import ./src/values { max_fractional, max_integer }
+
+pub type InnerListShape = shapes.InnerListShape
+
+pub type ItemShape = shapes.ItemShape
 
 // ## What's read and written
 
+pub type Member = members.Member
+pub type InnerList = members.InnerList
 pub type Item = members.Item
 pub type Parameters = members.Parameters
 pub type Keyed<T: Copy + Owned> = keyed.Keyed<T>
@@ -31,6 +37,7 @@ pub type Problem = errors.Problem
 // ## Declaring a shape
 
 pub type ValueShape = shapes.ValueShape
+pub type MemberShape = shapes.MemberShape
 pub type Field<Shape: Copy + Owned> = shapes.Field<Shape>
 
 // An integer from `low` to `high`, both included.
@@ -59,6 +66,28 @@ pub fn flag() -> ValueShape { :flag }
 // Any of those five, for the caller to tell apart.
 pub fn any_value() -> ValueShape { :anything }
 
+// A member that's one value, with these parameters.
+pub fn item(value: ValueShape, parameters: [Field<ValueShape>] = []) -> MemberShape {
+  require shapes.has_distinct_keys(parameters)
+
+  :item(ItemShape { value, parameters })
+}
+
+// A member that's values in parentheses. The `parameters` follow the closing parenthesis, and the
+// `item_parameters` follow each value.
+pub fn inner_list(
+  value: ValueShape,
+  parameters: [Field<ValueShape>] = [],
+  item_parameters: [Field<ValueShape>] = [],
+) -> MemberShape {
+  require shapes.has_distinct_keys(parameters), shapes.has_distinct_keys(item_parameters)
+
+  :inner_list(InnerListShape { item: ItemShape { value, parameters: item_parameters }, parameters })
+}
+
+// An item or an inner list of any values, all of whose parameters are unknown.
+pub fn any_member() -> MemberShape { :anything }
+
 // A key that has to be there. Each list of fields may name a key only once.
 pub fn required<Shape: Copy + Owned>(key: Name, take shape: Shape) -> Field<Shape> {
   Field { key, shape, is_required: true }
@@ -81,4 +110,15 @@ pub fn ItemHeader.new(value: ValueShape, parameters: [Field<ValueShape>] = []) -
 
 pub fn ItemHeader.read(self, line: Str) -> Item fails ReadError {
   reader.read_item_header(line, @shape)
+}
+
+// ## A header that's a list
+
+pub type ListHeader { shape: MemberShape }
+
+// Declares a list, all of whose members have this shape.
+pub fn ListHeader.new(take member: MemberShape) -> ListHeader { ListHeader { shape: member } }
+
+pub fn ListHeader.read(self, line: Str) -> List<Member> fails ReadError {
+  reader.read_list_header(line, @shape)
 }

@@ -13,10 +13,14 @@ pub type Problem =
   | unclosed_string
   | invalid_escape
   | unprintable
+  | unclosed_inner_list
+  | expected_space
+  | expected_comma
   | expected_end
   // It doesn't have the declared shape.
   | wrong_type(ValueShape)
   | out_of_range(ValueShape)
+  | expected_inner_list
   | missing(Name)
 
 Problem is Shown {
@@ -31,9 +35,13 @@ Problem is Shown {
       :unclosed_string => "the string has no closing quote"
       :invalid_escape => "only a quote or a backslash can follow a backslash"
       :unprintable => "a string can hold only printable ASCII"
+      :unclosed_inner_list => "the inner list has no closing parenthesis"
+      :expected_space => "expected a space or a closing parenthesis"
+      :expected_comma => "expected a comma"
       :expected_end => "expected the end of the header"
       :wrong_type(shape) => "expected {shape}"
       :out_of_range(shape) => "out of range: expected {shape}"
+      :expected_inner_list => "expected an inner list, in parentheses"
       :missing(key) => "{key} is required"
     }
   }

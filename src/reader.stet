@@ -2,8 +2,8 @@
 
 import ./errors { ReadError }
 import ./keyed { Entry }
-import ./members { Item, Parameters }
-import ./shapes { Field, ItemShape, ValueShape }
+import ./members { InnerList, Item, Member, Parameters }
+import ./shapes { Field, InnerListShape, ItemShape, MemberShape, ValueShape }
 import ./value_reader { Fault, eat, read_key, read_value }
 import ./values { Value }
 
@@ -13,6 +13,10 @@ const blanks = ascii_set(" \t")
 
 pub fn read_item_header(line: Str, shape: ItemShape) -> Item fails ReadError {
   read_item_line(line, shape) catch fault { fail on_line(0, fault) }
+}
+
+pub fn read_list_header(line: Str, shape: MemberShape) -> List<Member> fails ReadError {
+  read_list_line(line, shape) catch fault { fail on_line(0, fault) }
 }
 
 fn on_line(index: Size, take fault: Fault) -> ReadError {
@@ -29,7 +33,47 @@ fn read_item_line(line: Str, shape: ItemShape) -> Item fails Fault {
   item
 }
 
+fn read_list_line(line: Str, shape: MemberShape) -> List<Member> fails Fault {
+  var list = List<Member>(), at: Size = line.bytes.skip(0, blanks)
+  while at < line.size {
+    if not list.is_empty() { read_comma(line, edit at) }
+    list.push(read_member(line, edit at, shape))
+    at = line.bytes.skip(at, blanks)
+  }
+
+  list
+}
+
+fn read_comma(line: Str, edit at: Size) fails Fault {
+  if not eat(line, edit at, ',') { fail Fault { at, problem: :expected_comma } }
+  at = line.bytes.skip(at, blanks)
+}
+
 // ## The parts of a line
+
+fn read_member(line: Str, edit at: Size, shape: MemberShape) -> Member fails Fault {
+  if line.get(at) == '(' {
+    list_shape = shape.for_inner_list() catch problem { fail Fault { at, problem } }
+    :inner_list(read_inner_list(line, edit at, list_shape))
+  } else {
+    item_shape = shape.for_item() catch problem { fail Fault { at, problem } }
+    :item(read_item(line, edit at, item_shape))
+  }
+}
+
+fn read_inner_list(line: Str, edit at: Size, shape: InnerListShape) -> InnerList fails Fault {
+  opening = at
+  at = line.bytes.skip(at + 1, " ")
+  var items = List<Item>()
+  while not eat(line, edit at, ')') {
+    if at == line.size { fail Fault { at: opening, problem: :unclosed_inner_list } }
+    items.push(read_item(line, edit at, shape.item))
+    if at < line.size and line[at] is not ' ' | ')' { fail Fault { at, problem: :expected_space } }
+    at = line.bytes.skip(at, " ")
+  }
+
+  InnerList { items, parameters: read_parameters(line, edit at, shape.parameters) }
+}
 
 fn read_item(line: Str, edit at: Size, shape: ItemShape) -> Item fails Fault {
   value = read_typed_value(line, edit at, shape.value)

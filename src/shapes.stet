@@ -18,6 +18,32 @@ pub data Field<Shape: Copy + Owned> { key: Name, shape: Shape, is_required: Bool
 
 pub data ItemShape { value: ValueShape, parameters: List<Field<ValueShape>> }
 
+pub data InnerListShape { item: ItemShape, parameters: List<Field<ValueShape>> }
+
+pub type MemberShape = item(ItemShape) | inner_list(InnerListShape) | anything
+
+// The shapes that a member of either kind has when nothing is declared about it.
+pub const any_item = ItemShape { value: :anything, parameters: [] }
+pub const any_inner_list = InnerListShape { item: any_item, parameters: [] }
+
+// Returns the shape for a member that has turned out to be an item.
+pub fn MemberShape.for_item(self) -> read ItemShape fails Problem {
+  match self {
+    :item(shape) => shape
+    :inner_list(_) => fail :expected_inner_list
+    :anything => any_item
+  }
+}
+
+// Returns the shape for a member that has turned out to be an inner list.
+pub fn MemberShape.for_inner_list(self) -> read InnerListShape fails Problem {
+  match self {
+    :item(shape) => fail :wrong_type(shape.value)
+    :inner_list(shape) => shape
+    :anything => any_inner_list
+  }
+}
+
 ValueShape is Shown {
   fn text(self) -> Text {
     match self {
@@ -28,7 +54,7 @@ ValueShape is Shown {
       :token => "a bare token"
       :string => "a quoted string"
       :flag => "a flag"
-      :anything => "any value"
+      :anything => "a single value"
     }
   }
 }

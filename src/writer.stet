@@ -1,7 +1,25 @@
 // Writes values in their canonical spelling.
 
-import ./members { Item, Parameters }
+import ./members { InnerList, Item, Member, Parameters }
 import ./values { Fractional, Printable, Value }
+
+pub fn add_member(edit out: Text, member: Member) {
+  match member {
+    :item(item) => add_item(edit out, item)
+    :inner_list(list) => add_inner_list(edit out, list)
+  }
+}
+
+fn add_inner_list(edit out: Text, list: InnerList) {
+  out.push('(')
+  for index, item in list.items {
+    if index > 0 { out.push(' ') }
+    add_item(edit out, item)
+  }
+
+  out.push(')')
+  add_parameters(edit out, list.parameters)
+}
 
 pub fn add_item(edit out: Text, item: Item) {
   add_value(edit out, item.value)
