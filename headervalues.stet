@@ -16,6 +16,7 @@ pub type ItemShape = shapes.ItemShape
 
 // ## What's read and written
 
+pub type Dictionary = members.Dictionary
 pub type Member = members.Member
 pub type InnerList = members.InnerList
 pub type Item = members.Item
@@ -121,4 +122,19 @@ pub fn ListHeader.new(take member: MemberShape) -> ListHeader { ListHeader { sha
 
 pub fn ListHeader.read(self, line: Str) -> List<Member> fails ReadError {
   reader.read_list_header(line, @shape)
+}
+
+// ## A header that's a dictionary
+
+pub type DictionaryHeader { fields: List<Field<MemberShape>> }
+
+// Declares a dictionary with these members. Any others that arrive are kept aside as unknown.
+pub fn DictionaryHeader.new(fields: [Field<MemberShape>]) -> DictionaryHeader {
+  require shapes.has_distinct_keys(fields)
+
+  DictionaryHeader { fields }
+}
+
+pub fn DictionaryHeader.read(self, line: Str) -> Dictionary fails ReadError {
+  reader.read_dictionary_header(line, @fields)
 }

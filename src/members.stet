@@ -13,6 +13,8 @@ pub data InnerList { items: List<Item>, parameters: Parameters = Parameters.new(
 
 pub type Member = item(Item) | inner_list(InnerList)
 
+pub type Dictionary = Keyed<Member>
+
 // Returns an item's value, or none for an inner list.
 pub fn Member.value(self) -> read Value? {
   if self is :item(item) { item.value } else { none }

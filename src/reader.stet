@@ -2,7 +2,7 @@
 
 import ./errors { ReadError }
 import ./keyed { Entry }
-import ./members { InnerList, Item, Member, Parameters }
+import ./members { Dictionary, InnerList, Item, Member, Parameters }
 import ./shapes { Field, InnerListShape, ItemShape, MemberShape, ValueShape }
 import ./value_reader { Fault, eat, read_key, read_value }
 import ./values { Value }
@@ -17,6 +17,17 @@ pub fn read_item_header(line: Str, shape: ItemShape) -> Item fails ReadError {
 
 pub fn read_list_header(line: Str, shape: MemberShape) -> List<Member> fails ReadError {
   read_list_line(line, shape) catch fault { fail on_line(0, fault) }
+}
+
+pub fn read_dictionary_header(line: Str, fields: [Field<MemberShape>]) -> Dictionary
+    fails ReadError {
+  entries = read_dictionary_line(line, fields) catch fault { fail on_line(0, fault) }
+  dictionary = keyed.from_entries(entries)
+  shapes.check_required(fields, dictionary) catch problem {
+    fail on_line(0, Fault { at: line.size, problem })
+  }
+
+  dictionary
 }
 
 fn on_line(index: Size, take fault: Fault) -> ReadError {
@@ -44,12 +55,40 @@ fn read_list_line(line: Str, shape: MemberShape) -> List<Member> fails Fault {
   list
 }
 
+fn read_dictionary_line(line: Str, fields: [Field<MemberShape>]) -> List<Entry<Member>>
+    fails Fault {
+  var entries = List<Entry<Member>>(), at: Size = line.bytes.skip(0, blanks)
+  while at < line.size {
+    if not entries.is_empty() { read_comma(line, edit at) }
+    entries.push(read_dictionary_entry(line, edit at, fields))
+    at = line.bytes.skip(at, blanks)
+  }
+
+  entries
+}
+
 fn read_comma(line: Str, edit at: Size) fails Fault {
   if not eat(line, edit at, ',') { fail Fault { at, problem: :expected_comma } }
   at = line.bytes.skip(at, blanks)
 }
 
 // ## The parts of a line
+
+fn read_dictionary_entry(line: Str, edit at: Size, fields: [Field<MemberShape>]) -> Entry<Member>
+    fails Fault {
+  key = read_key(line, edit at)
+  declared = shapes.shape_of(fields, key)
+  value = read_member_assignment(line, edit at, declared else :anything)
+  Entry { key, value, is_declared: declared is not none }
+}
+
+// Reads what follows a dictionary's key. With no `=`, that's a flag that's on, and its parameters.
+fn read_member_assignment(line: Str, edit at: Size, shape: MemberShape) -> Member fails Fault {
+  if eat(line, edit at, '=') { return read_member(line, edit at, shape) }
+  item_shape = shape.for_item() catch problem { fail Fault { at, problem } }
+  value = read_assignment(line, edit at, item_shape.value)
+  :item(Item { value, parameters: read_parameters(line, edit at, item_shape.parameters) })
+}
 
 fn read_member(line: Str, edit at: Size, shape: MemberShape) -> Member fails Fault {
   if line.get(at) == '(' {
