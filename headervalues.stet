@@ -109,8 +109,12 @@ pub fn ItemHeader.new(value: ValueShape, parameters: [Field<ValueShape>] = []) -
   ItemHeader { shape: ItemShape { value, parameters } }
 }
 
-pub fn ItemHeader.read(self, line: Str) -> Item fails ReadError {
-  reader.read_item_header(line, @shape)
+// Reads a header's value, which is the text after its name and colon.
+pub fn ItemHeader.read(self, line: Str) -> Item fails ReadError { @read_lines([line]) }
+
+// Reads the values of all the lines with the header's name. An item needs exactly one.
+pub fn ItemHeader.read_lines(self, lines: [Str]) -> Item fails ReadError {
+  reader.read_item_header(lines, @shape)
 }
 
 // ## A header that's a list
@@ -120,8 +124,12 @@ pub type ListHeader { shape: MemberShape }
 // Declares a list, all of whose members have this shape.
 pub fn ListHeader.new(take member: MemberShape) -> ListHeader { ListHeader { shape: member } }
 
-pub fn ListHeader.read(self, line: Str) -> List<Member> fails ReadError {
-  reader.read_list_header(line, @shape)
+// Reads a header's value, which is the text after its name and colon.
+pub fn ListHeader.read(self, line: Str) -> List<Member> fails ReadError { @read_lines([line]) }
+
+// Reads the values of all the lines with the header's name, in the order that they arrived.
+pub fn ListHeader.read_lines(self, lines: [Str]) -> List<Member> fails ReadError {
+  reader.read_list_header(lines, @shape)
 }
 
 // ## A header that's a dictionary
@@ -135,6 +143,10 @@ pub fn DictionaryHeader.new(fields: [Field<MemberShape>]) -> DictionaryHeader {
   DictionaryHeader { fields }
 }
 
-pub fn DictionaryHeader.read(self, line: Str) -> Dictionary fails ReadError {
-  reader.read_dictionary_header(line, @fields)
+// Reads a header's value, which is the text after its name and colon.
+pub fn DictionaryHeader.read(self, line: Str) -> Dictionary fails ReadError { @read_lines([line]) }
+
+// Reads the values of all the lines with the header's name, in the order that they arrived.
+pub fn DictionaryHeader.read_lines(self, lines: [Str]) -> Dictionary fails ReadError {
+  reader.read_dictionary_header(lines, @fields)
 }

@@ -1,6 +1,6 @@
 // Reads a header, and checks each part against its shape while its position is still known.
 
-import ./errors { ReadError }
+import ./errors { Problem, ReadError }
 import ./keyed { Entry }
 import ./members { Dictionary, InnerList, Item, Member, Parameters }
 import ./shapes { Field, InnerListShape, ItemShape, MemberShape, ValueShape }
@@ -10,24 +10,41 @@ import ./values { Value }
 const blanks = ascii_set(" \t")
 
 // ## Whole headers
+// Each line is read by itself. If they were joined first, a quote that's left open on one line
+// would swallow the members that someone else added on the next.
 
-pub fn read_item_header(line: Str, shape: ItemShape) -> Item fails ReadError {
-  read_item_line(line, shape) catch fault { fail on_line(0, fault) }
+pub fn read_item_header(lines: [Str], shape: ItemShape) -> Item fails ReadError {
+  line = lines.first() else fail at_end(lines, :expected_value)
+  item = read_item_line(line, shape) catch fault { fail on_line(0, fault) }
+  if lines.size > 1 { fail on_line(1, Fault { at: 0, problem: :expected_end }) }
+  item
 }
 
-pub fn read_list_header(line: Str, shape: MemberShape) -> List<Member> fails ReadError {
-  read_list_line(line, shape) catch fault { fail on_line(0, fault) }
-}
-
-pub fn read_dictionary_header(line: Str, fields: [Field<MemberShape>]) -> Dictionary
-    fails ReadError {
-  entries = read_dictionary_line(line, fields) catch fault { fail on_line(0, fault) }
-  dictionary = keyed.from_entries(entries)
-  shapes.check_required(fields, dictionary) catch problem {
-    fail on_line(0, Fault { at: line.size, problem })
+pub fn read_list_header(lines: [Str], shape: MemberShape) -> List<Member> fails ReadError {
+  var list = List<Member>()
+  for index, line in lines {
+    list.append(read_list_line(line, shape) catch fault { fail on_line(index, fault) })
   }
 
+  list
+}
+
+pub fn read_dictionary_header(lines: [Str], fields: [Field<MemberShape>]) -> Dictionary
+    fails ReadError {
+  var entries = List<Entry<Member>>()
+  for index, line in lines {
+    entries.append(read_dictionary_line(line, fields) catch fault { fail on_line(index, fault) })
+  }
+
+  dictionary = keyed.from_entries(entries)
+  shapes.check_required(fields, dictionary) catch problem { fail at_end(lines, problem) }
   dictionary
+}
+
+// An error for something that was still to come when the header ended.
+fn at_end(lines: [Str], take problem: Problem) -> ReadError {
+  last = lines.last() else return ReadError { line: 1, column: 1, problem }
+  on_line(lines.size - 1, Fault { at: last.size, problem })
 }
 
 fn on_line(index: Size, take fault: Fault) -> ReadError {

@@ -1,0 +1,98 @@
+import headervalues { DictionaryHeader, ItemHeader, ListHeader, ReadError, any_member, integer }
+import ./helpers { rate_limit }
+
+const list = ListHeader(any_member())
+
+// Puts each member on a new line or on the one before it, as its Bool says.
+fn split(members: [(Text, Bool)]) -> List<Text> {
+  var lines = List<Text>()
+  for (member, starts_line) in members {
+    if starts_line or lines.is_empty() {
+      lines.push(member)
+    } else {
+      lines[lines.size - 1] += ",{member}"
+    }
+  }
+
+  lines
+}
+
+const list_members: List<Text> = ["a", " 01.50 ", `"x, y"`, "( a  b;c );d", "?1;z;a=1", "\t()"]
+
+const dictionary_members: List<Text> = [
+  "limit=1",
+  " limit=2;window=3",
+  "regions=(a b)",
+  "x",
+  `x="a,b" `,
+]
+
+test "a list means the same however it's split between members" (picks: List<(u8, Bool)>) {
+  members =
+    picks.map(((pick, starts_line)) => (list_members[Int(pick) % list_members.size], starts_line))
+  lines = split(members)
+  joined = list.read(lines.join(", "))
+  expect joined.size == members.size and list.read_lines(lines.map(line => line[..])) == joined
+}
+
+test "so does a dictionary, even if its keys repeat" (picks: List<(u8, Bool)>) {
+  members = picks.map(
+    ((pick, starts_line)) => (dictionary_members[Int(pick) % dictionary_members.size], starts_line)
+  )
+  lines = split(members) + ["limit=7"]
+  expect rate_limit.read_lines(lines.map(line => line[..])) == rate_limit.read(lines.join(", "))
+}
+
+test "a required member can be on any line" {
+  expect rate_limit.read_lines(["x", "limit=1", "y"]) == rate_limit.read("limit=1, x, y")
+  expect rate_limit.read_lines(["x", "yz"]) fails ReadError {
+    line: 2,
+    column: 3,
+    problem: :missing("limit"),
+  }
+}
+
+test "a blank line has no members, and nor does a header that's absent" {
+  expect list.read_lines(["", "a", " ", "b"]) == list.read("a, b")
+  expect list.read_lines([]).is_empty() and DictionaryHeader([]).read_lines([]).entries.is_empty()
+  expect rate_limit.read_lines([]) fails ReadError {
+    line: 1,
+    column: 1,
+    problem: :missing("limit"),
+  }
+}
+
+test "a member can't be split, so an open quote can't swallow the next line" {
+  expect list.read_lines([`a, "b`, `c"`]) fails ReadError {
+    line: 1,
+    column: 4,
+    problem: :unclosed_string,
+  }
+
+  expect list.read_lines(["(a", "b)"]) fails ReadError {
+    line: 1,
+    column: 1,
+    problem: :unclosed_inner_list,
+  }
+
+  expect list.read_lines(["a", ";b"]) fails ReadError {
+    line: 2,
+    column: 1,
+    problem: :expected_value,
+  }
+}
+
+test "an error gives its own line, and the column in that line" {
+  expect rate_limit.read_lines(["limit=1", "", "x, y=?"]) fails ReadError {
+    line: 3,
+    column: 7,
+    problem: :invalid_flag,
+  }
+}
+
+test "an item needs exactly one line" {
+  count = ItemHeader(integer())
+  expect count.read_lines(["5"]).value == :integer(5)
+  expect count.read_lines([]) fails ReadError { line: 1, column: 1, problem: :expected_value }
+  expect count.read_lines(["5", "6"]) fails ReadError { line: 2, column: 1, problem: :expected_end }
+}
