@@ -3,16 +3,14 @@
 
 pub module
 
+import ./src/checker
 import ./src/errors
 import ./src/keyed
 import ./src/members
 import ./src/reader
 import ./src/shapes
 import ./src/values { max_fractional, max_integer }
-
-pub type InnerListShape = shapes.InnerListShape
-
-pub type ItemShape = shapes.ItemShape
+import ./src/writer
 
 // ## What's read and written
 
@@ -33,11 +31,14 @@ pub type Token = values.Token
 pub type Printable = values.Printable
 
 pub type ReadError = errors.ReadError
+pub type WriteError = errors.WriteError
 pub type Problem = errors.Problem
 
 // ## Declaring a shape
 
 pub type ValueShape = shapes.ValueShape
+pub type ItemShape = shapes.ItemShape
+pub type InnerListShape = shapes.InnerListShape
 pub type MemberShape = shapes.MemberShape
 pub type Field<Shape: Copy + Owned> = shapes.Field<Shape>
 
@@ -117,6 +118,12 @@ pub fn ItemHeader.read_lines(self, lines: [Str]) -> Item fails ReadError {
   reader.read_item_header(lines, @shape)
 }
 
+// Returns the canonical text, or fails if the item doesn't have this shape.
+pub fn ItemHeader.write(self, value: Item) -> Text fails WriteError {
+  checker.check_item(value, @shape)
+  writer.item_text(value)
+}
+
 // ## A header that's a list
 
 pub type ListHeader { shape: MemberShape }
@@ -130,6 +137,13 @@ pub fn ListHeader.read(self, line: Str) -> List<Member> fails ReadError { @read_
 // Reads the values of all the lines with the header's name, in the order that they arrived.
 pub fn ListHeader.read_lines(self, lines: [Str]) -> List<Member> fails ReadError {
   reader.read_list_header(lines, @shape)
+}
+
+// Returns the canonical text, or fails if a member doesn't have this shape. An empty list has an
+// empty text, and then the header is best left out.
+pub fn ListHeader.write(self, list: [Member]) -> Text fails WriteError {
+  checker.check_list(list, @shape)
+  writer.list_text(list)
 }
 
 // ## A header that's a dictionary
@@ -149,4 +163,11 @@ pub fn DictionaryHeader.read(self, line: Str) -> Dictionary fails ReadError { @r
 // Reads the values of all the lines with the header's name, in the order that they arrived.
 pub fn DictionaryHeader.read_lines(self, lines: [Str]) -> Dictionary fails ReadError {
   reader.read_dictionary_header(lines, @fields)
+}
+
+// Returns the canonical text, unknown members included, or fails if the dictionary doesn't have
+// this shape. An empty one has an empty text, and then the header is best left out.
+pub fn DictionaryHeader.write(self, dictionary: Dictionary) -> Text fails WriteError {
+  checker.check_dictionary(dictionary, @fields)
+  writer.dictionary_text(dictionary)
 }

@@ -22,6 +22,10 @@ pub type Problem =
   | out_of_range(ValueShape)
   | expected_inner_list
   | missing(Name)
+  // When writing, a key is among the declared ones though the shape doesn't have it, or the
+  // reverse.
+  | undeclared
+  | not_unknown
 
 Problem is Shown {
   fn text(self) -> Text {
@@ -43,6 +47,8 @@ Problem is Shown {
       :out_of_range(shape) => "out of range: expected {shape}"
       :expected_inner_list => "expected an inner list, in parentheses"
       :missing(key) => "{key} is required"
+      :undeclared => "the shape doesn't declare this key"
+      :not_unknown => "the shape declares this key, but it's among the unknown ones"
     }
   }
 }
@@ -52,4 +58,14 @@ pub data ReadError { line: Int, column: Int, problem: Problem }
 
 ReadError is Shown {
   fn text(self) -> Text { "line {@line}, column {@column}: {@problem}" }
+}
+
+// The path leads to the part that doesn't fit, as in `regions[0];weight`. It's empty if that's the
+// header as a whole.
+pub data WriteError { path: Text, problem: Problem }
+
+WriteError is Shown {
+  fn text(self) -> Text {
+    if @path.is_empty() { "{@problem}" } else { "{@path}: {@problem}" }
+  }
 }

@@ -35,11 +35,7 @@ pub fn Member.parameters(self) -> read Parameters {
 // Items and members print in their canonical spellings.
 
 Item is Shown {
-  fn text(self) -> Text {
-    var out = ""
-    writer.add_item(edit out, self)
-    out
-  }
+  fn text(self) -> Text { writer.item_text(self) }
 }
 
 Member is Shown {

@@ -1,7 +1,48 @@
 // Writes values in their canonical spelling.
 
-import ./members { InnerList, Item, Member, Parameters }
+import ./keyed { Entry }
+import ./members { Dictionary, InnerList, Item, Member, Parameters }
 import ./values { Fractional, Printable, Value }
+
+pub fn dictionary_text(dictionary: Dictionary) -> Text {
+  var out = ""
+  for index, entry in dictionary.entries {
+    if index > 0 { out.add(", ") }
+    add_dictionary_entry(edit out, entry)
+  }
+
+  out
+}
+
+pub fn list_text(list: [Member]) -> Text {
+  var out = ""
+  for index, member in list {
+    if index > 0 { out.add(", ") }
+    add_member(edit out, member)
+  }
+
+  out
+}
+
+pub fn item_text(item: Item) -> Text {
+  var out = ""
+  add_item(edit out, item)
+  out
+}
+
+fn add_dictionary_entry(edit out: Text, entry: Entry<Member>) {
+  out.add(entry.key)
+  match entry.value {
+    :item(item) => {
+      add_assignment(edit out, item.value)
+      add_parameters(edit out, item.parameters)
+    }
+    :inner_list(list) => {
+      out.push('=')
+      add_inner_list(edit out, list)
+    }
+  }
+}
 
 pub fn add_member(edit out: Text, member: Member) {
   match member {
@@ -21,7 +62,7 @@ fn add_inner_list(edit out: Text, list: InnerList) {
   add_parameters(edit out, list.parameters)
 }
 
-pub fn add_item(edit out: Text, item: Item) {
+fn add_item(edit out: Text, item: Item) {
   add_value(edit out, item.value)
   add_parameters(edit out, item.parameters)
 }

@@ -1,0 +1,86 @@
+import headervalues {
+  Dictionary, DictionaryHeader, InnerList, Item, ItemHeader, ListHeader, Member, Name, Parameters,
+  Problem, Value, WriteError, any_member, decimal, flag, integer, item, token,
+}
+import ./helpers { rate_limit }
+
+fn item_of(value: Value, parameters: [(Name, Value)] = []) -> Item {
+  Item { value, parameters: Parameters.of(parameters) }
+}
+
+test "a header that's built by hand is written in canonical spelling" {
+  regions = InnerList {
+    items: [item_of(:token("north")), item_of(:token("south"))],
+    parameters: Parameters.of([("strict", :flag(true))]),
+  }
+
+  var header = Dictionary.new()
+  header.set("regions", :inner_list(regions))
+  header.set("limit", :item(item_of(:integer(100), [("window", :integer(60))])))
+  text = rate_limit.write(header)
+  expect text == "limit=100;window=60, regions=(north south);strict"
+  expect rate_limit.read(text) == header
+}
+
+test "what was read is written back, with its unknown members" {
+  header =
+    rate_limit.read_lines([`z=?0;a=?1,limit=007; x=1.50`, `dry-run=?1;until=-0,a=( "\\" b )`])
+  text = rate_limit.write(header)
+  expect text == `a=("\\" b), dry-run;until=0, limit=7;x=1.5, z=?0;a`
+  expect rate_limit.read(text) == header
+}
+
+test "a member can be changed, and the unknown ones are passed on" {
+  var header = rate_limit.read("limit=900, trace=abc")
+  header.set("limit", :item(item_of(:integer(50))))
+  expect rate_limit.write(header) == "limit=50, trace=abc"
+  header.remove("trace")
+  expect rate_limit.write(header) == "limit=50"
+}
+
+test "lists and items are written too" {
+  list = ListHeader(any_member())
+  expect list.write(list.read(`b,"b" ,( 1  2.0 );x=?1,?1`)) == `b, "b", (1 2.0);x, ?1`
+  expect list.write([]) == "" and DictionaryHeader([]).write(Dictionary.new()) == ""
+  expect ItemHeader(flag()).write(item_of(:flag(true))) == "?1"
+}
+
+test "a member that wouldn't read back isn't written" {
+  quoted = InnerList { items: [item_of(:token("a")), item_of(:string("b"))] }
+  marked = InnerList { items: [], parameters: Parameters.of([("strict", :integer(1))]) }
+  (key, member, path, problem) = each<(Name, Member, Text, Problem)>(
+    ("limit", :item(item_of(:integer(1001))), "limit", :out_of_range(integer(0, 1000))),
+    ("limit", :item(item_of(:decimal(1))), "limit", :wrong_type(integer(0, 1000))),
+    ("limit", :inner_list(quoted), "limit", :wrong_type(integer(0, 1000))),
+    (
+      "limit",
+      :item(item_of(:integer(1), [("window", :integer(0))])),
+      "limit;window",
+      :out_of_range(integer(1, 3600)),
+    ),
+    ("limit", :item(item_of(:integer(1), [("widow", :integer(1))])), "limit;widow", :undeclared),
+    ("limt", :item(item_of(:integer(1))), "limt", :undeclared),
+    ("regions", :item(item_of(:token("a"))), "regions", :expected_inner_list),
+    ("regions", :inner_list(quoted), "regions[1]", :wrong_type(token())),
+    ("regions", :inner_list(marked), "regions;strict", :wrong_type(flag())),
+  )
+
+  var header = rate_limit.read("limit=1")
+  header.set(key, member)
+  expect rate_limit.write(header) fails error and error == WriteError { path, problem }
+}
+
+test "a value that was never checked can't be written under a declared key" {
+  unchecked = DictionaryHeader([]).read("limit=5")
+  expect rate_limit.write(unchecked) fails WriteError { path: "limit", problem: :not_unknown }
+}
+
+test "an error in writing says which part doesn't fit" {
+  expect rate_limit.write(Dictionary.new()) fails error and "{error}" == "limit is required"
+
+  weights: List<Member> = [:item(item_of(:decimal(1))), :item(item_of(:integer(1)))]
+  expect ListHeader(item(decimal())).write(weights) fails error
+    and "{error}" == "[1]: expected a decimal"
+  expect ItemHeader(token()).write(item_of(:string("a"))) fails error
+    and "{error}" == "expected a bare token"
+}
