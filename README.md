@@ -1,3 +1,75 @@
 # headervalues
-Reads header values as typed items, lists or dictionaries, according to a shape that you declare,
-and writes each back in one canonical spelling.
+Reads header values such as `limit=100;window=60, regions=(north south);strict` as typed items,
+lists or dictionaries, according to a shape that you declare, and writes each back in one canonical
+spelling. The syntax is that of Structured Fields (RFC 8941).
+
+Add it to your project with `stet add PATH/TO/THIS/FOLDER local/headervalues`.
+
+```stet
+import local/headervalues {
+  DictionaryHeader, Item, flag, inner_list, integer, item, optional, required, token,
+}
+
+const rate_limit = DictionaryHeader([
+  required("limit", item(integer(0, 1000), [optional("window", integer(1, 3600))])),
+  optional("regions", inner_list(token(), [optional("strict", flag())])),
+])
+
+test "read a header, change it and write it" {
+  var header = rate_limit.read_lines(["regions=(north south);strict, beta", "limit=100; window=60"])
+  expect header.get("limit")?.value()?.as_integer() == 100
+  expect header.get("limit")?.parameters().get("window") == :integer(60)
+  expect header.get("beta") is none and header.unknown().size == 1
+
+  header.set("limit", :item(Item { value: :integer(50) }))
+  expect rate_limit.write(header) == "beta, limit=50, regions=(north south);strict"
+
+  expect rate_limit.read("limit=5000") fails error
+    and "{error}" == "line 1, column 7: out of range: expected an integer from 0 to 1000"
+}
+```
+
+demo/main.stet is a whole program, which reads that header from standard input:
+
+    stet build demo/main.stet -o tmp/demo
+    echo 'limit=100;window=60, regions=(north south);strict' | tmp/demo
+
+## Declaring a shape
+| Header | It's read as |
+|-|-|
+| `ItemHeader(value, parameters)` | an `Item`, which has a `value` and `parameters` |
+| `ListHeader(member)` | a `List<Member>` |
+| `DictionaryHeader(fields)` | a `Dictionary` of `Member`s |
+
+A member is `item(value, parameters)`, `inner_list(value, parameters, item_parameters)` or
+`any_member()`. Parameters and fields are lists of `required(key, shape)` and
+`optional(key, shape)`, and parameters can be left out. A value is one of these:
+
+| Shape | Text | `Value` |
+|-|-|-|
+| `integer()`, `integer(low, high)` | `-42`, with up to 15 digits | `:integer(-42)` |
+| `decimal()`, `decimal(low, high)` | `0.25`, with up to 12 digits and 3 places. `1` is read as `1.0` | `:decimal(0.25)`, which is exact |
+| `token()` | `text/html` | `:token("text/html")` |
+| `string()` | `"say \"hi\""`, in printable ASCII | `:string(…)` |
+| `flag()` | `?1`, `?0`, or a key alone for `?1` | `:flag(true)` |
+| `any_value()` | any of those | |
+
+## Reading and writing
+Each header has `read(line)`, `read_lines(lines)` and `write(value)`.
+
+- Reading fails with a `ReadError`, which has the `line`, the `column` and the `problem`. One bad
+  member refuses the whole header. The message never repeats what was sent, so it's safe to log.
+- A `Member` has `value()` if it's an item, `items()` if it's an inner list, and `parameters()`.
+  Match on a `Value`, or use `as_integer()`, `as_decimal()`, `as_token()`, `as_string()` or
+  `as_flag()`. Values, items and members print in canonical spelling.
+- A `Dictionary` or `Parameters` has `get(key)` for what you declared, and `unknown()` for the rest.
+  Make one with `new()` or `of(pairs)`, and change it with `set` and `remove`.
+- Writing fails with a `WriteError` if the value doesn't have the shape. Unknown members and
+  parameters are written too, so `remove` any that you don't want to pass on.
+- Canonical text has its keys sorted, `, ` between members, one space between inner items, no
+  needless zeros, and no `=?1`.
+- To make a value from outside data, use `Token.of(text)`, `Printable.of(text)`, `Name.of(key)`,
+  `Integer.of(n)` or `Fractional.of(n)`, which return none for what can't be spelled. Without them,
+  that's a panic, and so is a shape with a repeated key or an empty range.
+- There's no limit on a header's size. What's read takes some tens of times the memory of its text,
+  so keep your server's limit on headers.
