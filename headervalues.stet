@@ -3,6 +3,9 @@
 
 pub module
 
+// Headers come from strangers, so every index and sum has to be proved safe.
+must not panic
+
 import ./src/checker
 import ./src/errors
 import ./src/keyed
@@ -115,6 +118,9 @@ pub fn ItemHeader.read(self, line: Str) -> Item fails ReadError { @read_lines([l
 
 // Reads the values of all the lines with the header's name. An item needs exactly one.
 pub fn ItemHeader.read_lines(self, lines: [Str]) -> Item fails ReadError {
+  claim terminates
+  claim if fails error { error.points_into(lines) }
+
   reader.read_item_header(lines, @shape)
 }
 
@@ -136,6 +142,9 @@ pub fn ListHeader.read(self, line: Str) -> List<Member> fails ReadError { @read_
 
 // Reads the values of all the lines with the header's name, in the order that they arrived.
 pub fn ListHeader.read_lines(self, lines: [Str]) -> List<Member> fails ReadError {
+  claim terminates
+  claim if fails error { error.points_into(lines) }
+
   reader.read_list_header(lines, @shape)
 }
 
@@ -162,6 +171,9 @@ pub fn DictionaryHeader.read(self, line: Str) -> Dictionary fails ReadError { @r
 
 // Reads the values of all the lines with the header's name, in the order that they arrived.
 pub fn DictionaryHeader.read_lines(self, lines: [Str]) -> Dictionary fails ReadError {
+  claim terminates
+  claim if fails error { error.points_into(lines) }
+
   reader.read_dictionary_header(lines, @fields)
 }
 

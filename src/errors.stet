@@ -56,6 +56,12 @@ Problem is Shown {
 // Both numbers count from 1, and the column counts bytes.
 pub data ReadError { line: Int, column: Int, problem: Problem }
 
+// Whether the error is at one of the header's bytes, or just past the end of a line.
+pub spec fn ReadError.points_into(self, lines: [Str]) -> Bool {
+  if lines.size == 0 { return @line == 1 and @column == 1 }
+  1 <= @line <= lines.size and 1 <= @column <= lines[@line - 1].size + 1
+}
+
 ReadError is Shown {
   fn text(self) -> Text { "line {@line}, column {@column}: {@problem}" }
 }

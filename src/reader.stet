@@ -14,6 +14,8 @@ const blanks = ascii_set(" \t")
 // would swallow the members that someone else added on the next.
 
 pub fn read_item_header(lines: [Str], shape: ItemShape) -> Item fails ReadError {
+  claim if fails error { error.points_into(lines) }
+
   line = lines.first() else fail at_end(lines, :expected_value)
   item = read_item_line(line, shape) catch fault { fail on_line(0, fault) }
   if lines.size > 1 { fail on_line(1, Fault { at: 0, problem: :expected_end }) }
@@ -21,6 +23,8 @@ pub fn read_item_header(lines: [Str], shape: ItemShape) -> Item fails ReadError 
 }
 
 pub fn read_list_header(lines: [Str], shape: MemberShape) -> List<Member> fails ReadError {
+  claim if fails error { error.points_into(lines) }
+
   var list = List<Member>()
   for index, line in lines {
     list.append(read_list_line(line, shape) catch fault { fail on_line(index, fault) })
@@ -31,6 +35,8 @@ pub fn read_list_header(lines: [Str], shape: MemberShape) -> List<Member> fails 
 
 pub fn read_dictionary_header(lines: [Str], fields: [Field<MemberShape>]) -> Dictionary
     fails ReadError {
+  claim if fails error { error.points_into(lines) }
+
   var entries = List<Entry<Member>>()
   for index, line in lines {
     entries.append(read_dictionary_line(line, fields) catch fault { fail on_line(index, fault) })
@@ -54,6 +60,8 @@ fn on_line(index: Size, take fault: Fault) -> ReadError {
 // ## One line
 
 fn read_item_line(line: Str, shape: ItemShape) -> Item fails Fault {
+  claim if fails fault { fault.at <= line.size }
+
   var at: Size = line.bytes.skip(0, blanks)
   item = read_item(line, edit at, shape)
   at = line.bytes.skip(at, blanks)
@@ -62,6 +70,8 @@ fn read_item_line(line: Str, shape: ItemShape) -> Item fails Fault {
 }
 
 fn read_list_line(line: Str, shape: MemberShape) -> List<Member> fails Fault {
+  claim if fails fault { fault.at <= line.size }
+
   var list = List<Member>(), at: Size = line.bytes.skip(0, blanks)
   while at < line.size {
     if not list.is_empty() { read_comma(line, edit at) }
@@ -74,6 +84,8 @@ fn read_list_line(line: Str, shape: MemberShape) -> List<Member> fails Fault {
 
 fn read_dictionary_line(line: Str, fields: [Field<MemberShape>]) -> List<Entry<Member>>
     fails Fault {
+  claim if fails fault { fault.at <= line.size }
+
   var entries = List<Entry<Member>>(), at: Size = line.bytes.skip(0, blanks)
   while at < line.size {
     if not entries.is_empty() { read_comma(line, edit at) }
@@ -85,6 +97,10 @@ fn read_dictionary_line(line: Str, fields: [Field<MemberShape>]) -> List<Entry<M
 }
 
 fn read_comma(line: Str, edit at: Size) fails Fault {
+  require at <= line.size
+  claim if succeeds { old at < at <= line.size }
+  claim if fails fault { fault.at <= line.size }
+
   if not eat(line, edit at, ',') { fail Fault { at, problem: :expected_comma } }
   at = line.bytes.skip(at, blanks)
 }
@@ -93,6 +109,10 @@ fn read_comma(line: Str, edit at: Size) fails Fault {
 
 fn read_dictionary_entry(line: Str, edit at: Size, fields: [Field<MemberShape>]) -> Entry<Member>
     fails Fault {
+  require at <= line.size
+  claim if succeeds { old at < at <= line.size }
+  claim if fails fault { fault.at <= line.size }
+
   key = read_key(line, edit at)
   declared = shapes.shape_of(fields, key)
   value = read_member_assignment(line, edit at, declared else :anything)
@@ -101,6 +121,10 @@ fn read_dictionary_entry(line: Str, edit at: Size, fields: [Field<MemberShape>])
 
 // Reads what follows a dictionary's key. With no `=`, that's a flag that's on, and its parameters.
 fn read_member_assignment(line: Str, edit at: Size, shape: MemberShape) -> Member fails Fault {
+  require at <= line.size
+  claim if succeeds { old at <= at <= line.size }
+  claim if fails fault { fault.at <= line.size }
+
   if eat(line, edit at, '=') { return read_member(line, edit at, shape) }
   item_shape = shape.for_item() catch problem { fail Fault { at, problem } }
   value = read_assignment(line, edit at, item_shape.value)
@@ -108,6 +132,10 @@ fn read_member_assignment(line: Str, edit at: Size, shape: MemberShape) -> Membe
 }
 
 fn read_member(line: Str, edit at: Size, shape: MemberShape) -> Member fails Fault {
+  require at <= line.size
+  claim if succeeds { old at < at <= line.size }
+  claim if fails fault { fault.at <= line.size }
+
   if line.get(at) == '(' {
     list_shape = shape.for_inner_list() catch problem { fail Fault { at, problem } }
     :inner_list(read_inner_list(line, edit at, list_shape))
@@ -118,6 +146,10 @@ fn read_member(line: Str, edit at: Size, shape: MemberShape) -> Member fails Fau
 }
 
 fn read_inner_list(line: Str, edit at: Size, shape: InnerListShape) -> InnerList fails Fault {
+  require at < line.size
+  claim if succeeds { old at < at <= line.size }
+  claim if fails fault { fault.at <= line.size }
+
   opening = at
   at = line.bytes.skip(at + 1, " ")
   var items = List<Item>()
@@ -132,12 +164,20 @@ fn read_inner_list(line: Str, edit at: Size, shape: InnerListShape) -> InnerList
 }
 
 fn read_item(line: Str, edit at: Size, shape: ItemShape) -> Item fails Fault {
+  require at <= line.size
+  claim if succeeds { old at < at <= line.size }
+  claim if fails fault { fault.at <= line.size }
+
   value = read_typed_value(line, edit at, shape.value)
   Item { value, parameters: read_parameters(line, edit at, shape.parameters) }
 }
 
 fn read_parameters(line: Str, edit at: Size, fields: [Field<ValueShape>]) -> Parameters
     fails Fault {
+  require at <= line.size
+  claim if succeeds { old at <= at <= line.size }
+  claim if fails fault { fault.at <= line.size }
+
   var entries = List<Entry<Value>>()
   while eat(line, edit at, ';') {
     at = line.bytes.skip(at, " ")
@@ -151,6 +191,10 @@ fn read_parameters(line: Str, edit at: Size, fields: [Field<ValueShape>]) -> Par
 
 fn read_parameter(line: Str, edit at: Size, fields: [Field<ValueShape>]) -> Entry<Value>
     fails Fault {
+  require at <= line.size
+  claim if succeeds { old at < at <= line.size }
+  claim if fails fault { fault.at <= line.size }
+
   key = read_key(line, edit at)
   declared = shapes.shape_of(fields, key)
   value = read_assignment(line, edit at, declared else :anything)
@@ -159,12 +203,20 @@ fn read_parameter(line: Str, edit at: Size, fields: [Field<ValueShape>]) -> Entr
 
 // Reads what follows a key. A key with no `=` is a flag that's on.
 fn read_assignment(line: Str, edit at: Size, shape: ValueShape) -> Value fails Fault {
+  require at <= line.size
+  claim if succeeds { old at <= at <= line.size }
+  claim if fails fault { fault.at <= line.size }
+
   if eat(line, edit at, '=') { return read_typed_value(line, edit at, shape) }
   shape.check(:flag(true)) catch problem { fail Fault { at, problem } }
   :flag(true)
 }
 
 fn read_typed_value(line: Str, edit at: Size, shape: ValueShape) -> Value fails Fault {
+  require at <= line.size
+  claim if succeeds { old at < at <= line.size }
+  claim if fails fault { fault.at <= line.size }
+
   start = at
   value = read_value(line, edit at)
   shape.accept(value) catch problem { fail Fault { at: start, problem } }

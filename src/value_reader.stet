@@ -15,16 +15,24 @@ pub fn eat(line: Str, edit at: Size, c: u8) -> Bool {
 }
 
 pub fn read_key(line: Str, edit at: Size) -> Name fails Fault {
+  require at <= line.size
+  claim if succeeds { old at < at <= line.size }
+  claim if fails fault { fault.at <= line.size }
+
   if not (line.get(at) is some(first) and values.key_starts.has(first)) {
     fail Fault { at, problem: :expected_key }
   }
 
   start = at
   at = line.bytes.skip(start, values.key_characters)
-  line[start..at]
+  line[start..at]  // allow(slow-guard): it only looks at the key once more.
 }
 
 pub fn read_value(line: Str, edit at: Size) -> Value fails Fault {
+  require at <= line.size
+  claim if succeeds { old at < at <= line.size }
+  claim if fails fault { fault.at <= line.size }
+
   first = line.get(at) else fail Fault { at, problem: :expected_value }
   match first {
     '-' | '0'..='9' => read_number(line, edit at)
@@ -36,6 +44,10 @@ pub fn read_value(line: Str, edit at: Size) -> Value fails Fault {
 }
 
 fn read_number(line: Str, edit at: Size) -> Value fails Fault {
+  require at <= line.size
+  claim if succeeds { old at < at <= line.size }
+  claim if fails fault { fault.at <= line.size }
+
   sign = if eat(line, edit at, '-') { -1 } else { 1 }
   whole_start = at
   whole = read_digits(line, edit at, 15)
@@ -47,6 +59,10 @@ fn read_number(line: Str, edit at: Size) -> Value fails Fault {
 
 // Reads the digits after a decimal point, as a number of thousandths.
 fn read_fraction(line: Str, edit at: Size) -> Int fails Fault {
+  require at <= line.size
+  claim if succeeds { old at < at <= line.size and 0 <= result < 1000 }
+  claim if fails fault { fault.at <= line.size }
+
   start = at
   fraction = read_digits(line, edit at, 3)
   match at - start {
@@ -57,14 +73,31 @@ fn read_fraction(line: Str, edit at: Size) -> Int fails Fault {
 }
 
 fn read_digits(line: Str, edit at: Size, max_digits: Int) -> Int fails Fault {
+  require at <= line.size, max_digits <= 15
+  claim if succeeds { old at < at <= min(line.size, old at + max_digits) }
+  claim if succeeds { 0 <= result < 10.power(at - old at) }
+  claim if fails fault { fault.at <= line.size }
+
   start = at
   at = line.bytes.skip(start, values.digits)
   if at == start { fail Fault { at, problem: :expected_digit } }
   if at - start > max_digits { fail Fault { at: start, problem: :too_many_digits } }
+  proof few_digits_are_small(line.bytes[start..at])
   line.bytes[start..at].parse_digits(10) else panic("so few digits fit in an Int")
 }
 
+proof fn few_digits_are_small(digits: [u8]) {
+  require digits.size <= 15, every c in digits { '0' <= c <= '9' }
+  claim value_of_digits(digits, 10) < 10.power(digits.size) <= 10.power(15)
+
+  if digits.size > 0 { few_digits_are_small(digits[..digits.size - 1]) }
+}
+
 fn read_string(line: Str, edit at: Size) -> Printable fails Fault {
+  require at < line.size
+  claim if succeeds { old at < at <= line.size }
+  claim if fails fault { fault.at <= line.size }
+
   opening = at
   at += 1
   var string = ""
@@ -81,6 +114,10 @@ fn read_string(line: Str, edit at: Size) -> Printable fails Fault {
 }
 
 fn read_flag(line: Str, edit at: Size) -> Bool fails Fault {
+  require at < line.size
+  claim if succeeds { old at < at <= line.size }
+  claim if fails fault { fault.at <= line.size }
+
   at += 1
   if eat(line, edit at, '1') { return true }
   if eat(line, edit at, '0') { return false }
@@ -88,7 +125,10 @@ fn read_flag(line: Str, edit at: Size) -> Bool fails Fault {
 }
 
 fn read_token(line: Str, edit at: Size) -> Token {
+  require at < line.size, values.token_starts.has(line[at])
+  claim old at < at <= line.size
+
   start = at
   at = line.bytes.skip(start, values.token_characters)
-  line[start..at]
+  line[start..at]  // allow(slow-guard): it only looks at the token once more.
 }
