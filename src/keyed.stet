@@ -7,8 +7,15 @@ pub data Entry<T: Copy + Owned> { key: Name, value: T, is_declared: Bool }
 // The entries are sorted by key, and no key is there twice. So the order in which they arrived
 // affects neither `==` nor the spelling.
 pub type Keyed<T: Copy + Owned> { pub readonly entries: List<Entry<T>> }
+  claim keys_ascend(@entries)
 
 Keyed is Equal
+
+pub spec fn keys_ascend<T: Copy + Owned>(entries: [Entry<T>]) -> Bool {
+  every j in 0..entries.size {
+    every i in 0..j { entries[i].key < entries[j].key }
+  }
+}
 
 pub fn Keyed.new() -> Keyed<T> { Keyed { entries: [] } }
 
@@ -19,22 +26,79 @@ pub fn Keyed.of(pairs: [(Name, T)]) -> Keyed<T> {
 
 // Takes entries in the order that they arrived. If a key is repeated, the last one wins.
 pub fn from_entries<T: Copy + Owned>(take entries: List<Entry<T>>) -> Keyed<T> {
-  if not is_in_order(entries) {
-    // The sort is stable, so this puts the last to arrive first among its equals.
-    entries.reverse()
-    entries.sort_by(entry => entry.key[..])
-    entries.dedup_by(entry => entry.key[..])
+  claim every entry in result.entries {
+    any arrived in old entries { identical(arrived, entry) }
   }
 
-  Keyed { entries }
+  claim every arrived in old entries {
+    any entry in result.entries { entry.key == arrived.key }
+  }
+
+  claim if keys_ascend(old entries) { identical(result.entries, old entries) }
+
+  if is_in_order(entries) { return Keyed { entries } }
+
+  // The sort is stable, so repeats stay in the order that they arrived.
+  entries.sort_by(entry => entry.key[..])
+  Keyed { entries: last_of_each_key(entries) }
+}
+
+fn last_of_each_key<T: Copy + Owned>(take sorted: List<Entry<T>>) -> List<Entry<T>> {
+  proved require every j in 0..sorted.size {
+    every i in 0..j { sorted[i].key <= sorted[j].key }
+  }
+
+  claim keys_ascend(result)
+  claim every entry in result {
+    any arrived in old sorted { identical(arrived, entry) }
+  }
+
+  claim every arrived in old sorted {
+    any entry in result { entry.key == arrived.key }
+  }
+
+  var kept = List<Entry<T>>()
+  for index, next in take sorted {
+    invariant keys_ascend(kept)
+    invariant if index == 0 {
+      kept.size == 0
+    } else {
+      kept.size > 0 and kept[kept.size - 1].key == (old sorted)[index - 1].key
+    }
+
+    invariant every entry in kept {
+      any arrived in old sorted { identical(arrived, entry) }
+    }
+
+    invariant every i in 0..index {
+      any entry in kept { entry.key == (old sorted)[i].key }
+    }
+
+    if kept.size > 0 and kept[kept.size - 1].key == next.key {
+      kept[kept.size - 1] = next
+    } else {
+      kept.push(next)
+    }
+  }
+
+  kept
 }
 
 fn is_in_order<T: Copy + Owned>(entries: [Entry<T>]) -> Bool {
+  claim result == keys_ascend(entries)
+
   every i in 1..entries.size { entries[i - 1].key < entries[i].key }
 }
 
 // Returns the value of a declared key. It never finds an unknown one, which nothing has checked.
 pub fn Keyed.get(self, key: Str) -> read T? {
+  claim (result is not none) == any entry in @entries { entry.key == key and entry.is_declared }
+  claim if result is some(value) {
+    every entry in @entries {
+      if entry.key == key { identical(entry.value, value) }
+    }
+  }
+
   entry = try @entries.get(@place_for(key))
   if entry.key == key and entry.is_declared { entry.value } else { none }
 }
@@ -54,4 +118,9 @@ pub fn Keyed.set(edit self, key: Name, take value: T) {
 pub fn Keyed.remove(edit self, key: Str) { @entries.retain(entry => entry.key != key) }
 
 // The index at which a key is, or else would be inserted.
-fn Keyed.place_for(self, key: Str) -> Int { @entries.partition_point(entry => entry.key < key) }
+fn Keyed.place_for(self, key: Str) -> Int {
+  claim 0 <= result <= @entries.size
+  claim every i, entry in @entries { (i < result) == (entry.key < key) }
+
+  @entries.partition_point(entry => entry.key < key)
+}
