@@ -8,6 +8,7 @@ must not panic
 
 import ./src/checker
 import ./src/errors
+import ./src/fitting
 import ./src/keyed
 import ./src/members
 import ./src/reader
@@ -44,6 +45,7 @@ pub type ItemShape = shapes.ItemShape
 pub type InnerListShape = shapes.InnerListShape
 pub type MemberShape = shapes.MemberShape
 pub type Field<Shape: Copy + Owned> = shapes.Field<Shape>
+pub type Fields<Shape: Copy + Owned> = shapes.Fields<Shape>
 
 // An integer from `low` to `high`, both included.
 pub fn integer(low: Integer = -max_integer, high: Integer = max_integer) -> ValueShape {
@@ -72,9 +74,7 @@ pub fn flag() -> ValueShape { :flag }
 pub fn any_value() -> ValueShape { :anything }
 
 // A member that's one value, with these parameters.
-pub fn item(value: ValueShape, parameters: [Field<ValueShape>] = []) -> MemberShape {
-  require shapes.has_distinct_keys(parameters)
-
+pub fn item(value: ValueShape, parameters: Fields<ValueShape> = []) -> MemberShape {
   :item(ItemShape { value, parameters })
 }
 
@@ -82,18 +82,16 @@ pub fn item(value: ValueShape, parameters: [Field<ValueShape>] = []) -> MemberSh
 // `item_parameters` follow each value.
 pub fn inner_list(
   value: ValueShape,
-  parameters: [Field<ValueShape>] = [],
-  item_parameters: [Field<ValueShape>] = [],
+  parameters: Fields<ValueShape> = [],
+  item_parameters: Fields<ValueShape> = [],
 ) -> MemberShape {
-  require shapes.has_distinct_keys(parameters), shapes.has_distinct_keys(item_parameters)
-
   :inner_list(InnerListShape { item: ItemShape { value, parameters: item_parameters }, parameters })
 }
 
 // An item or an inner list of any values, all of whose parameters are unknown.
 pub fn any_member() -> MemberShape { :anything }
 
-// A key that has to be there. Each list of fields may name a key only once.
+// A key that has to be there.
 pub fn required<Shape: Copy + Owned>(key: Name, take shape: Shape) -> Field<Shape> {
   Field { key, shape, is_required: true }
 }
@@ -107,9 +105,7 @@ pub fn optional<Shape: Copy + Owned>(key: Name, take shape: Shape) -> Field<Shap
 
 pub type ItemHeader { shape: ItemShape }
 
-pub fn ItemHeader.new(value: ValueShape, parameters: [Field<ValueShape>] = []) -> ItemHeader {
-  require shapes.has_distinct_keys(parameters)
-
+pub fn ItemHeader.new(value: ValueShape, parameters: Fields<ValueShape> = []) -> ItemHeader {
   ItemHeader { shape: ItemShape { value, parameters } }
 }
 
@@ -120,12 +116,15 @@ pub fn ItemHeader.read(self, line: Str) -> Item fails ReadError { @read_lines([l
 pub fn ItemHeader.read_lines(self, lines: [Str]) -> Item fails ReadError {
   claim terminates
   claim if fails error { error.points_into(lines) }
+  claim if succeeds { fitting.item_fits(result, @shape) }
 
   reader.read_item_header(lines, @shape)
 }
 
 // Returns the canonical text, or fails if the item doesn't have this shape.
 pub fn ItemHeader.write(self, value: Item) -> Text fails WriteError {
+  claim succeeds == fitting.item_fits(value, @shape)
+
   checker.check_item(value, @shape)
   writer.item_text(value)
 }
@@ -144,6 +143,7 @@ pub fn ListHeader.read(self, line: Str) -> List<Member> fails ReadError { @read_
 pub fn ListHeader.read_lines(self, lines: [Str]) -> List<Member> fails ReadError {
   claim terminates
   claim if fails error { error.points_into(lines) }
+  claim if succeeds { fitting.list_fits(result, @shape) }
 
   reader.read_list_header(lines, @shape)
 }
@@ -151,18 +151,18 @@ pub fn ListHeader.read_lines(self, lines: [Str]) -> List<Member> fails ReadError
 // Returns the canonical text, or fails if a member doesn't have this shape. An empty list has an
 // empty text, and then the header is best left out.
 pub fn ListHeader.write(self, list: [Member]) -> Text fails WriteError {
+  claim succeeds == fitting.list_fits(list, @shape)
+
   checker.check_list(list, @shape)
   writer.list_text(list)
 }
 
 // ## A header that's a dictionary
 
-pub type DictionaryHeader { fields: List<Field<MemberShape>> }
+pub type DictionaryHeader { fields: Fields<MemberShape> }
 
 // Declares a dictionary with these members. Any others that arrive are kept aside as unknown.
-pub fn DictionaryHeader.new(fields: [Field<MemberShape>]) -> DictionaryHeader {
-  require shapes.has_distinct_keys(fields)
-
+pub fn DictionaryHeader.new(fields: Fields<MemberShape>) -> DictionaryHeader {
   DictionaryHeader { fields }
 }
 
@@ -173,6 +173,7 @@ pub fn DictionaryHeader.read(self, line: Str) -> Dictionary fails ReadError { @r
 pub fn DictionaryHeader.read_lines(self, lines: [Str]) -> Dictionary fails ReadError {
   claim terminates
   claim if fails error { error.points_into(lines) }
+  claim if succeeds { fitting.dictionary_fits(result, @fields) }
 
   reader.read_dictionary_header(lines, @fields)
 }
@@ -180,6 +181,8 @@ pub fn DictionaryHeader.read_lines(self, lines: [Str]) -> Dictionary fails ReadE
 // Returns the canonical text, unknown members included, or fails if the dictionary doesn't have
 // this shape. An empty one has an empty text, and then the header is best left out.
 pub fn DictionaryHeader.write(self, dictionary: Dictionary) -> Text fails WriteError {
+  claim succeeds == fitting.dictionary_fits(dictionary, @fields)
+
   checker.check_dictionary(dictionary, @fields)
   writer.dictionary_text(dictionary)
 }

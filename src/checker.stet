@@ -2,12 +2,15 @@
 // shape would refuse, or would read as something else.
 
 import ./errors { Problem, WriteError }
+import ./fitting
 import ./keyed { Entry }
 import ./members { Dictionary, InnerList, Item, Member, Parameters }
-import ./shapes { Field, InnerListShape, ItemShape, MemberShape, ValueShape }
+import ./shapes { Fields, InnerListShape, ItemShape, MemberShape, ValueShape }
 import ./values { Value }
 
-pub fn check_dictionary(dictionary: Dictionary, fields: [Field<MemberShape>]) fails WriteError {
+pub fn check_dictionary(dictionary: Dictionary, fields: Fields<MemberShape>) fails WriteError {
+  claim succeeds == fitting.dictionary_fits(dictionary, fields)
+
   for entry in dictionary.entries {
     check_dictionary_entry(entry, fields) catch error { fail under(entry.key, error) }
   }
@@ -15,19 +18,25 @@ pub fn check_dictionary(dictionary: Dictionary, fields: [Field<MemberShape>]) fa
   shapes.check_required(fields, dictionary) catch problem { fail here(problem) }
 }
 
-fn check_dictionary_entry(entry: Entry<Member>, fields: [Field<MemberShape>]) fails WriteError {
+fn check_dictionary_entry(entry: Entry<Member>, fields: Fields<MemberShape>) fails WriteError {
+  claim succeeds == fitting.dictionary_entry_fits(entry, fields)
+
   declared = shapes.shape_of(fields, entry.key)
   check_side(entry.is_declared, declared is not none)
   check_member(entry.value, declared else :anything)
 }
 
 pub fn check_list(list: [Member], shape: MemberShape) fails WriteError {
+  claim succeeds == fitting.list_fits(list, shape)
+
   for index, member in list {
     check_member(member, shape) catch error { fail under("[{index}]", error) }
   }
 }
 
 fn check_member(member: Member, shape: MemberShape) fails WriteError {
+  claim succeeds == fitting.member_fits(member, shape)
+
   match member {
     :item(item) => check_item(item, shape.for_item() catch problem { fail here(problem) })
     :inner_list(list) => {
@@ -37,6 +46,8 @@ fn check_member(member: Member, shape: MemberShape) fails WriteError {
 }
 
 fn check_inner_list(list: InnerList, shape: InnerListShape) fails WriteError {
+  claim succeeds == fitting.inner_list_fits(list, shape)
+
   for index, item in list.items {
     check_item(item, shape.item) catch error { fail under("[{index}]", error) }
   }
@@ -45,11 +56,15 @@ fn check_inner_list(list: InnerList, shape: InnerListShape) fails WriteError {
 }
 
 pub fn check_item(item: Item, shape: ItemShape) fails WriteError {
+  claim succeeds == fitting.item_fits(item, shape)
+
   shape.value.check(item.value) catch problem { fail here(problem) }
   check_parameters(item.parameters, shape.parameters)
 }
 
-fn check_parameters(parameters: Parameters, fields: [Field<ValueShape>]) fails WriteError {
+fn check_parameters(parameters: Parameters, fields: Fields<ValueShape>) fails WriteError {
+  claim succeeds == fitting.parameters_fit(parameters, fields)
+
   for entry in parameters.entries {
     check_parameter(entry, fields) catch error { fail under(";{entry.key}", error) }
   }
@@ -57,7 +72,9 @@ fn check_parameters(parameters: Parameters, fields: [Field<ValueShape>]) fails W
   shapes.check_required(fields, parameters) catch problem { fail here(problem) }
 }
 
-fn check_parameter(entry: Entry<Value>, fields: [Field<ValueShape>]) fails WriteError {
+fn check_parameter(entry: Entry<Value>, fields: Fields<ValueShape>) fails WriteError {
+  claim succeeds == fitting.parameter_fits(entry, fields)
+
   declared = shapes.shape_of(fields, entry.key)
   check_side(entry.is_declared, declared is not none)
   (declared else :anything).check(entry.value) catch problem { fail here(problem) }

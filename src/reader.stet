@@ -1,9 +1,10 @@
 // Reads a header, and checks each part against its shape while its position is still known.
 
 import ./errors { Problem, ReadError }
+import ./fitting
 import ./keyed { Entry }
 import ./members { Dictionary, InnerList, Item, Member, Parameters }
-import ./shapes { Field, InnerListShape, ItemShape, MemberShape, ValueShape }
+import ./shapes { Fields, InnerListShape, ItemShape, MemberShape, ValueShape }
 import ./value_reader { Fault, eat, read_key, read_value }
 import ./values { Value }
 
@@ -15,6 +16,7 @@ const blanks = ascii_set(" \t")
 
 pub fn read_item_header(lines: [Str], shape: ItemShape) -> Item fails ReadError {
   claim if fails error { error.points_into(lines) }
+  claim if succeeds { fitting.item_fits(result, shape) }
 
   line = lines.first() else fail at_end(lines, :expected_value)
   item = read_item_line(line, shape) catch fault { fail on_line(0, fault) }
@@ -24,6 +26,7 @@ pub fn read_item_header(lines: [Str], shape: ItemShape) -> Item fails ReadError 
 
 pub fn read_list_header(lines: [Str], shape: MemberShape) -> List<Member> fails ReadError {
   claim if fails error { error.points_into(lines) }
+  claim if succeeds { fitting.list_fits(result, shape) }
 
   var list = List<Member>()
   for index, line in lines {
@@ -33,9 +36,10 @@ pub fn read_list_header(lines: [Str], shape: MemberShape) -> List<Member> fails 
   list
 }
 
-pub fn read_dictionary_header(lines: [Str], fields: [Field<MemberShape>]) -> Dictionary
+pub fn read_dictionary_header(lines: [Str], fields: Fields<MemberShape>) -> Dictionary
     fails ReadError {
   claim if fails error { error.points_into(lines) }
+  claim if succeeds { fitting.dictionary_fits(result, fields) }
 
   var entries = List<Entry<Member>>()
   for index, line in lines {
@@ -61,6 +65,7 @@ fn on_line(index: Size, take fault: Fault) -> ReadError {
 
 fn read_item_line(line: Str, shape: ItemShape) -> Item fails Fault {
   claim if fails fault { fault.at <= line.size }
+  claim if succeeds { fitting.item_fits(result, shape) }
 
   var at: Size = line.bytes.skip(0, blanks)
   item = read_item(line, edit at, shape)
@@ -71,6 +76,7 @@ fn read_item_line(line: Str, shape: ItemShape) -> Item fails Fault {
 
 fn read_list_line(line: Str, shape: MemberShape) -> List<Member> fails Fault {
   claim if fails fault { fault.at <= line.size }
+  claim if succeeds { fitting.list_fits(result, shape) }
 
   var list = List<Member>(), at: Size = line.bytes.skip(0, blanks)
   while at < line.size {
@@ -82,9 +88,11 @@ fn read_list_line(line: Str, shape: MemberShape) -> List<Member> fails Fault {
   list
 }
 
-fn read_dictionary_line(line: Str, fields: [Field<MemberShape>]) -> List<Entry<Member>>
-    fails Fault {
+fn read_dictionary_line(line: Str, fields: Fields<MemberShape>) -> List<Entry<Member>> fails Fault {
   claim if fails fault { fault.at <= line.size }
+  claim if succeeds {
+    every entry in result { fitting.dictionary_entry_fits(entry, fields) }
+  }
 
   var entries = List<Entry<Member>>(), at: Size = line.bytes.skip(0, blanks)
   while at < line.size {
@@ -107,11 +115,12 @@ fn read_comma(line: Str, edit at: Size) fails Fault {
 
 // ## The parts of a line
 
-fn read_dictionary_entry(line: Str, edit at: Size, fields: [Field<MemberShape>]) -> Entry<Member>
+fn read_dictionary_entry(line: Str, edit at: Size, fields: Fields<MemberShape>) -> Entry<Member>
     fails Fault {
   require at <= line.size
   claim if succeeds { old at < at <= line.size }
   claim if fails fault { fault.at <= line.size }
+  claim if succeeds { fitting.dictionary_entry_fits(result, fields) }
 
   key = read_key(line, edit at)
   declared = shapes.shape_of(fields, key)
@@ -124,6 +133,7 @@ fn read_member_assignment(line: Str, edit at: Size, shape: MemberShape) -> Membe
   require at <= line.size
   claim if succeeds { old at <= at <= line.size }
   claim if fails fault { fault.at <= line.size }
+  claim if succeeds { fitting.member_fits(result, shape) }
 
   if eat(line, edit at, '=') { return read_member(line, edit at, shape) }
   item_shape = shape.for_item() catch problem { fail Fault { at, problem } }
@@ -135,6 +145,7 @@ fn read_member(line: Str, edit at: Size, shape: MemberShape) -> Member fails Fau
   require at <= line.size
   claim if succeeds { old at < at <= line.size }
   claim if fails fault { fault.at <= line.size }
+  claim if succeeds { fitting.member_fits(result, shape) }
 
   if line.get(at) == '(' {
     list_shape = shape.for_inner_list() catch problem { fail Fault { at, problem } }
@@ -149,6 +160,7 @@ fn read_inner_list(line: Str, edit at: Size, shape: InnerListShape) -> InnerList
   require at < line.size
   claim if succeeds { old at < at <= line.size }
   claim if fails fault { fault.at <= line.size }
+  claim if succeeds { fitting.inner_list_fits(result, shape) }
 
   opening = at
   at = line.bytes.skip(at + 1, " ")
@@ -167,16 +179,17 @@ fn read_item(line: Str, edit at: Size, shape: ItemShape) -> Item fails Fault {
   require at <= line.size
   claim if succeeds { old at < at <= line.size }
   claim if fails fault { fault.at <= line.size }
+  claim if succeeds { fitting.item_fits(result, shape) }
 
   value = read_typed_value(line, edit at, shape.value)
   Item { value, parameters: read_parameters(line, edit at, shape.parameters) }
 }
 
-fn read_parameters(line: Str, edit at: Size, fields: [Field<ValueShape>]) -> Parameters
-    fails Fault {
+fn read_parameters(line: Str, edit at: Size, fields: Fields<ValueShape>) -> Parameters fails Fault {
   require at <= line.size
   claim if succeeds { old at <= at <= line.size }
   claim if fails fault { fault.at <= line.size }
+  claim if succeeds { fitting.parameters_fit(result, fields) }
 
   var entries = List<Entry<Value>>()
   while eat(line, edit at, ';') {
@@ -189,11 +202,12 @@ fn read_parameters(line: Str, edit at: Size, fields: [Field<ValueShape>]) -> Par
   parameters
 }
 
-fn read_parameter(line: Str, edit at: Size, fields: [Field<ValueShape>]) -> Entry<Value>
+fn read_parameter(line: Str, edit at: Size, fields: Fields<ValueShape>) -> Entry<Value>
     fails Fault {
   require at <= line.size
   claim if succeeds { old at < at <= line.size }
   claim if fails fault { fault.at <= line.size }
+  claim if succeeds { fitting.parameter_fits(result, fields) }
 
   key = read_key(line, edit at)
   declared = shapes.shape_of(fields, key)
@@ -206,6 +220,7 @@ fn read_assignment(line: Str, edit at: Size, shape: ValueShape) -> Value fails F
   require at <= line.size
   claim if succeeds { old at <= at <= line.size }
   claim if fails fault { fault.at <= line.size }
+  claim if succeeds { fitting.value_fits(result, shape) }
 
   if eat(line, edit at, '=') { return read_typed_value(line, edit at, shape) }
   shape.check(:flag(true)) catch problem { fail Fault { at, problem } }
@@ -216,6 +231,7 @@ fn read_typed_value(line: Str, edit at: Size, shape: ValueShape) -> Value fails 
   require at <= line.size
   claim if succeeds { old at < at <= line.size }
   claim if fails fault { fault.at <= line.size }
+  claim if succeeds { fitting.value_fits(result, shape) }
 
   start = at
   value = read_value(line, edit at)

@@ -1,6 +1,7 @@
 // What a header is declared to hold, and the rules for whether a value fits that.
 
 import ./errors { Problem }
+import ./fitting { has_required, value_fits }
 import ./keyed { Keyed }
 import ./values { Fractional, Integer, Name, Thousandths, Value, max_fractional, max_integer }
 
@@ -16,9 +17,15 @@ pub type ValueShape =
 // Declares one key of a dictionary, or one parameter.
 pub data Field<Shape: Copy + Owned> { key: Name, shape: Shape, is_required: Bool }
 
-pub data ItemShape { value: ValueShape, parameters: List<Field<ValueShape>> }
+// A key that was declared twice could have two shapes, of which only one would be checked.
+pub type Fields<Shape: Copy + Owned> = List<Field<Shape>>
+  where every i in 0..it.size {
+    every j in 0..i { it[i].key != it[j].key }
+  }
 
-pub data InnerListShape { item: ItemShape, parameters: List<Field<ValueShape>> }
+pub data ItemShape { value: ValueShape, parameters: Fields<ValueShape> }
+
+pub data InnerListShape { item: ItemShape, parameters: Fields<ValueShape> }
 
 pub type MemberShape = item(ItemShape) | inner_list(InnerListShape) | anything
 
@@ -61,6 +68,8 @@ ValueShape is Shown {
 
 // Fails unless the value has the declared type, and is in its range.
 pub fn ValueShape.check(self, value: Value) fails Problem {
+  claim succeeds == value_fits(value, self)
+
   is_in_range = match (self, value) {
     (:integer(low, high), :integer(number)) => low <= number <= high
     (:decimal(low, high), :decimal(number)) => low <= number <= high
@@ -74,6 +83,9 @@ pub fn ValueShape.check(self, value: Value) fails Problem {
 // Returns what a value that was read stands for. People write `q=1` for `q=1.0`, and that can mean
 // nothing else, so an integer is accepted where a decimal was declared.
 pub fn ValueShape.accept(self, take value: Value) -> Value fails Problem {
+  claim if succeeds { value_fits(result, self) }
+  claim if value_fits(old value, self) { succeeds and result == old value }
+
   if self is :decimal(_, _) and value is :integer(whole) {
     value = :decimal(Fractional.of(Thousandths.units(whole * 1000)) else fail :out_of_range(self))
   }
@@ -83,19 +95,20 @@ pub fn ValueShape.accept(self, take value: Value) -> Value fails Problem {
 }
 
 // Returns the shape that's declared for a key, or none if the key is unknown.
-pub fn shape_of<Shape: Copy + Owned>(fields: [Field<Shape>], key: Str) -> read Shape? {
+pub fn shape_of<Shape: Copy + Owned>(fields: Fields<Shape>, key: Str) -> read Shape? {
+  claim (result is not none) == any field in fields { field.key == key }
+  claim every field in fields {
+    field.key != key or (result is some(shape) and identical(shape, field.shape))
+  }
+
   (try fields.first_where(field => field.key == key)).shape
 }
 
 pub fn check_required<Shape: Copy + Owned, T: Copy + Owned>(fields: [Field<Shape>], found: Keyed<T>)
     fails Problem {
+  claim succeeds == has_required(found, fields)
+
   for field in fields {
     if field.is_required and found.get(field.key) is none { fail :missing(field.key) }
-  }
-}
-
-pub fn has_distinct_keys<Shape: Copy + Owned>(fields: [Field<Shape>]) -> Bool {
-  every i in 0..fields.size {
-    every j in 0..i { fields[i].key != fields[j].key }
   }
 }

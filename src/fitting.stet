@@ -1,0 +1,80 @@
+// What it means for a header to have its declared shape. The claims of the reader and the checker
+// are in these terms, which call none of their code.
+
+import ./keyed { Entry, Keyed }
+import ./members { Dictionary, InnerList, Item, Member, Parameters }
+import ./shapes {
+  Field, InnerListShape, ItemShape, MemberShape, ValueShape, any_inner_list, any_item,
+}
+import ./values { Value }
+
+pub spec fn value_fits(value: Value, shape: ValueShape) -> Bool {
+  match shape {
+    :integer(low, high) => value is :integer(number) and low <= number <= high
+    :decimal(low, high) => value is :decimal(number) and low <= number <= high
+    :token => value is :token(_)
+    :string => value is :string(_)
+    :flag => value is :flag(_)
+    :anything => true
+  }
+}
+
+// A parameter counts as declared exactly if a field has its key, and then it has that field's
+// shape.
+pub spec fn parameter_fits(entry: Entry<Value>, fields: [Field<ValueShape>]) -> Bool {
+  entry.is_declared == (any field in fields { field.key == entry.key }) and every field in fields {
+    field.key != entry.key or value_fits(entry.value, field.shape)
+  }
+}
+
+pub spec fn has_required<Shape: Copy + Owned, T: Copy + Owned>(
+  found: Keyed<T>,
+  fields: [Field<Shape>],
+) -> Bool {
+  every field in fields {
+    not field.is_required
+      or any entry in found.entries { entry.key == field.key and entry.is_declared }
+  }
+}
+
+pub spec fn parameters_fit(parameters: Parameters, fields: [Field<ValueShape>]) -> Bool {
+  has_required(parameters, fields)
+    and every entry in parameters.entries { parameter_fits(entry, fields) }
+}
+
+pub spec fn item_fits(item: Item, shape: ItemShape) -> Bool {
+  value_fits(item.value, shape.value) and parameters_fit(item.parameters, shape.parameters)
+}
+
+pub spec fn inner_list_fits(list: InnerList, shape: InnerListShape) -> Bool {
+  parameters_fit(list.parameters, shape.parameters)
+    and every item in list.items { item_fits(item, shape.item) }
+}
+
+pub spec fn member_fits(member: Member, shape: MemberShape) -> Bool {
+  match shape {
+    :item(declared) => member is :item(item) and item_fits(item, declared)
+    :inner_list(declared) => member is :inner_list(list) and inner_list_fits(list, declared)
+    :anything => match member {
+      :item(item) => item_fits(item, any_item)
+      :inner_list(list) => inner_list_fits(list, any_inner_list)
+    }
+  }
+}
+
+pub spec fn list_fits(list: [Member], shape: MemberShape) -> Bool {
+  every member in list { member_fits(member, shape) }
+}
+
+pub spec fn dictionary_entry_fits(entry: Entry<Member>, fields: [Field<MemberShape>]) -> Bool {
+  entry.is_declared == (any field in fields { field.key == entry.key })
+    and (entry.is_declared or member_fits(entry.value, :anything))
+    and every field in fields {
+      field.key != entry.key or member_fits(entry.value, field.shape)
+    }
+}
+
+pub spec fn dictionary_fits(dictionary: Dictionary, fields: [Field<MemberShape>]) -> Bool {
+  has_required(dictionary, fields)
+    and every entry in dictionary.entries { dictionary_entry_fits(entry, fields) }
+}
