@@ -2,11 +2,17 @@
 
 import ./keyed { Entry }
 import ./members { Dictionary, InnerList, Item, Member, Parameters }
+import ./spelling
 import ./values { Fractional, Printable, Value }
 
 pub fn dictionary_text(dictionary: Dictionary) -> Text {
+  claim result == spelling.of_dictionary(dictionary.entries, 0)
+
   var out = ""
   for index, entry in dictionary.entries {
+    invariant out.bytes + spelling.of_dictionary(dictionary.entries, index)
+      == spelling.of_dictionary(dictionary.entries, 0)
+
     if index > 0 { out.add(", ") }
     add_dictionary_entry(edit out, entry)
   }
@@ -15,8 +21,12 @@ pub fn dictionary_text(dictionary: Dictionary) -> Text {
 }
 
 pub fn list_text(list: [Member]) -> Text {
+  claim result == spelling.of_list(list, 0)
+
   var out = ""
   for index, member in list {
+    invariant out.bytes + spelling.of_list(list, index) == spelling.of_list(list, 0)
+
     if index > 0 { out.add(", ") }
     add_member(edit out, member)
   }
@@ -25,12 +35,16 @@ pub fn list_text(list: [Member]) -> Text {
 }
 
 pub fn item_text(item: Item) -> Text {
+  claim result == spelling.of_item(item)
+
   var out = ""
   add_item(edit out, item)
   out
 }
 
 fn add_dictionary_entry(edit out: Text, entry: Entry<Member>) {
+  claim out == old out + spelling.of_dictionary_entry(entry)
+
   out.add(entry.key)
   match entry.value {
     :item(item) => {
@@ -45,6 +59,8 @@ fn add_dictionary_entry(edit out: Text, entry: Entry<Member>) {
 }
 
 pub fn add_member(edit out: Text, member: Member) {
+  claim out == old out + spelling.of_member(member)
+
   match member {
     :item(item) => add_item(edit out, item)
     :inner_list(list) => add_inner_list(edit out, list)
@@ -52,8 +68,13 @@ pub fn add_member(edit out: Text, member: Member) {
 }
 
 fn add_inner_list(edit out: Text, list: InnerList) {
+  claim out == old out + spelling.of_inner_list(list)
+
   out.push('(')
   for index, item in list.items {
+    invariant out.bytes + spelling.of_items(list.items, index)
+      == old out.bytes + ['('] + spelling.of_items(list.items, 0)
+
     if index > 0 { out.push(' ') }
     add_item(edit out, item)
   }
@@ -63,12 +84,19 @@ fn add_inner_list(edit out: Text, list: InnerList) {
 }
 
 fn add_item(edit out: Text, item: Item) {
+  claim out == old out + spelling.of_item(item)
+
   add_value(edit out, item.value)
   add_parameters(edit out, item.parameters)
 }
 
 fn add_parameters(edit out: Text, parameters: Parameters) {
-  for entry in parameters.entries {
+  claim out == old out + spelling.of_parameters(parameters.entries, 0)
+
+  for index, entry in parameters.entries {
+    invariant out.bytes + spelling.of_parameters(parameters.entries, index)
+      == old out.bytes + spelling.of_parameters(parameters.entries, 0)
+
     out.push(';')
     out.add(entry.key)
     add_assignment(edit out, entry.value)
@@ -77,12 +105,16 @@ fn add_parameters(edit out: Text, parameters: Parameters) {
 
 // A flag that's on is written as its key alone.
 fn add_assignment(edit out: Text, value: Value) {
+  claim out == old out + spelling.of_assignment(value)
+
   if value is :flag(true) { return }
   out.push('=')
   add_value(edit out, value)
 }
 
 pub fn add_value(edit out: Text, value: Value) {
+  claim out == old out + spelling.of_value(value)
+
   match value {
     :integer(number) => out.add_int(number)
     :decimal(number) => add_decimal(edit out, number)
@@ -94,6 +126,8 @@ pub fn add_value(edit out: Text, value: Value) {
 
 // There's always a digit after the point, which is what tells a decimal from an integer.
 fn add_decimal(edit out: Text, number: Fractional) {
+  claim out == old out + spelling.of_value(:decimal(number))
+
   if number < 0 { out.push('-') }
   thousandths = number.units.abs()
   out.add_int(thousandths / 1000)
@@ -103,6 +137,7 @@ fn add_decimal(edit out: Text, number: Fractional) {
 
 fn add_fraction(edit out: Text, thousandths: Int) {
   require 0 <= thousandths < 1000
+  claim out == old out + spelling.of_fraction(thousandths)
 
   out.push('0' + u8(thousandths / 100))
   if thousandths % 100 != 0 { out.push('0' + u8(thousandths / 10 % 10)) }
@@ -110,8 +145,12 @@ fn add_fraction(edit out: Text, thousandths: Int) {
 }
 
 fn add_string(edit out: Text, string: Printable) {
+  claim out == old out + spelling.of_value(:string(string))
+
   out.push('"')
-  for c in string.bytes {
+  for index, c in string.bytes {
+    invariant out.bytes == old out.bytes + ['"'] + string.bytes[..index].flat_map(spelling.escaped)
+
     if c is '"' | '\\' { out.push('\\') }
     out.push(c)
   }

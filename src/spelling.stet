@@ -1,0 +1,111 @@
+// The canonical spelling of each part of a header. The writer claims to write these, and the reader
+// claims that where one comes next, it returns the part that's spelled.
+
+import ./keyed { Entry }
+import ./members { InnerList, Item, Member }
+import ./values { Value }
+
+// ## Values
+
+pub spec fn of_value(value: Value) -> [u8] {
+  match value {
+    :integer(number) => of_sign(number) + decimal(number.abs())
+    :decimal(number) => of_sign(number.units)
+      + decimal(number.units.abs() / 1000)
+      + ['.']
+      + of_fraction(number.units.abs() % 1000)
+    :token(token) => token.bytes
+    :string(string) => ['"'] + string.bytes.flat_map(escaped) + ['"']
+    :flag(is_on) => ['?', if is_on { '1' } else { '0' }]
+  }
+}
+
+pub spec fn of_sign(number: Int) -> [u8] {
+  if number < 0 { ['-'] } else { [] }
+}
+
+pub spec fn of_fraction(thousandths: Int) -> [u8] {
+  tenths = digit(thousandths / 100)
+  if thousandths % 100 == 0 { return [tenths] }
+  if thousandths % 10 == 0 { return [tenths, digit(thousandths / 10)] }
+  [tenths, digit(thousandths / 10), digit(thousandths)]
+}
+
+// The last digit of a number.
+spec fn digit(number: Int) -> u8 { u8(48 + number.floor_mod(10)) }
+
+pub spec fn escaped(c: u8) -> [u8] {
+  if c == '"' or c == '\\' { ['\\', c] } else { [c] }
+}
+
+// ## Items
+
+pub spec fn of_assignment(value: Value) -> [u8] {
+  if value is :flag(true) { [] } else { ['='] + of_value(value) }
+}
+
+pub spec fn of_parameter(entry: Entry<Value>) -> [u8] {
+  entry.key.bytes + of_assignment(entry.value)
+}
+
+// Each series is spelled from the part at the index `from` to its end.
+pub spec fn of_parameters(entries: [Entry<Value>], from: Int) -> [u8] {
+  decreases entries.size - from
+
+  if not 0 <= from < entries.size { return [] }
+  [';'] + of_parameter(entries[from]) + of_parameters(entries, from + 1)
+}
+
+pub spec fn of_item(item: Item) -> [u8] {
+  of_value(item.value) + of_parameters(item.parameters.entries, 0)
+}
+
+// ## Members
+
+pub spec fn of_items(items: [Item], from: Int) -> [u8] {
+  decreases items.size - from
+
+  if not 0 <= from < items.size { return [] }
+  (if from > 0 { [' '] } else { [] }) + of_item(items[from]) + of_items(items, from + 1)
+}
+
+pub spec fn of_inner_list(list: InnerList) -> [u8] {
+  ['('] + of_items(list.items, 0) + [')'] + of_parameters(list.parameters.entries, 0)
+}
+
+pub spec fn of_member(member: Member) -> [u8] {
+  match member {
+    :item(item) => of_item(item)
+    :inner_list(list) => of_inner_list(list)
+  }
+}
+
+pub spec fn of_member_assignment(member: Member) -> [u8] {
+  if member is :item(item) and item.value is :flag(true) {
+    return of_parameters(item.parameters.entries, 0)
+  }
+
+  ['='] + of_member(member)
+}
+
+pub spec fn of_dictionary_entry(entry: Entry<Member>) -> [u8] {
+  entry.key.bytes + of_member_assignment(entry.value)
+}
+
+pub spec fn comma_before(index: Int) -> [u8] {
+  if index > 0 { [',', ' '] } else { [] }
+}
+
+pub spec fn of_list(list: [Member], from: Int) -> [u8] {
+  decreases list.size - from
+
+  if not 0 <= from < list.size { return [] }
+  comma_before(from) + of_member(list[from]) + of_list(list, from + 1)
+}
+
+pub spec fn of_dictionary(entries: [Entry<Member>], from: Int) -> [u8] {
+  decreases entries.size - from
+
+  if not 0 <= from < entries.size { return [] }
+  comma_before(from) + of_dictionary_entry(entries[from]) + of_dictionary(entries, from + 1)
+}
