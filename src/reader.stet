@@ -4,7 +4,9 @@ import ./errors { Problem, ReadError }
 import ./fitting
 import ./keyed { Entry }
 import ./members { Dictionary, InnerList, Item, Member, Parameters }
+import ./progress
 import ./shapes { Fields, InnerListShape, ItemShape, MemberShape, ValueShape }
+import ./spelling
 import ./value_reader { Fault, eat, read_key, read_value }
 import ./values { Value }
 
@@ -27,9 +29,24 @@ pub fn read_item_header(lines: [Str], shape: ItemShape) -> Item fails ReadError 
 pub fn read_list_header(lines: [Str], shape: MemberShape) -> List<Member> fails ReadError {
   claim if fails error { error.points_into(lines) }
   claim if succeeds { fitting.list_fits(result, shape) }
+  claim every sent: List<Member> {
+    if fitting.list_fits(sent, shape)
+        and lines.size == 1
+        and lines[0] == spelling.of_list(sent, 0) {
+      succeeds and result == sent
+    }
+  }
 
   var list = List<Member>()
   for index, line in lines {
+    invariant every sent: List<Member> {
+      if fitting.list_fits(sent, shape)
+          and lines.size == 1
+          and lines[0] == spelling.of_list(sent, 0) {
+        if index == 0 { list.is_empty() } else { list == sent }
+      }
+    }
+
     list.append(read_list_line(line, shape) catch fault { fail on_line(index, fault) })
   }
 
@@ -40,9 +57,24 @@ pub fn read_dictionary_header(lines: [Str], fields: Fields<MemberShape>) -> Dict
     fails ReadError {
   claim if fails error { error.points_into(lines) }
   claim if succeeds { fitting.dictionary_fits(result, fields) }
+  claim every sent: Dictionary {
+    if fitting.dictionary_fits(sent, fields)
+        and lines.size == 1
+        and lines[0] == spelling.of_dictionary(sent.entries, 0) {
+      succeeds and result == sent
+    }
+  }
 
   var entries = List<Entry<Member>>()
   for index, line in lines {
+    invariant every sent: Dictionary {
+      if fitting.dictionary_fits(sent, fields)
+          and lines.size == 1
+          and lines[0] == spelling.of_dictionary(sent.entries, 0) {
+        if index == 0 { entries.is_empty() } else { entries == sent.entries }
+      }
+    }
+
     entries.append(read_dictionary_line(line, fields) catch fault { fail on_line(index, fault) })
   }
 
@@ -66,6 +98,11 @@ fn on_line(index: Size, take fault: Fault) -> ReadError {
 fn read_item_line(line: Str, shape: ItemShape) -> Item fails Fault {
   claim if fails fault { fault.at <= line.size }
   claim if succeeds { fitting.item_fits(result, shape) }
+  claim every sent: Item {
+    if fitting.item_fits(sent, shape) and line == spelling.of_item(sent) {
+      succeeds and result == sent
+    }
+  }
 
   var at: Size = line.bytes.skip(0, blanks)
   item = read_item(line, edit at, shape)
@@ -77,9 +114,21 @@ fn read_item_line(line: Str, shape: ItemShape) -> Item fails Fault {
 fn read_list_line(line: Str, shape: MemberShape) -> List<Member> fails Fault {
   claim if fails fault { fault.at <= line.size }
   claim if succeeds { fitting.list_fits(result, shape) }
+  claim every sent: List<Member> {
+    if fitting.list_fits(sent, shape) and line == spelling.of_list(sent, 0) {
+      succeeds and result == sent
+    }
+  }
 
   var list = List<Member>(), at: Size = line.bytes.skip(0, blanks)
   while at < line.size {
+    invariant fitting.list_fits(list, shape)
+    invariant every sent: List<Member> {
+      if fitting.list_fits(sent, shape) and line == spelling.of_list(sent, 0) {
+        list.is_prefix_of(sent) and progress.in_list(line, at, sent, list.size)
+      }
+    }
+
     if not list.is_empty() { read_comma(line, edit at) }
     list.push(read_member(line, edit at, shape))
     at = line.bytes.skip(at, blanks)
@@ -94,8 +143,22 @@ fn read_dictionary_line(line: Str, fields: Fields<MemberShape>) -> List<Entry<Me
     every entry in result { fitting.dictionary_entry_fits(entry, fields) }
   }
 
+  claim every sent: Dictionary {
+    if fitting.dictionary_fits(sent, fields) and line == spelling.of_dictionary(sent.entries, 0) {
+      succeeds and result == sent.entries
+    }
+  }
+
   var entries = List<Entry<Member>>(), at: Size = line.bytes.skip(0, blanks)
   while at < line.size {
+    invariant every entry in entries { fitting.dictionary_entry_fits(entry, fields) }
+    invariant every sent: Dictionary {
+      if fitting.dictionary_fits(sent, fields) and line == spelling.of_dictionary(sent.entries, 0) {
+        entries.is_prefix_of(sent.entries)
+          and progress.in_dictionary(line, at, sent.entries, entries.size)
+      }
+    }
+
     if not entries.is_empty() { read_comma(line, edit at) }
     entries.push(read_dictionary_entry(line, edit at, fields))
     at = line.bytes.skip(at, blanks)
@@ -121,6 +184,12 @@ fn read_dictionary_entry(line: Str, edit at: Size, fields: Fields<MemberShape>) 
   claim if succeeds { old at < at <= line.size }
   claim if fails fault { fault.at <= line.size }
   claim if succeeds { fitting.dictionary_entry_fits(result, fields) }
+  claim every sent: Entry<Member> {
+    if fitting.dictionary_entry_fits(sent, fields)
+        and spelling.has_member(line, old at, spelling.of_dictionary_entry(sent)) {
+      succeeds and result == sent and at == old at + spelling.of_dictionary_entry(sent).size
+    }
+  }
 
   key = read_key(line, edit at)
   declared = shapes.shape_of(fields, key)
@@ -134,6 +203,12 @@ fn read_member_assignment(line: Str, edit at: Size, shape: MemberShape) -> Membe
   claim if succeeds { old at <= at <= line.size }
   claim if fails fault { fault.at <= line.size }
   claim if succeeds { fitting.member_fits(result, shape) }
+  claim every sent: Member {
+    if fitting.member_fits(sent, shape)
+        and spelling.has_member(line, old at, spelling.of_member_assignment(sent)) {
+      succeeds and result == sent and at == old at + spelling.of_member_assignment(sent).size
+    }
+  }
 
   if eat(line, edit at, '=') { return read_member(line, edit at, shape) }
   item_shape = shape.for_item() catch problem { fail Fault { at, problem } }
@@ -146,6 +221,12 @@ fn read_member(line: Str, edit at: Size, shape: MemberShape) -> Member fails Fau
   claim if succeeds { old at < at <= line.size }
   claim if fails fault { fault.at <= line.size }
   claim if succeeds { fitting.member_fits(result, shape) }
+  claim every sent: Member {
+    if fitting.member_fits(sent, shape)
+        and spelling.has_member(line, old at, spelling.of_member(sent)) {
+      succeeds and result == sent and at == old at + spelling.of_member(sent).size
+    }
+  }
 
   if line.get(at) == '(' {
     list_shape = shape.for_inner_list() catch problem { fail Fault { at, problem } }
@@ -161,15 +242,33 @@ fn read_inner_list(line: Str, edit at: Size, shape: InnerListShape) -> InnerList
   claim if succeeds { old at < at <= line.size }
   claim if fails fault { fault.at <= line.size }
   claim if succeeds { fitting.inner_list_fits(result, shape) }
+  claim every sent: InnerList {
+    if fitting.inner_list_fits(sent, shape)
+        and spelling.has_member(line, old at, spelling.of_inner_list(sent)) {
+      succeeds and result == sent and at == old at + spelling.of_inner_list(sent).size
+    }
+  }
 
   opening = at
-  at = line.bytes.skip(at + 1, " ")
+  at += 1
   var items = List<Item>()
-  while not eat(line, edit at, ')') {
+  loop {
+    invariant every item in items { fitting.item_fits(item, shape.item) }
+    invariant every sent: InnerList {
+      if fitting.inner_list_fits(sent, shape)
+          and spelling.has_member(line, opening, spelling.of_inner_list(sent)) {
+        closing = opening + 1 + spelling.of_items(sent.items, 0).size
+        items.is_prefix_of(sent.items)
+          and progress.in_items(line, at, closing, sent.items, items.size)
+      }
+    }
+
+    gap = at
+    at = line.bytes.skip(gap, " ")
+    if eat(line, edit at, ')') { break }
     if at == line.size { fail Fault { at: opening, problem: :unclosed_inner_list } }
+    if at == gap and not items.is_empty() { fail Fault { at, problem: :expected_space } }
     items.push(read_item(line, edit at, shape.item))
-    if at < line.size and line[at] is not ' ' | ')' { fail Fault { at, problem: :expected_space } }
-    at = line.bytes.skip(at, " ")
   }
 
   InnerList { items, parameters: read_parameters(line, edit at, shape.parameters) }
@@ -180,6 +279,12 @@ fn read_item(line: Str, edit at: Size, shape: ItemShape) -> Item fails Fault {
   claim if succeeds { old at < at <= line.size }
   claim if fails fault { fault.at <= line.size }
   claim if succeeds { fitting.item_fits(result, shape) }
+  claim every sent: Item {
+    if fitting.item_fits(sent, shape)
+        and spelling.has_member(line, old at, spelling.of_item(sent)) {
+      succeeds and result == sent and at == old at + spelling.of_item(sent).size
+    }
+  }
 
   value = read_typed_value(line, edit at, shape.value)
   Item { value, parameters: read_parameters(line, edit at, shape.parameters) }
@@ -190,9 +295,24 @@ fn read_parameters(line: Str, edit at: Size, fields: Fields<ValueShape>) -> Para
   claim if succeeds { old at <= at <= line.size }
   claim if fails fault { fault.at <= line.size }
   claim if succeeds { fitting.parameters_fit(result, fields) }
+  claim every sent: Parameters {
+    if fitting.parameters_fit(sent, fields)
+        and spelling.has_member(line, old at, spelling.of_parameters(sent.entries, 0)) {
+      succeeds and result == sent and at == old at + spelling.of_parameters(sent.entries, 0).size
+    }
+  }
 
   var entries = List<Entry<Value>>()
   while eat(line, edit at, ';') {
+    invariant every entry in entries { fitting.parameter_fits(entry, fields) }
+    invariant every sent: Parameters {
+      part = spelling.of_parameters(sent.entries, 0)
+      if fitting.parameters_fit(sent, fields) and spelling.has_member(line, old at, part) {
+        entries.is_prefix_of(sent.entries)
+          and progress.in_parameters(line, at, old at + part.size, sent.entries, entries.size)
+      }
+    }
+
     at = line.bytes.skip(at, " ")
     entries.push(read_parameter(line, edit at, fields))
   }
@@ -208,6 +328,12 @@ fn read_parameter(line: Str, edit at: Size, fields: Fields<ValueShape>) -> Entry
   claim if succeeds { old at < at <= line.size }
   claim if fails fault { fault.at <= line.size }
   claim if succeeds { fitting.parameter_fits(result, fields) }
+  claim every sent: Entry<Value> {
+    if fitting.parameter_fits(sent, fields)
+        and spelling.has_value(line, old at, spelling.of_parameter(sent)) {
+      succeeds and result == sent and at == old at + spelling.of_parameter(sent).size
+    }
+  }
 
   key = read_key(line, edit at)
   declared = shapes.shape_of(fields, key)
@@ -221,6 +347,12 @@ fn read_assignment(line: Str, edit at: Size, shape: ValueShape) -> Value fails F
   claim if succeeds { old at <= at <= line.size }
   claim if fails fault { fault.at <= line.size }
   claim if succeeds { fitting.value_fits(result, shape) }
+  claim every sent: Value {
+    if fitting.value_fits(sent, shape)
+        and spelling.has_value(line, old at, spelling.of_assignment(sent)) {
+      succeeds and result == sent and at == old at + spelling.of_assignment(sent).size
+    }
+  }
 
   if eat(line, edit at, '=') { return read_typed_value(line, edit at, shape) }
   shape.check(:flag(true)) catch problem { fail Fault { at, problem } }
@@ -232,6 +364,12 @@ fn read_typed_value(line: Str, edit at: Size, shape: ValueShape) -> Value fails 
   claim if succeeds { old at < at <= line.size }
   claim if fails fault { fault.at <= line.size }
   claim if succeeds { fitting.value_fits(result, shape) }
+  claim every sent: Value {
+    if fitting.value_fits(sent, shape)
+        and spelling.has_value(line, old at, spelling.of_value(sent)) {
+      succeeds and result == sent and at == old at + spelling.of_value(sent).size
+    }
+  }
 
   start = at
   value = read_value(line, edit at)

@@ -15,7 +15,7 @@ pub spec fn of_value(value: Value) -> [u8] {
       + ['.']
       + of_fraction(number.units.abs() % 1000)
     :token(token) => token.bytes
-    :string(string) => ['"'] + string.bytes.flat_map(escaped) + ['"']
+    :string(string) => ['"'] + of_string(string.bytes, 0)
     :flag(is_on) => ['?', if is_on { '1' } else { '0' }]
   }
 }
@@ -34,8 +34,13 @@ pub spec fn of_fraction(thousandths: Int) -> [u8] {
 // The last digit of a number.
 spec fn digit(number: Int) -> u8 { u8(48 + number.floor_mod(10)) }
 
-pub spec fn escaped(c: u8) -> [u8] {
-  if c == '"' or c == '\\' { ['\\', c] } else { [c] }
+// A string from the index `from` to its closing quote.
+pub spec fn of_string(string: [u8], from: Int) -> [u8] {
+  decreases string.size - from
+
+  if not 0 <= from < string.size { return ['"'] }
+  c = string[from]
+  (if c == '"' or c == '\\' { ['\\', c] } else { [c] }) + of_string(string, from + 1)
 }
 
 // ## Items
@@ -108,4 +113,27 @@ pub spec fn of_dictionary(entries: [Entry<Member>], from: Int) -> [u8] {
 
   if not 0 <= from < entries.size { return [] }
   comma_before(from) + of_dictionary_entry(entries[from]) + of_dictionary(entries, from + 1)
+}
+
+// ## Finding a spelling in a line
+// What follows a part matters too, since `1` is at the start of `12`, and `a` of `a;b`.
+
+pub spec fn has_member(line: [u8], at: Int, part: [u8]) -> Bool {
+  end = at + part.size
+  appears_at(line, part, at) and (end == line.size or line[end] is ',' | ' ' | ')')
+}
+
+pub spec fn has_value(line: [u8], at: Int, part: [u8]) -> Bool {
+  end = at + part.size
+  appears_at(line, part, at) and (end == line.size or line[end] is ',' | ' ' | ')' | ';')
+}
+
+pub spec fn has_key(line: [u8], at: Int, part: [u8]) -> Bool {
+  end = at + part.size
+  appears_at(line, part, at) and (end == line.size or line[end] is ',' | ' ' | ')' | ';' | '=')
+}
+
+pub spec fn has_digits(line: [u8], at: Int, part: [u8]) -> Bool {
+  end = at + part.size
+  appears_at(line, part, at) and (end == line.size or line[end] is not '0'..='9')
 }

@@ -2,6 +2,7 @@
 // it read.
 
 import ./errors { Problem }
+import ./spelling
 import ./values { Name, Printable, Thousandths, Token, Value }
 
 // A problem at a byte offset in the line that's being read.
@@ -18,6 +19,11 @@ pub fn read_key(line: Str, edit at: Size) -> Name fails Fault {
   require at <= line.size
   claim if succeeds { old at < at <= line.size }
   claim if fails fault { fault.at <= line.size }
+  claim every key: Name {
+    if spelling.has_key(line, old at, key.bytes) {
+      succeeds and result == key and at == old at + key.bytes.size
+    }
+  }
 
   if not (line.get(at) is some(first) and values.key_starts.has(first)) {
     fail Fault { at, problem: :expected_key }
@@ -32,6 +38,11 @@ pub fn read_value(line: Str, edit at: Size) -> Value fails Fault {
   require at <= line.size
   claim if succeeds { old at < at <= line.size }
   claim if fails fault { fault.at <= line.size }
+  claim every value: Value {
+    if spelling.has_value(line, old at, spelling.of_value(value)) {
+      succeeds and result == value and at == old at + spelling.of_value(value).size
+    }
+  }
 
   first = line.get(at) else fail Fault { at, problem: :expected_value }
   match first {
@@ -47,6 +58,12 @@ fn read_number(line: Str, edit at: Size) -> Value fails Fault {
   require at <= line.size
   claim if succeeds { old at < at <= line.size }
   claim if fails fault { fault.at <= line.size }
+  claim every value: Value {
+    if value is :integer(_) | :decimal(_)
+        and spelling.has_value(line, old at, spelling.of_value(value)) {
+      succeeds and result == value and at == old at + spelling.of_value(value).size
+    }
+  }
 
   sign = if eat(line, edit at, '-') { -1 } else { 1 }
   whole_start = at
@@ -62,6 +79,12 @@ fn read_fraction(line: Str, edit at: Size) -> Int fails Fault {
   require at <= line.size
   claim if succeeds { old at < at <= line.size and 0 <= result < 1000 }
   claim if fails fault { fault.at <= line.size }
+  claim every thousandths: Int {
+    if 0 <= thousandths < 1000
+        and spelling.has_digits(line, old at, spelling.of_fraction(thousandths)) {
+      succeeds and result == thousandths and at == old at + spelling.of_fraction(thousandths).size
+    }
+  }
 
   start = at
   fraction = read_digits(line, edit at, 3)
@@ -77,6 +100,13 @@ fn read_digits(line: Str, edit at: Size, max_digits: Int) -> Int fails Fault {
   claim if succeeds { old at < at <= min(line.size, old at + max_digits) }
   claim if succeeds { 0 <= result < 10.power(at - old at) }
   claim if fails fault { fault.at <= line.size }
+  claim every number: Int {
+    if 0 <= number
+        and decimal(number).size <= max_digits
+        and spelling.has_digits(line, old at, decimal(number)) {
+      succeeds and result == number and at == old at + decimal(number).size
+    }
+  }
 
   start = at
   at = line.bytes.skip(start, values.digits)
@@ -97,11 +127,25 @@ fn read_string(line: Str, edit at: Size) -> Printable fails Fault {
   require at < line.size
   claim if succeeds { old at < at <= line.size }
   claim if fails fault { fault.at <= line.size }
+  claim every text: Printable {
+    if spelling.has_value(line, old at, spelling.of_value(:string(text))) {
+      succeeds and result == text and at == old at + spelling.of_value(:string(text)).size
+    }
+  }
 
   opening = at
   at += 1
   var string = ""
   while not eat(line, edit at, '"') {
+    invariant every text: Printable {
+      if spelling.has_value(line, opening, spelling.of_value(:string(text))) {
+        text.bytes.starts_with(string.bytes)
+          and appears_at(line, spelling.of_string(text.bytes, string.size), at)
+          and at + spelling.of_string(text.bytes, string.size).size
+            == opening + spelling.of_value(:string(text)).size
+      }
+    }
+
     is_escaped = eat(line, edit at, '\\')
     c = line.get(at) else fail Fault { at: opening, problem: :unclosed_string }
     if is_escaped and c is not '"' | '\\' { fail Fault { at, problem: :invalid_escape } }
@@ -117,6 +161,11 @@ fn read_flag(line: Str, edit at: Size) -> Bool fails Fault {
   require at < line.size
   claim if succeeds { old at < at <= line.size }
   claim if fails fault { fault.at <= line.size }
+  claim every is_on: Bool {
+    if spelling.has_value(line, old at, spelling.of_value(:flag(is_on))) {
+      succeeds and result == is_on and at == old at + spelling.of_value(:flag(is_on)).size
+    }
+  }
 
   at += 1
   if eat(line, edit at, '1') { return true }
@@ -127,6 +176,11 @@ fn read_flag(line: Str, edit at: Size) -> Bool fails Fault {
 fn read_token(line: Str, edit at: Size) -> Token {
   require at < line.size, values.token_starts.has(line[at])
   claim old at < at <= line.size
+  claim every token: Token {
+    if spelling.has_value(line, old at, token.bytes) {
+      succeeds and result == token and at == old at + token.bytes.size
+    }
+  }
 
   start = at
   at = line.bytes.skip(start, values.token_characters)

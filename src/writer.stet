@@ -149,7 +149,8 @@ fn add_string(edit out: Text, string: Printable) {
 
   out.push('"')
   for index, c in string.bytes {
-    invariant out.bytes == old out.bytes + ['"'] + string.bytes[..index].flat_map(spelling.escaped)
+    invariant out.bytes + spelling.of_string(string.bytes, index)
+      == old out.bytes + spelling.of_value(:string(string))
 
     if c is '"' | '\\' { out.push('\\') }
     out.push(c)

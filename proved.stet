@@ -1,0 +1,32 @@
+// Laws about several calls of the package. This file is only here for its proofs, and the package's
+// users can't import it.
+
+import ./headervalues { Dictionary, DictionaryHeader, Item, ItemHeader, ListHeader, Member }
+
+// Whatever is written reads back as an equal value.
+
+pub proof fn item_reads_back(header: ItemHeader, item: Item) {
+  claim if header.write(item) returns text { header.read(text) == item }
+}
+
+pub proof fn list_reads_back(header: ListHeader, list: List<Member>) {
+  claim if header.write(list) returns text { header.read(text) == list }
+}
+
+pub proof fn dictionary_reads_back(header: DictionaryHeader, dictionary: Dictionary) {
+  claim if header.write(dictionary) returns text { header.read(text) == dictionary }
+}
+
+// Whatever is read can be written.
+
+pub proof fn item_can_be_written(header: ItemHeader, lines: [Str]) {
+  claim if header.read_lines(lines) returns item { header.write(item) succeeds }
+}
+
+pub proof fn list_can_be_written(header: ListHeader, lines: [Str]) {
+  claim if header.read_lines(lines) returns list { header.write(list) succeeds }
+}
+
+pub proof fn dictionary_can_be_written(header: DictionaryHeader, lines: [Str]) {
+  claim if header.read_lines(lines) returns dictionary { header.write(dictionary) succeeds }
+}
