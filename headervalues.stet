@@ -13,6 +13,7 @@ import ./src/keyed
 import ./src/members
 import ./src/reader
 import ./src/shapes
+import ./src/spelling
 import ./src/values { max_fractional, max_integer }
 import ./src/writer
 
@@ -124,6 +125,8 @@ pub fn ItemHeader.read_lines(self, lines: [Str]) -> Item fails ReadError {
 // Returns the canonical text, or fails if the item doesn't have this shape.
 pub fn ItemHeader.write(self, value: Item) -> Text fails WriteError {
   claim succeeds == fitting.item_fits(value, @shape)
+  claim if succeeds { spelling.is_printable(result) }
+  claim terminates
 
   checker.check_item(value, @shape)
   writer.item_text(value)
@@ -152,6 +155,8 @@ pub fn ListHeader.read_lines(self, lines: [Str]) -> List<Member> fails ReadError
 // empty text, and then the header is best left out.
 pub fn ListHeader.write(self, list: [Member]) -> Text fails WriteError {
   claim succeeds == fitting.list_fits(list, @shape)
+  claim if succeeds { spelling.is_printable(result) }
+  claim terminates
 
   checker.check_list(list, @shape)
   writer.list_text(list)
@@ -182,6 +187,8 @@ pub fn DictionaryHeader.read_lines(self, lines: [Str]) -> Dictionary fails ReadE
 // this shape. An empty one has an empty text, and then the header is best left out.
 pub fn DictionaryHeader.write(self, dictionary: Dictionary) -> Text fails WriteError {
   claim succeeds == fitting.dictionary_fits(dictionary, @fields)
+  claim if succeeds { spelling.is_printable(result) }
+  claim terminates
 
   checker.check_dictionary(dictionary, @fields)
   writer.dictionary_text(dictionary)

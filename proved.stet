@@ -1,7 +1,10 @@
 // Laws about several calls of the package. This file is only here for its proofs, and the package's
 // users can't import it.
 
-import ./headervalues { Dictionary, DictionaryHeader, Item, ItemHeader, ListHeader, Member }
+import ./headervalues {
+  Dictionary, DictionaryHeader, Item, ItemHeader, ListHeader, Member, Printable, Token, Value,
+}
+import ./src/spelling
 
 // Whatever is written reads back as an equal value.
 
@@ -29,4 +32,10 @@ pub proof fn list_can_be_written(header: ListHeader, lines: [Str]) {
 
 pub proof fn dictionary_can_be_written(header: DictionaryHeader, lines: [Str]) {
   claim if header.read_lines(lines) returns dictionary { header.write(dictionary) succeeds }
+}
+
+// A quoted string and a bare token are neither equal nor spelled alike, whatever their letters.
+pub proof fn strings_are_not_tokens(string: Printable, token: Token) {
+  claim Value.string(string) != Value.token(token)
+  claim spelling.of_value(:string(string)) != spelling.of_value(:token(token))
 }

@@ -371,6 +371,9 @@ fn read_typed_value(line: Str, edit at: Size, shape: ValueShape) -> Value fails 
     }
   }
 
+  // Quotes alone decide whether a value is a string.
+  claim if succeeds { (result is :string(_)) == (line[old at] == '"') }
+
   start = at
   value = read_value(line, edit at)
   shape.accept(value) catch problem { fail Fault { at: start, problem } }

@@ -86,6 +86,14 @@ pub fn ValueShape.accept(self, take value: Value) -> Value fails Problem {
   claim if succeeds { value_fits(result, self) }
   claim if value_fits(old value, self) { succeeds and result == old value }
 
+  // A number that doesn't fit is refused, and never changed to one that does.
+  claim if succeeds {
+    result == old value
+      or (old value is :integer(whole)
+        and result is :decimal(number)
+        and number.units == whole * 1000)
+  }
+
   if self is :decimal(_, _) and value is :integer(whole) {
     value = :decimal(Fractional.of(Thousandths.units(whole * 1000)) else fail :out_of_range(self))
   }

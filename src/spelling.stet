@@ -5,9 +5,15 @@ import ./keyed { Entry }
 import ./members { InnerList, Item, Member }
 import ./values { Value }
 
+pub spec fn is_printable(text: [u8]) -> Bool {
+  every c in text { ' ' <= c <= '~' }
+}
+
 // ## Values
 
 pub spec fn of_value(value: Value) -> [u8] {
+  claim is_printable(result)
+
   match value {
     :integer(number) => of_sign(number) + decimal(number.abs())
     :decimal(number) => of_sign(number.units)
@@ -37,6 +43,7 @@ spec fn digit(number: Int) -> u8 { u8(48 + number.floor_mod(10)) }
 // A string from the index `from` to its closing quote.
 pub spec fn of_string(string: [u8], from: Int) -> [u8] {
   decreases string.size - from
+  claim if is_printable(string) { is_printable(result) }
 
   if not 0 <= from < string.size { return ['"'] }
   c = string[from]
@@ -56,6 +63,7 @@ pub spec fn of_parameter(entry: Entry<Value>) -> [u8] {
 // Each series is spelled from the part at the index `from` to its end.
 pub spec fn of_parameters(entries: [Entry<Value>], from: Int) -> [u8] {
   decreases entries.size - from
+  claim is_printable(result)
 
   if not 0 <= from < entries.size { return [] }
   [';'] + of_parameter(entries[from]) + of_parameters(entries, from + 1)
@@ -69,6 +77,7 @@ pub spec fn of_item(item: Item) -> [u8] {
 
 pub spec fn of_items(items: [Item], from: Int) -> [u8] {
   decreases items.size - from
+  claim is_printable(result)
 
   if not 0 <= from < items.size { return [] }
   (if from > 0 { [' '] } else { [] }) + of_item(items[from]) + of_items(items, from + 1)
@@ -103,6 +112,7 @@ pub spec fn comma_before(index: Int) -> [u8] {
 
 pub spec fn of_list(list: [Member], from: Int) -> [u8] {
   decreases list.size - from
+  claim is_printable(result)
 
   if not 0 <= from < list.size { return [] }
   comma_before(from) + of_member(list[from]) + of_list(list, from + 1)
@@ -110,6 +120,7 @@ pub spec fn of_list(list: [Member], from: Int) -> [u8] {
 
 pub spec fn of_dictionary(entries: [Entry<Member>], from: Int) -> [u8] {
   decreases entries.size - from
+  claim is_printable(result)
 
   if not 0 <= from < entries.size { return [] }
   comma_before(from) + of_dictionary_entry(entries[from]) + of_dictionary(entries, from + 1)

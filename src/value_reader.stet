@@ -44,6 +44,9 @@ pub fn read_value(line: Str, edit at: Size) -> Value fails Fault {
     }
   }
 
+  // Quotes alone decide whether a value is a string.
+  claim if succeeds { (result is :string(_)) == (line[old at] == '"') }
+
   first = line.get(at) else fail Fault { at, problem: :expected_value }
   match first {
     '-' | '0'..='9' => read_number(line, edit at)
