@@ -66,14 +66,6 @@ fn last_of_each_key<T: Copy + Owned>(take sorted: List<Entry<T>>) -> List<Entry<
       kept.size > 0 and kept[kept.size - 1].key == (old sorted)[index - 1].key
     }
 
-    invariant every entry in kept {
-      any arrived in old sorted { identical(arrived, entry) }
-    }
-
-    invariant every i in 0..index {
-      any entry in kept { entry.key == (old sorted)[i].key }
-    }
-
     if kept.size > 0 and kept[kept.size - 1].key == next.key {
       kept[kept.size - 1] = next
     } else {

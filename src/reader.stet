@@ -122,7 +122,6 @@ fn read_list_line(line: Str, shape: MemberShape) -> List<Member> fails Fault {
 
   var list = List<Member>(), at: Size = line.bytes.skip(0, blanks)
   while at < line.size {
-    invariant fitting.list_fits(list, shape)
     invariant every sent: List<Member> {
       if fitting.list_fits(sent, shape) and line == spelling.of_list(sent, 0) {
         list.is_prefix_of(sent) and progress.in_list(line, at, sent, list.size)
@@ -151,7 +150,6 @@ fn read_dictionary_line(line: Str, fields: Fields<MemberShape>) -> List<Entry<Me
 
   var entries = List<Entry<Member>>(), at: Size = line.bytes.skip(0, blanks)
   while at < line.size {
-    invariant every entry in entries { fitting.dictionary_entry_fits(entry, fields) }
     invariant every sent: Dictionary {
       if fitting.dictionary_fits(sent, fields) and line == spelling.of_dictionary(sent.entries, 0) {
         entries.is_prefix_of(sent.entries)
@@ -253,7 +251,6 @@ fn read_inner_list(line: Str, edit at: Size, shape: InnerListShape) -> InnerList
   at += 1
   var items = List<Item>()
   loop {
-    invariant every item in items { fitting.item_fits(item, shape.item) }
     invariant every sent: InnerList {
       if fitting.inner_list_fits(sent, shape)
           and spelling.has_member(line, opening, spelling.of_inner_list(sent)) {

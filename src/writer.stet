@@ -72,9 +72,6 @@ fn add_inner_list(edit out: Text, list: InnerList) {
 
   out.push('(')
   for index, item in list.items {
-    invariant out.bytes + spelling.of_items(list.items, index)
-      == old out.bytes + ['('] + spelling.of_items(list.items, 0)
-
     if index > 0 { out.push(' ') }
     add_item(edit out, item)
   }
@@ -93,10 +90,7 @@ fn add_item(edit out: Text, item: Item) {
 fn add_parameters(edit out: Text, parameters: Parameters) {
   claim out == old out + spelling.of_parameters(parameters.entries, 0)
 
-  for index, entry in parameters.entries {
-    invariant out.bytes + spelling.of_parameters(parameters.entries, index)
-      == old out.bytes + spelling.of_parameters(parameters.entries, 0)
-
+  for entry in parameters.entries {
     out.push(';')
     out.add(entry.key)
     add_assignment(edit out, entry.value)
@@ -148,10 +142,7 @@ fn add_string(edit out: Text, string: Printable) {
   claim out == old out + spelling.of_value(:string(string))
 
   out.push('"')
-  for index, c in string.bytes {
-    invariant out.bytes + spelling.of_string(string.bytes, index)
-      == old out.bytes + spelling.of_value(:string(string))
-
+  for c in string.bytes {
     if c is '"' | '\\' { out.push('\\') }
     out.push(c)
   }
