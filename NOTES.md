@@ -21,3 +21,15 @@
 5. A member or a parameter that I didn't declare isn't lost, and is never handed to me as one that
    I did.
 6. A malformed header gives me an error that says where. It never crashes or hangs my service.
+
+## Other rules
+- Each line has to hold whole members, so a quoted string or an inner list can't go on to the next.
+- A blank line adds no members, though a comma with nothing after it is refused.
+- A header that's absent is an empty list or dictionary, unless a member is required. An item needs
+  exactly one line.
+- Spaces and tabs may surround a line and its commas. Spaces alone may follow a `;` and pad an inner
+  list. Nothing may come before a `;`, or on either side of a `=`.
+- A missing key is reported where it could last have come: at the end of the parameters, or of the
+  last line. An unclosed string or inner list is reported where it opens.
+- A required flag has to be present, but may be off.
+- An integer stands for a decimal only in reading. `write` refuses `:integer(1)` for a decimal.

@@ -73,3 +73,24 @@ Each header has `read(line)`, `read_lines(lines)` and `write(value)`.
   that's a panic, and so is a shape with a repeated key or an empty range.
 - There's no limit on a header's size. What's read takes some tens of times the memory of its text,
   so keep your server's limit on headers.
+
+## What's proved
+These hold for every shape and every input. proved.stet has the laws, and src/fitting.stet and
+src/spelling.stet define their terms.
+
+- Whatever `write` returns, `read` with the same shape turns back into an equal value, unknown
+  members and parameters included. Whatever is read can be written.
+- What's read has the declared types, each number is in its range, each required key is there, and
+  a key counts as declared exactly if the shape names it. `write` fails exactly when that isn't so.
+- A quoted string and a bare token are never equal, and never spelled alike.
+- What's written is printable ASCII, so it can't start another header.
+- Reading and writing always end, and never panic. A `ReadError` points into the lines it was given.
+
+These are only tested:
+
+- That a list or a dictionary split across lines means the same as the joined line.
+- Which text is accepted apart from canonical text, and what it's read as: extra spaces and zeros,
+  keys in another order, and repeated keys. Acceptance is compared with a plain version of the
+  grammar, on every line of up to 4 characters from a set of 15, and on damaged samples.
+- That an error has the right problem and the right position.
+- `of`, `set`, `remove` and `unknown`, and the functions that declare a shape.

@@ -32,7 +32,7 @@ test "a list means the same however it's split between members" (picks: List<(u8
     picks.map(((pick, starts_line)) => (list_members[Int(pick) % list_members.size], starts_line))
   lines = split(members)
   joined = list.read(lines.join(", "))
-  expect joined.size == members.size and list.read_lines(lines.map(line => line[..])) == joined
+  expect joined.size == members.size and list.read_lines(lines) == joined
 }
 
 test "so does a dictionary, even if its keys repeat" (picks: List<(u8, Bool)>) {
@@ -40,7 +40,7 @@ test "so does a dictionary, even if its keys repeat" (picks: List<(u8, Bool)>) {
     ((pick, starts_line)) => (dictionary_members[Int(pick) % dictionary_members.size], starts_line)
   )
   lines = split(members) + ["limit=7"]
-  expect rate_limit.read_lines(lines.map(line => line[..])) == rate_limit.read(lines.join(", "))
+  expect rate_limit.read_lines(lines) == rate_limit.read(lines.join(", "))
 }
 
 test "a required member can be on any line" {
