@@ -96,3 +96,12 @@ test "an item needs exactly one line" {
   expect count.read_lines([]) fails ReadError { line: 1, column: 1, problem: :expected_value }
   expect count.read_lines(["5", "6"]) fails ReadError { line: 2, column: 1, problem: :expected_end }
 }
+
+test "an item is refused with any number of further lines, even blank or equal ones" {
+  lines = ["5"] + List.filled(each(1..10), each<Text>("5", "6", ""))
+  expect ItemHeader(integer()).read_lines(lines) fails ReadError {
+    line: 2,
+    column: 1,
+    problem: :expected_end,
+  }
+}

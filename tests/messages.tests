@@ -1,0 +1,62 @@
+// The words of each error, as a user would get them.
+
+import headervalues {
+  Dictionary, DictionaryHeader, Item, ItemHeader, ValueShape, any_value, decimal, flag, integer,
+  string, token,
+}
+import ./helpers { rate_limit }
+
+const digit_limits =
+  "an integer has at most 15 digits, and a decimal 12 before its point and 3 after"
+
+test "each problem in reading has its own message" {
+  (line, column, words) = each<(Str, Int, Str)>(
+    ("A", 1, "expected a key, in lower case"),
+    ("a=", 3, "expected a value"),
+    ("a=-", 4, "expected a digit"),
+    ("a=0.1234", 5, digit_limits),
+    ("a=?2", 4, "a flag is ?0 or ?1"),
+    (`a="b`, 3, "the string has no closing quote"),
+    (`a="\b"`, 5, "only a quote or a backslash can follow a backslash"),
+    (`a="é"`, 4, "a string can hold only printable ASCII"),
+    ("a=(b", 3, "the inner list has no closing parenthesis"),
+    ("a=(b,c)", 5, "expected a space or a closing parenthesis"),
+    ("a b", 3, "expected a comma"),
+    ("limit=a", 7, "expected an integer from 0 to 1000"),
+    ("limit=-1", 7, "out of range: expected an integer from 0 to 1000"),
+    ("regions=a", 9, "expected an inner list, in parentheses"),
+    ("a", 2, "limit is required"),
+  )
+
+  expect rate_limit.read(line) fails error and "{error}" == "line 1, column {column}: {words}"
+}
+
+test "so does an item that's followed by more" {
+  expect ItemHeader(token()).read_lines(["a", "b"]) fails error
+    and "{error}" == "line 2, column 1: expected the end of the header"
+}
+
+test "and so does a key that's on the wrong side in writing" {
+  misspelled = Dictionary.of([("limt", :item(Item { value: :integer(1) }))])
+  expect rate_limit.write(misspelled) fails error
+    and "{error}" == "limt: the shape doesn't declare this key"
+  expect rate_limit.write(DictionaryHeader([]).read("limit=1")) fails error
+    and "{error}" == "limit: the shape declares this key, but it's among the unknown ones"
+}
+
+test "a shape is described with its range, unless that's the widest" {
+  (shape, words) = each<(ValueShape, Str)>(
+    (integer(), "an integer"),
+    (integer(low: 0), "an integer from 0 to 999999999999999"),
+    (integer(high: 0), "an integer from -999999999999999 to 0"),
+    (decimal(), "a decimal"),
+    (decimal(low: 0.25), "a decimal from 0.25 to 999999999999.999"),
+    (decimal(high: 1), "a decimal from -999999999999.999 to 1.0"),
+    (token(), "a bare token"),
+    (string(), "a quoted string"),
+    (flag(), "a flag"),
+    (any_value(), "a single value"),
+  )
+
+  expect "{shape}" == words
+}
