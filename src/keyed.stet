@@ -17,10 +17,30 @@ pub spec fn keys_ascend<T: Copy + Owned>(entries: [Entry<T>]) -> Bool {
   }
 }
 
-pub fn Keyed.new() -> Keyed<T> { Keyed { entries: [] } }
+// Whether no later entry has the key of the one at `index`.
+pub spec fn is_last_of_key<T: Copy + Owned>(entries: [Entry<T>], index: Int) -> Bool {
+  0 <= index < entries.size
+    and every later in index + 1..entries.size { entries[later].key != entries[index].key }
+}
+
+pub fn Keyed.new() -> Keyed<T> {
+  claim result.entries.is_empty()
+
+  Keyed { entries: [] }
+}
 
 // Holds each value under a declared key. If a key is repeated, the last one wins.
 pub fn Keyed.of(pairs: [(Name, T)]) -> Keyed<T> {
+  claim every entry in result.entries {
+    entry.is_declared and any pair in pairs { pair.0 == entry.key }
+  }
+
+  claim every index, pair in pairs {
+    if every later in index + 1..pairs.size { pairs[later].0 != pair.0 } {
+      result.get(pair.0) is some(value) and identical(value, pair.1)
+    }
+  }
+
   from_entries(pairs.map(((key, value)) => Entry { key, value, is_declared: true }))
 }
 
@@ -32,6 +52,12 @@ pub fn from_entries<T: Copy + Owned>(take entries: List<Entry<T>>) -> Keyed<T> {
 
   claim every arrived in old entries {
     any entry in result.entries { entry.key == arrived.key }
+  }
+
+  claim every index, arrived in old entries {
+    if is_last_of_key(old entries, index) {
+      any entry in result.entries { identical(entry, arrived) }
+    }
   }
 
   claim if keys_ascend(old entries) { identical(result.entries, old entries) }
@@ -55,6 +81,12 @@ fn last_of_each_key<T: Copy + Owned>(take sorted: List<Entry<T>>) -> List<Entry<
 
   claim every arrived in old sorted {
     any entry in result { entry.key == arrived.key }
+  }
+
+  claim every entry in result {
+    any index, arrived in old sorted {
+      identical(arrived, entry) and is_last_of_key(old sorted, index)
+    }
   }
 
   var kept = List<Entry<T>>()
@@ -97,17 +129,44 @@ pub fn Keyed.get(self, key: Str) -> read T? {
 
 // Returns what came under keys that the shape doesn't declare, in order of key.
 pub fn Keyed.unknown(self) -> List<(Name, T)> {
+  claim every entry in @entries {
+    entry.is_declared
+      or any pair in result { pair.0 == entry.key and identical(pair.1, entry.value) }
+  }
+
+  claim every pair in result {
+    any entry in @entries {
+      not entry.is_declared and pair.0 == entry.key and identical(pair.1, entry.value)
+    }
+  }
+
+  claim every j in 0..result.size {
+    every i in 0..j { result[i].0 < result[j].0 }
+  }
+
   @entries.filter(entry => not entry.is_declared).map(entry => (entry.key, entry.value))
 }
 
 // Adds or replaces the value of a declared key.
 pub fn Keyed.set(edit self, key: Name, take value: T) {
+  claim @get(key) is some(found) and identical(found, old value)
+  claim identical(@others(key), (old self).others(key))
+
   @remove(key)
   @entries.insert(@place_for(key), Entry { key, value, is_declared: true })
 }
 
 // Removes a key if it's there, whether it's declared or unknown.
-pub fn Keyed.remove(edit self, key: Str) { @entries.retain(entry => entry.key != key) }
+pub fn Keyed.remove(edit self, key: Str) {
+  claim identical(@entries, (old self).others(key))
+
+  @entries.retain(entry => entry.key != key)
+}
+
+// The entries, declared or unknown, that don't have this key.
+pub spec fn Keyed.others(self, key: [u8]) -> [Entry<T>] {
+  @entries.filter(entry => entry.key != key)
+}
 
 // The index at which a key is, or else would be inserted.
 fn Keyed.place_for(self, key: Str) -> Int {

@@ -26,6 +26,13 @@ test "unknown members are kept aside, whatever their types" {
     == ["beta ?1", "burst 99999;window=-1", `zones (1 "b");x`]
 }
 
+test "an unknown key is kept, whatever its characters" {
+  key = each("*", "*limit", "limit*", "limit.", "l", "z0_-.*")
+  header = rate_limit.read("limit=1;{key}=2, {key}=3")
+  expect header.unknown().map(((name, member)) => "{name} {member}") == ["{key} 3"]
+  expect header.get("limit")?.parameters().unknown() == [(key, :integer(2))]
+}
+
 test "the last of a repeated key wins whole, without the parameters of the others" {
   expect rate_limit.read("limit=1;window=5, limit=2") == rate_limit.read("limit=2")
 }
