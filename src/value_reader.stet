@@ -3,6 +3,7 @@
 
 import ./errors { Problem }
 import ./spelling
+import ./value_meaning
 import ./values { Name, Printable, Thousandths, Token, Value }
 
 // A problem at a byte offset in the line that's being read.
@@ -19,6 +20,8 @@ pub fn read_key(line: Str, edit at: Size) -> Name fails Fault {
   require at <= line.size
   claim if succeeds { old at < at <= line.size }
   claim if fails fault { fault.at <= line.size }
+  claim if succeeds { value_meaning.key(line, old at) == (result, at) }
+  claim if fails fault { value_meaning.key(line, old at) fails fault }
   claim every key: Name {
     if spelling.has_key(line, old at, key.bytes) {
       succeeds and result == key and at == old at + key.bytes.size
@@ -38,6 +41,8 @@ pub fn read_value(line: Str, edit at: Size) -> Value fails Fault {
   require at <= line.size
   claim if succeeds { old at < at <= line.size }
   claim if fails fault { fault.at <= line.size }
+  claim if succeeds { value_meaning.value(line, old at) == (result, at) }
+  claim if fails fault { value_meaning.value(line, old at) fails fault }
   claim every value: Value {
     if spelling.has_value(line, old at, spelling.of_value(value)) {
       succeeds and result == value and at == old at + spelling.of_value(value).size
@@ -61,6 +66,8 @@ fn read_number(line: Str, edit at: Size) -> Value fails Fault {
   require at <= line.size
   claim if succeeds { old at < at <= line.size }
   claim if fails fault { fault.at <= line.size }
+  claim if succeeds { value_meaning.number(line, old at) == (result, at) }
+  claim if fails fault { value_meaning.number(line, old at) fails fault }
   claim every value: Value {
     if value is :integer(_) | :decimal(_)
         and spelling.has_value(line, old at, spelling.of_value(value)) {
@@ -82,6 +89,8 @@ fn read_fraction(line: Str, edit at: Size) -> Int fails Fault {
   require at <= line.size
   claim if succeeds { old at < at <= line.size and 0 <= result < 1000 }
   claim if fails fault { fault.at <= line.size }
+  claim if succeeds { value_meaning.fraction(line, old at) == (result, at) }
+  claim if fails fault { value_meaning.fraction(line, old at) fails fault }
   claim every thousandths: Int {
     if 0 <= thousandths < 1000
         and spelling.has_digits(line, old at, spelling.of_fraction(thousandths)) {
@@ -103,6 +112,11 @@ fn read_digits(line: Str, edit at: Size, max_digits: Int) -> Int fails Fault {
   claim if succeeds { old at < at <= min(line.size, old at + max_digits) }
   claim if succeeds { 0 <= result < 10.power(at - old at) }
   claim if fails fault { fault.at <= line.size }
+  claim if succeeds {
+    value_meaning.digits(line, old at, max_digits) == (result, at)
+  }
+
+  claim if fails fault { value_meaning.digits(line, old at, max_digits) fails fault }
   claim every number: Int {
     if 0 <= number
         and decimal(number).size <= max_digits
@@ -115,21 +129,22 @@ fn read_digits(line: Str, edit at: Size, max_digits: Int) -> Int fails Fault {
   at = line.bytes.skip(start, values.digits)
   if at == start { fail Fault { at, problem: :expected_digit } }
   if at - start > max_digits { fail Fault { at: start, problem: :too_many_digits } }
-  proof few_digits_are_small(line.bytes[start..at])
+  proof value_meaning.few_digits_are_small(line.bytes[start..at])
   line.bytes[start..at].parse_digits(10) else panic("so few digits fit in an Int")
-}
-
-proof fn few_digits_are_small(digits: [u8]) {
-  require digits.size <= 15, every c in digits { '0' <= c <= '9' }
-  claim value_of_digits(digits, 10) < 10.power(digits.size) <= 10.power(15)
-
-  if digits.size > 0 { few_digits_are_small(digits[..digits.size - 1]) }
 }
 
 fn read_string(line: Str, edit at: Size) -> Printable fails Fault {
   require at < line.size
   claim if succeeds { old at < at <= line.size }
   claim if fails fault { fault.at <= line.size }
+  claim if succeeds {
+    value_meaning.rest_of_string(line, old at, old at + 1) == (result.bytes, at)
+  }
+
+  claim if fails fault {
+    value_meaning.rest_of_string(line, old at, old at + 1) fails fault
+  }
+
   claim every text: Printable {
     if spelling.has_value(line, old at, spelling.of_value(:string(text))) {
       succeeds and result == text and at == old at + spelling.of_value(:string(text)).size
@@ -140,6 +155,11 @@ fn read_string(line: Str, edit at: Size) -> Printable fails Fault {
   at += 1
   var string = ""
   while not eat(line, edit at, '"') {
+    spec whole = value_meaning.rest_of_string(line, opening, opening + 1)
+    spec rest = value_meaning.rest_of_string(line, opening, at)
+
+    invariant if rest succeeds { whole == (string.bytes + rest.0, rest.1) }
+    invariant if rest fails fault { whole fails fault }
     invariant every text: Printable {
       if spelling.has_value(line, opening, spelling.of_value(:string(text))) {
         text.bytes.starts_with(string.bytes)
@@ -164,6 +184,9 @@ fn read_flag(line: Str, edit at: Size) -> Bool fails Fault {
   require at < line.size
   claim if succeeds { old at < at <= line.size }
   claim if fails fault { fault.at <= line.size }
+  claim succeeds == (line.get(old at + 1) is some('0' | '1'))
+  claim if succeeds { result == (line[old at + 1] == '1') and at == old at + 2 }
+  claim if fails fault { fault == Fault { at: old at + 1, problem: :invalid_flag } }
   claim every is_on: Bool {
     if spelling.has_value(line, old at, spelling.of_value(:flag(is_on))) {
       succeeds and result == is_on and at == old at + spelling.of_value(:flag(is_on)).size
@@ -179,6 +202,7 @@ fn read_flag(line: Str, edit at: Size) -> Bool fails Fault {
 fn read_token(line: Str, edit at: Size) -> Token {
   require at < line.size, values.token_starts.has(line[at])
   claim old at < at <= line.size
+  claim at == line.bytes.skip(old at, value_meaning.in_token) and result == line[old at..at]
   claim every token: Token {
     if spelling.has_value(line, old at, token.bytes) {
       succeeds and result == token and at == old at + token.bytes.size
