@@ -6,7 +6,7 @@ import ./members { Dictionary, InnerList, Item, Member, Parameters }
 import ./shapes {
   Field, InnerListShape, ItemShape, MemberShape, ValueShape, any_inner_list, any_item,
 }
-import ./values { Value }
+import ./values { Name, Value }
 
 pub spec fn value_fits(value: Value, shape: ValueShape) -> Bool {
   match shape {
@@ -35,6 +35,14 @@ pub spec fn has_required<Shape: Copy + Owned, T: Copy + Owned>(
     not field.is_required
       or any entry in found.entries { entry.key == field.key and entry.is_declared }
   }
+}
+
+// The key that's reported as missing: the first in the shape that's required and isn't there.
+pub spec fn first_missing<Shape: Copy + Owned, T: Copy + Owned>(
+  fields: [Field<Shape>],
+  found: Keyed<T>,
+) -> Name? {
+  fields.first_where(field => field.is_required and found.get(field.key) is none)?.key
 }
 
 pub spec fn parameters_fit(parameters: Parameters, fields: [Field<ValueShape>]) -> Bool {

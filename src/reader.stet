@@ -3,6 +3,7 @@
 import ./errors { Problem, ReadError }
 import ./fitting
 import ./keyed { Entry }
+import ./meaning
 import ./members { Dictionary, InnerList, Item, Member, Parameters }
 import ./progress
 import ./shapes { Fields, InnerListShape, ItemShape, MemberShape, ValueShape }
@@ -276,6 +277,8 @@ fn read_item(line: Str, edit at: Size, shape: ItemShape) -> Item fails Fault {
   claim if succeeds { old at < at <= line.size }
   claim if fails fault { fault.at <= line.size }
   claim if succeeds { fitting.item_fits(result, shape) }
+  claim if succeeds { meaning.item(line, old at, shape) == (result, at) }
+  claim if fails fault { meaning.item(line, old at, shape) fails fault }
   claim every sent: Item {
     if fitting.item_fits(sent, shape)
         and spelling.has_member(line, old at, spelling.of_item(sent)) {
@@ -292,6 +295,8 @@ fn read_parameters(line: Str, edit at: Size, fields: Fields<ValueShape>) -> Para
   claim if succeeds { old at <= at <= line.size }
   claim if fails fault { fault.at <= line.size }
   claim if succeeds { fitting.parameters_fit(result, fields) }
+  claim if succeeds { meaning.parameters(line, old at, fields) == (result, at) }
+  claim if fails fault { meaning.parameters(line, old at, fields) fails fault }
   claim every sent: Parameters {
     if fitting.parameters_fit(sent, fields)
         and spelling.has_member(line, old at, spelling.of_parameters(sent.entries, 0)) {
@@ -299,8 +304,17 @@ fn read_parameters(line: Str, edit at: Size, fields: Fields<ValueShape>) -> Para
     }
   }
 
+  prove if meaning.parameter_series(line, at, fields) fails fault {
+    meaning.parameters(line, at, fields) fails fault
+  }
+
   var entries = List<Entry<Value>>()
   while eat(line, edit at, ';') {
+    spec whole = meaning.parameter_series(line, old at, fields)
+    spec rest = meaning.parameter_series(line, at, fields)
+
+    invariant if rest succeeds { whole == (entries + rest.0, rest.1) }
+    invariant if rest fails fault { whole fails fault }
     invariant every entry in entries { fitting.parameter_fits(entry, fields) }
     invariant every sent: Parameters {
       part = spelling.of_parameters(sent.entries, 0)
@@ -314,7 +328,12 @@ fn read_parameters(line: Str, edit at: Size, fields: Fields<ValueShape>) -> Para
     entries.push(read_parameter(line, edit at, fields))
   }
 
+  prove meaning.parameter_series(line, old at, fields) == (entries, at)
+  spec arrivals = meaning.parameter_series(line, old at, fields).0
+  prove identical(arrivals, entries)
   parameters = keyed.from_entries(entries)
+  prove identical(parameters, keyed.from_entries(arrivals))
+  proof unfold meaning.parameters(line, old at, fields)
   shapes.check_required(fields, parameters) catch problem { fail Fault { at, problem } }
   parameters
 }
@@ -325,6 +344,8 @@ fn read_parameter(line: Str, edit at: Size, fields: Fields<ValueShape>) -> Entry
   claim if succeeds { old at < at <= line.size }
   claim if fails fault { fault.at <= line.size }
   claim if succeeds { fitting.parameter_fits(result, fields) }
+  claim if succeeds { meaning.parameter(line, old at, fields) == (result, at) }
+  claim if fails fault { meaning.parameter(line, old at, fields) fails fault }
   claim every sent: Entry<Value> {
     if fitting.parameter_fits(sent, fields)
         and spelling.has_value(line, old at, spelling.of_parameter(sent)) {
@@ -344,6 +365,8 @@ fn read_assignment(line: Str, edit at: Size, shape: ValueShape) -> Value fails F
   claim if succeeds { old at <= at <= line.size }
   claim if fails fault { fault.at <= line.size }
   claim if succeeds { fitting.value_fits(result, shape) }
+  claim if succeeds { meaning.assignment(line, old at, shape) == (result, at) }
+  claim if fails fault { meaning.assignment(line, old at, shape) fails fault }
   claim every sent: Value {
     if fitting.value_fits(sent, shape)
         and spelling.has_value(line, old at, spelling.of_assignment(sent)) {
@@ -361,6 +384,8 @@ fn read_typed_value(line: Str, edit at: Size, shape: ValueShape) -> Value fails 
   claim if succeeds { old at < at <= line.size }
   claim if fails fault { fault.at <= line.size }
   claim if succeeds { fitting.value_fits(result, shape) }
+  claim if succeeds { meaning.typed_value(line, old at, shape) == (result, at) }
+  claim if fails fault { meaning.typed_value(line, old at, shape) fails fault }
   claim every sent: Value {
     if fitting.value_fits(sent, shape)
         and spelling.has_value(line, old at, spelling.of_value(sent)) {

@@ -115,6 +115,11 @@ pub fn shape_of<Shape: Copy + Owned>(fields: Fields<Shape>, key: Str) -> read Sh
 pub fn check_required<Shape: Copy + Owned, T: Copy + Owned>(fields: [Field<Shape>], found: Keyed<T>)
     fails Problem {
   claim succeeds == has_required(found, fields)
+  claim if fitting.first_missing(fields, found) is some(key) {
+    fails problem and problem == :missing(key)
+  } else {
+    succeeds
+  }
 
   for field in fields {
     if field.is_required and found.get(field.key) is none { fail :missing(field.key) }

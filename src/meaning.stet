@@ -1,0 +1,104 @@
+// What any text means as a header of some shape, or else where and why it's refused. As in
+// value_meaning.stet, a part's definition gives the part and the offset at which it ends. The
+// reader claims to agree with these on every input, so change a rule here first.
+
+import ./fitting
+import ./keyed { Entry }
+import ./members { InnerList, Item, Member, Parameters }
+import ./shapes {
+  Field, InnerListShape, ItemShape, MemberShape, ValueShape, any_inner_list, any_item,
+}
+import ./value_meaning { is_at }
+import ./value_reader { Fault }
+import ./values { Thousandths, Value }
+
+pub const space = ascii_set(" ")
+
+// ## Items
+
+pub spec fn item(line: Str, at: Int, shape: ItemShape) -> (Item, Int) fails Fault {
+  opaque
+
+  require 0 <= at <= line.size
+  claim if succeeds { at < result.1 <= line.size }
+
+  (value, value_end) = typed_value(line, at, shape.value)
+  (found, end) = parameters(line, value_end, shape.parameters)
+  (Item { value, parameters: found }, end)
+}
+
+pub spec fn parameters(line: Str, at: Int, fields: [Field<ValueShape>]) -> (Parameters, Int)
+    fails Fault {
+  opaque
+
+  require 0 <= at <= line.size
+  claim if succeeds { at <= result.1 <= line.size }
+
+  (arrivals, end) = parameter_series(line, at, fields)
+  found = keyed.from_entries(arrivals)
+  if fitting.first_missing(fields, found) is some(key) {
+    fail Fault { at: end, problem: :missing(key) }
+  }
+
+  (found, end)
+}
+
+// The parameters in the order that they were sent, with their repeats.
+pub spec fn parameter_series(
+  line: Str,
+  at: Int,
+  fields: [Field<ValueShape>],
+) -> ([Entry<Value>], Int) fails Fault {
+  require 0 <= at <= line.size
+  decreases line.size - at
+  claim if succeeds { at + result.0.size <= result.1 <= line.size }
+
+  if not is_at(line, at, ';') { return ([], at) }
+  (first, first_end) = parameter(line, line.bytes.skip(at + 1, space), fields)
+  (rest, end) = parameter_series(line, first_end, fields)
+  ([first] + rest, end)
+}
+
+pub spec fn parameter(line: Str, at: Int, fields: [Field<ValueShape>]) -> (Entry<Value>, Int)
+    fails Fault {
+  opaque
+
+  require 0 <= at <= line.size
+  claim if succeeds { at < result.1 <= line.size }
+
+  (key, key_end) = value_meaning.key(line, at)
+  declared = fields.first_where(field => field.key == key)
+  (value, end) = assignment(line, key_end, declared?.shape else :anything)
+  (Entry { key, value, is_declared: declared is not none }, end)
+}
+
+// What follows a key. With no `=`, that's a flag that's on.
+pub spec fn assignment(line: Str, at: Int, shape: ValueShape) -> (Value, Int) fails Fault {
+  opaque
+
+  require 0 <= at <= line.size
+  claim if succeeds { at <= result.1 <= line.size }
+
+  if is_at(line, at, '=') { return typed_value(line, at + 1, shape) }
+  if shape is not :flag | :anything { fail Fault { at, problem: :wrong_type(shape) } }
+  (:flag(true), at)
+}
+
+pub spec fn typed_value(line: Str, at: Int, shape: ValueShape) -> (Value, Int) fails Fault {
+  opaque
+
+  require 0 <= at <= line.size
+  claim if succeeds { at < result.1 <= line.size }
+
+  (value, end) = value_meaning.value(line, at)
+  if fitting.value_fits(value, shape) { return (value, end) }
+  match (shape, value) {
+    (:decimal(low, high), :integer(whole)) if low.units <= whole * 1000 <= high.units =>
+      (:decimal(Thousandths.units(whole * 1000)), end)
+    (:integer(_, _), :integer(_)) | (:decimal(_, _), :integer(_) | :decimal(_)) => fail Fault {
+      at,
+      problem: :out_of_range(shape),
+    }
+    else => fail Fault { at, problem: :wrong_type(shape) }
+  }
+}
