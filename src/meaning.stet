@@ -14,6 +14,87 @@ import ./values { Thousandths, Value }
 
 pub const space = ascii_set(" ")
 
+// ## Members
+
+pub spec fn dictionary_entry(
+  line: Str,
+  at: Int,
+  fields: [Field<MemberShape>],
+) -> (Entry<Member>, Int) fails Fault {
+  opaque
+
+  require 0 <= at <= line.size
+  claim if succeeds { at < result.1 <= line.size }
+
+  (key, key_end) = value_meaning.key(line, at)
+  declared = fields.first_where(field => field.key == key)
+  (value, end) = member_assignment(line, key_end, declared?.shape else :anything)
+  (Entry { key, value, is_declared: declared is not none }, end)
+}
+
+// What follows a dictionary's key. With no `=`, that's a flag that's on, and its parameters.
+pub spec fn member_assignment(line: Str, at: Int, shape: MemberShape) -> (Member, Int) fails Fault {
+  opaque
+
+  require 0 <= at <= line.size
+  claim if succeeds { at <= result.1 <= line.size }
+
+  if is_at(line, at, '=') { return member(line, at + 1, shape) }
+  if shape is :inner_list(_) { fail Fault { at, problem: :expected_inner_list } }
+  declared = if shape is :item(item_shape) { item_shape } else { any_item }
+  if declared.value is not :flag | :anything {
+    fail Fault { at, problem: :wrong_type(declared.value) }
+  }
+
+  (found, end) = parameters(line, at, declared.parameters)
+  (:item(Item { value: :flag(true), parameters: found }), end)
+}
+
+pub spec fn member(line: Str, at: Int, shape: MemberShape) -> (Member, Int) fails Fault {
+  opaque
+
+  require 0 <= at <= line.size
+  claim if succeeds { at < result.1 <= line.size }
+
+  if is_at(line, at, '(') {
+    if shape is :item(declared) { fail Fault { at, problem: :wrong_type(declared.value) } }
+    (list, end) =
+      inner_list(line, at, if shape is :inner_list(declared) { declared } else { any_inner_list })
+    (:inner_list(list), end)
+  } else {
+    if shape is :inner_list(_) { fail Fault { at, problem: :expected_inner_list } }
+    (found, end) = item(line, at, if shape is :item(declared) { declared } else { any_item })
+    (:item(found), end)
+  }
+}
+
+pub spec fn inner_list(line: Str, at: Int, shape: InnerListShape) -> (InnerList, Int) fails Fault {
+  opaque
+
+  require 0 <= at < line.size
+  claim if succeeds { at < result.1 <= line.size }
+
+  (items, items_end) = rest_of_items(line, at, at + 1, shape.item)
+  (found, end) = parameters(line, items_end, shape.parameters)
+  (InnerList { items, parameters: found }, end)
+}
+
+// The items from `at` to the closing parenthesis, of an inner list that starts at `opening`.
+pub spec fn rest_of_items(line: Str, opening: Int, at: Int, shape: ItemShape) -> ([Item], Int)
+    fails Fault {
+  require 0 <= opening < at <= line.size
+  decreases line.size - at
+  claim if succeeds { at + result.0.size < result.1 <= line.size }
+
+  start = line.bytes.skip(at, space)
+  if start == line.size { fail Fault { at: opening, problem: :unclosed_inner_list } }
+  if line[start] == ')' { return ([], start + 1) }
+  if start == at and at > opening + 1 { fail Fault { at, problem: :expected_space } }
+  (first, first_end) = item(line, start, shape)
+  (rest, end) = rest_of_items(line, opening, first_end, shape)
+  ([first] + rest, end)
+}
+
 // ## Items
 
 pub spec fn item(line: Str, at: Int, shape: ItemShape) -> (Item, Int) fails Fault {

@@ -183,6 +183,11 @@ fn read_dictionary_entry(line: Str, edit at: Size, fields: Fields<MemberShape>) 
   claim if succeeds { old at < at <= line.size }
   claim if fails fault { fault.at <= line.size }
   claim if succeeds { fitting.dictionary_entry_fits(result, fields) }
+  claim if succeeds {
+    meaning.dictionary_entry(line, old at, fields) == (result, at)
+  }
+
+  claim if fails fault { meaning.dictionary_entry(line, old at, fields) fails fault }
   claim every sent: Entry<Member> {
     if fitting.dictionary_entry_fits(sent, fields)
         and spelling.has_member(line, old at, spelling.of_dictionary_entry(sent)) {
@@ -202,6 +207,11 @@ fn read_member_assignment(line: Str, edit at: Size, shape: MemberShape) -> Membe
   claim if succeeds { old at <= at <= line.size }
   claim if fails fault { fault.at <= line.size }
   claim if succeeds { fitting.member_fits(result, shape) }
+  claim if succeeds {
+    meaning.member_assignment(line, old at, shape) == (result, at)
+  }
+
+  claim if fails fault { meaning.member_assignment(line, old at, shape) fails fault }
   claim every sent: Member {
     if fitting.member_fits(sent, shape)
         and spelling.has_member(line, old at, spelling.of_member_assignment(sent)) {
@@ -220,6 +230,8 @@ fn read_member(line: Str, edit at: Size, shape: MemberShape) -> Member fails Fau
   claim if succeeds { old at < at <= line.size }
   claim if fails fault { fault.at <= line.size }
   claim if succeeds { fitting.member_fits(result, shape) }
+  claim if succeeds { meaning.member(line, old at, shape) == (result, at) }
+  claim if fails fault { meaning.member(line, old at, shape) fails fault }
   claim every sent: Member {
     if fitting.member_fits(sent, shape)
         and spelling.has_member(line, old at, spelling.of_member(sent)) {
@@ -241,6 +253,8 @@ fn read_inner_list(line: Str, edit at: Size, shape: InnerListShape) -> InnerList
   claim if succeeds { old at < at <= line.size }
   claim if fails fault { fault.at <= line.size }
   claim if succeeds { fitting.inner_list_fits(result, shape) }
+  claim if succeeds { meaning.inner_list(line, old at, shape) == (result, at) }
+  claim if fails fault { meaning.inner_list(line, old at, shape) fails fault }
   claim every sent: InnerList {
     if fitting.inner_list_fits(sent, shape)
         and spelling.has_member(line, old at, spelling.of_inner_list(sent)) {
@@ -250,8 +264,18 @@ fn read_inner_list(line: Str, edit at: Size, shape: InnerListShape) -> InnerList
 
   opening = at
   at += 1
+  prove if meaning.rest_of_items(line, opening, at, shape.item) fails fault {
+    meaning.inner_list(line, opening, shape) fails fault
+  }
+
   var items = List<Item>()
   loop {
+    spec whole = meaning.rest_of_items(line, opening, opening + 1, shape.item)
+    spec rest = meaning.rest_of_items(line, opening, at, shape.item)
+
+    invariant items.is_empty() == (at == opening + 1)
+    invariant if rest succeeds { whole == (items + rest.0, rest.1) }
+    invariant if rest fails fault { whole fails fault }
     invariant every sent: InnerList {
       if fitting.inner_list_fits(sent, shape)
           and spelling.has_member(line, opening, spelling.of_inner_list(sent)) {
@@ -269,6 +293,7 @@ fn read_inner_list(line: Str, edit at: Size, shape: InnerListShape) -> InnerList
     items.push(read_item(line, edit at, shape.item))
   }
 
+  prove meaning.rest_of_items(line, opening, opening + 1, shape.item) == (items, at)
   InnerList { items, parameters: read_parameters(line, edit at, shape.parameters) }
 }
 
