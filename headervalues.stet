@@ -10,6 +10,7 @@ import ./src/checker
 import ./src/errors
 import ./src/fitting
 import ./src/keyed
+import ./src/meaning
 import ./src/members
 import ./src/reader
 import ./src/shapes
@@ -118,6 +119,8 @@ pub fn ItemHeader.read_lines(self, lines: [Str]) -> Item fails ReadError {
   claim terminates
   claim if fails error { error.points_into(lines) }
   claim if succeeds { fitting.item_fits(result, @shape) }
+  claim if succeeds { meaning.item_header(lines, @shape) == result }
+  claim if fails error { meaning.item_header(lines, @shape) fails error }
 
   reader.read_item_header(lines, @shape)
 }
@@ -147,6 +150,8 @@ pub fn ListHeader.read_lines(self, lines: [Str]) -> List<Member> fails ReadError
   claim terminates
   claim if fails error { error.points_into(lines) }
   claim if succeeds { fitting.list_fits(result, @shape) }
+  claim if succeeds { meaning.list_header(lines, 0, @shape) == result }
+  claim if fails error { meaning.list_header(lines, 0, @shape) fails error }
 
   reader.read_list_header(lines, @shape)
 }
@@ -179,6 +184,8 @@ pub fn DictionaryHeader.read_lines(self, lines: [Str]) -> Dictionary fails ReadE
   claim terminates
   claim if fails error { error.points_into(lines) }
   claim if succeeds { fitting.dictionary_fits(result, @fields) }
+  claim if succeeds { meaning.dictionary_header(lines, @fields) == result }
+  claim if fails error { meaning.dictionary_header(lines, @fields) fails error }
 
   reader.read_dictionary_header(lines, @fields)
 }

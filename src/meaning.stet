@@ -2,9 +2,10 @@
 // value_meaning.stet, a part's definition gives the part and the offset at which it ends. The
 // reader claims to agree with these on every input, so change a rule here first.
 
+import ./errors { ReadError }
 import ./fitting
 import ./keyed { Entry }
-import ./members { InnerList, Item, Member, Parameters }
+import ./members { Dictionary, InnerList, Item, Member, Parameters }
 import ./shapes {
   Field, InnerListShape, ItemShape, MemberShape, ValueShape, any_inner_list, any_item,
 }
@@ -13,6 +14,109 @@ import ./value_reader { Fault }
 import ./values { Thousandths, Value }
 
 pub const space = ascii_set(" ")
+pub const blank = ascii_set(" \t")
+
+// ## Whole headers
+
+pub spec fn item_header(lines: [Str], shape: ItemShape) -> Item fails ReadError {
+  if lines.size == 0 {
+    fail ReadError { line: 1, column: 1, problem: :expected_value }
+  }
+
+  found = item_line(lines[0], shape) catch fault { fail error_at(0, fault) }
+  if lines.size > 1 {
+    fail ReadError { line: 2, column: 1, problem: :expected_end }
+  }
+
+  found
+}
+
+// The members on the lines from the index `from` on.
+pub spec fn list_header(lines: [Str], from: Int, shape: MemberShape) -> [Member] fails ReadError {
+  require 0 <= from <= lines.size
+  decreases lines.size - from
+
+  if from == lines.size { return [] }
+  first = list_line(lines[from], shape) catch fault { fail error_at(from, fault) }
+  first + list_header(lines, from + 1, shape)
+}
+
+pub spec fn dictionary_header(lines: [Str], fields: [Field<MemberShape>]) -> Dictionary
+    fails ReadError {
+  arrivals = dictionary_lines(lines, 0, fields)
+  found = keyed.from_entries(arrivals)
+  if fitting.first_missing(fields, found) is some(key) {
+    column = if lines.size == 0 { 1 } else { lines[lines.size - 1].size + 1 }
+    fail ReadError { line: max(lines.size, 1), column, problem: :missing(key) }
+  }
+
+  found
+}
+
+// The members on the lines from the index `from` on, in the order that they were sent and with
+// their repeats.
+pub spec fn dictionary_lines(
+  lines: [Str],
+  from: Int,
+  fields: [Field<MemberShape>],
+) -> [Entry<Member>] fails ReadError {
+  require 0 <= from <= lines.size
+  decreases lines.size - from
+
+  if from == lines.size { return [] }
+  first = dictionary_line(lines[from], fields) catch fault { fail error_at(from, fault) }
+  first + dictionary_lines(lines, from + 1, fields)
+}
+
+pub spec fn error_at(index: Int, fault: Fault) -> ReadError {
+  ReadError { line: index + 1, column: fault.at + 1, problem: fault.problem }
+}
+
+// ## One line
+
+pub spec fn item_line(line: Str, shape: ItemShape) -> Item fails Fault {
+  opaque
+  (found, found_end) = item(line, line.bytes.skip(0, blank), shape)
+  end = line.bytes.skip(found_end, blank)
+  if end < line.size { fail Fault { at: end, problem: :expected_end } }
+  found
+}
+
+pub spec fn list_line(line: Str, shape: MemberShape) -> [Member] fails Fault {
+  opaque
+  if line.bytes.skip(0, blank) == line.size { [] } else { members_from(line, 0, shape) }
+}
+
+// One member or more, with commas between them, from `at` to the end of the line.
+pub spec fn members_from(line: Str, at: Int, shape: MemberShape) -> [Member] fails Fault {
+  require 0 <= at <= line.size
+  decreases line.size - at
+
+  (first, first_end) = member(line, line.bytes.skip(at, blank), shape)
+  end = line.bytes.skip(first_end, blank)
+  if end == line.size { return [first] }
+  if line[end] != ',' { fail Fault { at: end, problem: :expected_comma } }
+  [first] + members_from(line, end + 1, shape)
+}
+
+pub spec fn dictionary_line(line: Str, fields: [Field<MemberShape>]) -> [Entry<Member>]
+    fails Fault {
+  opaque
+  if line.bytes.skip(0, blank) == line.size { [] } else { entries_from(line, 0, fields) }
+}
+
+// The same as `members_from`, for a dictionary.
+pub spec fn entries_from(line: Str, at: Int, fields: [Field<MemberShape>]) -> [Entry<Member>]
+    fails Fault {
+  require 0 <= at <= line.size
+  decreases line.size - at
+
+  (first, first_end) = dictionary_entry(line, line.bytes.skip(at, blank), fields)
+  end = line.bytes.skip(first_end, blank)
+  if end == line.size { return [first] }
+  if line[end] != ',' { fail Fault { at: end, problem: :expected_comma } }
+  [first] + entries_from(line, end + 1, fields)
+}
 
 // ## Members
 

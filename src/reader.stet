@@ -20,6 +20,8 @@ const blanks = ascii_set(" \t")
 pub fn read_item_header(lines: [Str], shape: ItemShape) -> Item fails ReadError {
   claim if fails error { error.points_into(lines) }
   claim if succeeds { fitting.item_fits(result, shape) }
+  claim if succeeds { meaning.item_header(lines, shape) == result }
+  claim if fails error { meaning.item_header(lines, shape) fails error }
 
   line = lines.first() else fail at_end(lines, :expected_value)
   item = read_item_line(line, shape) catch fault { fail on_line(0, fault) }
@@ -30,6 +32,8 @@ pub fn read_item_header(lines: [Str], shape: ItemShape) -> Item fails ReadError 
 pub fn read_list_header(lines: [Str], shape: MemberShape) -> List<Member> fails ReadError {
   claim if fails error { error.points_into(lines) }
   claim if succeeds { fitting.list_fits(result, shape) }
+  claim if succeeds { meaning.list_header(lines, 0, shape) == result }
+  claim if fails error { meaning.list_header(lines, 0, shape) fails error }
   claim every sent: List<Member> {
     if fitting.list_fits(sent, shape)
         and lines.size == 1
@@ -40,6 +44,11 @@ pub fn read_list_header(lines: [Str], shape: MemberShape) -> List<Member> fails 
 
   var list = List<Member>()
   for index, line in lines {
+    spec whole = meaning.list_header(lines, 0, shape)
+    spec rest = meaning.list_header(lines, index, shape)
+
+    invariant if rest succeeds { whole == list + rest }
+    invariant if rest fails error { whole fails error }
     invariant every sent: List<Member> {
       if fitting.list_fits(sent, shape)
           and lines.size == 1
@@ -58,6 +67,8 @@ pub fn read_dictionary_header(lines: [Str], fields: Fields<MemberShape>) -> Dict
     fails ReadError {
   claim if fails error { error.points_into(lines) }
   claim if succeeds { fitting.dictionary_fits(result, fields) }
+  claim if succeeds { meaning.dictionary_header(lines, fields) == result }
+  claim if fails error { meaning.dictionary_header(lines, fields) fails error }
   claim every sent: Dictionary {
     if fitting.dictionary_fits(sent, fields)
         and lines.size == 1
@@ -68,6 +79,11 @@ pub fn read_dictionary_header(lines: [Str], fields: Fields<MemberShape>) -> Dict
 
   var entries = List<Entry<Member>>()
   for index, line in lines {
+    spec whole = meaning.dictionary_lines(lines, 0, fields)
+    spec rest = meaning.dictionary_lines(lines, index, fields)
+
+    invariant if rest succeeds { whole == entries + rest }
+    invariant if rest fails error { whole fails error }
     invariant every sent: Dictionary {
       if fitting.dictionary_fits(sent, fields)
           and lines.size == 1
@@ -99,6 +115,8 @@ fn on_line(index: Size, take fault: Fault) -> ReadError {
 fn read_item_line(line: Str, shape: ItemShape) -> Item fails Fault {
   claim if fails fault { fault.at <= line.size }
   claim if succeeds { fitting.item_fits(result, shape) }
+  claim if succeeds { meaning.item_line(line, shape) == result }
+  claim if fails fault { meaning.item_line(line, shape) fails fault }
   claim every sent: Item {
     if fitting.item_fits(sent, shape) and line == spelling.of_item(sent) {
       succeeds and result == sent
@@ -115,6 +133,8 @@ fn read_item_line(line: Str, shape: ItemShape) -> Item fails Fault {
 fn read_list_line(line: Str, shape: MemberShape) -> List<Member> fails Fault {
   claim if fails fault { fault.at <= line.size }
   claim if succeeds { fitting.list_fits(result, shape) }
+  claim if succeeds { meaning.list_line(line, shape) == result }
+  claim if fails fault { meaning.list_line(line, shape) fails fault }
   claim every sent: List<Member> {
     if fitting.list_fits(sent, shape) and line == spelling.of_list(sent, 0) {
       succeeds and result == sent
@@ -123,6 +143,19 @@ fn read_list_line(line: Str, shape: MemberShape) -> List<Member> fails Fault {
 
   var list = List<Member>(), at: Size = line.bytes.skip(0, blanks)
   while at < line.size {
+    spec whole = meaning.list_line(line, shape)
+    spec rest = meaning.members_from(line, at + 1, shape)
+
+    invariant if list.is_empty() {
+      at == line.bytes.skip(0, blanks)
+    } else if at == line.size {
+      whole == list
+    } else if line[at] != ',' {
+      whole fails fault and fault == Fault { at, problem: :expected_comma }
+    } else {
+      (if rest succeeds { whole == list + rest }) and (if rest fails fault { whole fails fault })
+    }
+
     invariant every sent: List<Member> {
       if fitting.list_fits(sent, shape) and line == spelling.of_list(sent, 0) {
         list.is_prefix_of(sent) and progress.in_list(line, at, sent, list.size)
@@ -143,6 +176,8 @@ fn read_dictionary_line(line: Str, fields: Fields<MemberShape>) -> List<Entry<Me
     every entry in result { fitting.dictionary_entry_fits(entry, fields) }
   }
 
+  claim if succeeds { meaning.dictionary_line(line, fields) == result }
+  claim if fails fault { meaning.dictionary_line(line, fields) fails fault }
   claim every sent: Dictionary {
     if fitting.dictionary_fits(sent, fields) and line == spelling.of_dictionary(sent.entries, 0) {
       succeeds and result == sent.entries
@@ -151,6 +186,19 @@ fn read_dictionary_line(line: Str, fields: Fields<MemberShape>) -> List<Entry<Me
 
   var entries = List<Entry<Member>>(), at: Size = line.bytes.skip(0, blanks)
   while at < line.size {
+    spec whole = meaning.dictionary_line(line, fields)
+    spec rest = meaning.entries_from(line, at + 1, fields)
+
+    invariant if entries.is_empty() {
+      at == line.bytes.skip(0, blanks)
+    } else if at == line.size {
+      whole == entries
+    } else if line[at] != ',' {
+      whole fails fault and fault == Fault { at, problem: :expected_comma }
+    } else {
+      (if rest succeeds { whole == entries + rest }) and (if rest fails fault { whole fails fault })
+    }
+
     invariant every sent: Dictionary {
       if fitting.dictionary_fits(sent, fields) and line == spelling.of_dictionary(sent.entries, 0) {
         entries.is_prefix_of(sent.entries)
