@@ -139,6 +139,8 @@ pub fn ItemHeader.write(self, value: Item) -> Text fails WriteError {
 
 pub type ListHeader { shape: MemberShape }
 
+internal spec fn ListHeader.declared(self) -> MemberShape { @shape }
+
 // Declares a list, all of whose members have this shape.
 pub fn ListHeader.new(take member: MemberShape) -> ListHeader { ListHeader { shape: member } }
 
@@ -170,6 +172,8 @@ pub fn ListHeader.write(self, list: [Member]) -> Text fails WriteError {
 // ## A header that's a dictionary
 
 pub type DictionaryHeader { fields: Fields<MemberShape> }
+
+internal spec fn DictionaryHeader.declared(self) -> [Field<MemberShape>] { @fields }
 
 // Declares a dictionary with these members. Any others that arrive are kept aside as unknown.
 pub fn DictionaryHeader.new(fields: Fields<MemberShape>) -> DictionaryHeader {

@@ -2,8 +2,10 @@
 // users can't import it.
 
 import ./headervalues {
-  Dictionary, DictionaryHeader, Item, ItemHeader, ListHeader, Member, Printable, Token, Value,
+  Dictionary, DictionaryHeader, Item, ItemHeader, ListHeader, Field, Member, MemberShape, Printable,
+  Token, Value,
 }
+import ./src/joining { is_joined, is_same_error, is_split_inside_member }
 import ./src/spelling
 
 // Whatever is written reads back as an equal value.
@@ -32,6 +34,39 @@ pub proof fn list_can_be_written(header: ListHeader, lines: [Str]) {
 
 pub proof fn dictionary_can_be_written(header: DictionaryHeader, lines: [Str]) {
   claim if header.read_lines(lines) returns dictionary { header.write(dictionary) succeeds }
+}
+
+// A header that's split between members means the same as the joined line. If it's refused, so is
+// the joined line, for the same problem at the same byte.
+
+pub proof fn split_list_means_the_same(
+  header: ListHeader,
+  lines: [Str],
+  separator: Str,
+  joined: Str,
+) {
+  require is_joined(lines, separator, joined)
+  claim if header.read_lines(lines) returns list { header.read(joined) == list }
+  claim if header.read_lines(lines) fails error and not is_split_inside_member(error, lines) {
+    header.read(joined) fails moved and is_same_error(moved, error, lines, separator)
+  }
+
+  joining.list(lines, separator, joined, header.declared())
+}
+
+pub proof fn split_dictionary_means_the_same(
+  header: DictionaryHeader,
+  lines: [Str],
+  separator: Str,
+  joined: Str,
+) {
+  require is_joined(lines, separator, joined)
+  claim if header.read_lines(lines) returns dictionary { header.read(joined) == dictionary }
+  claim if header.read_lines(lines) fails error and not is_split_inside_member(error, lines) {
+    header.read(joined) fails moved and is_same_error(moved, error, lines, separator)
+  }
+
+  joining.dictionary(lines, separator, joined, header.declared())
 }
 
 // A quoted string and a bare token are neither equal nor spelled alike, whatever their letters.

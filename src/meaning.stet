@@ -110,6 +110,7 @@ pub spec fn entries_from(line: Str, at: Int, fields: [Field<MemberShape>]) -> [E
     fails Fault {
   require 0 <= at <= line.size
   decreases line.size - at
+  claim if succeeds { at + result.size <= line.size }
 
   (first, first_end) = dictionary_entry(line, line.bytes.skip(at, blank), fields)
   end = line.bytes.skip(first_end, blank)

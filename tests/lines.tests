@@ -1,5 +1,5 @@
 import headervalues { DictionaryHeader, ItemHeader, ListHeader, ReadError, any_member, integer }
-import ./helpers { rate_limit }
+import ./helpers { at_column, rate_limit }
 
 const list = ListHeader(any_member())
 
@@ -41,6 +41,15 @@ test "so does a dictionary, even if its keys repeat" (picks: List<(u8, Bool)>) {
   )
   lines = split(members) + ["limit=7"]
   expect rate_limit.read_lines(lines) == rate_limit.read(lines.join(", "))
+}
+
+test "a bad member is refused alike on its own line and in the joined one" {
+  bad = each("limit=1001", "regions=(a 1)", "x=?2", "x;", "x=1.", "x y", "x,", "X", `x="\n"`)
+  lines: List<Str> = ["limit=1", "a, b", bad, "c"]
+  expect rate_limit.read_lines(lines) fails apart
+    and rate_limit.read(lines.join(", ")) fails joined
+    and apart.line == 3
+    and joined == at_column("limit=1, a, b, ".size + apart.column, apart.problem)
 }
 
 test "a required member can be on any line" {
