@@ -7,6 +7,7 @@ pub module
 must not panic
 
 import ./src/checker
+import ./src/discretion
 import ./src/errors
 import ./src/fitting
 import ./src/keyed
@@ -118,6 +119,7 @@ pub fn ItemHeader.read(self, line: Str) -> Item fails ReadError { @read_lines([l
 pub fn ItemHeader.read_lines(self, lines: [Str]) -> Item fails ReadError {
   claim terminates
   claim if fails error { error.points_into(lines) }
+  claim if fails error { discretion.for_item(error.problem, @shape) }
   claim if succeeds { fitting.item_fits(result, @shape) }
   claim if succeeds { meaning.item_header(lines, @shape) == result }
   claim if fails error { meaning.item_header(lines, @shape) fails error }
@@ -151,6 +153,7 @@ pub fn ListHeader.read(self, line: Str) -> List<Member> fails ReadError { @read_
 pub fn ListHeader.read_lines(self, lines: [Str]) -> List<Member> fails ReadError {
   claim terminates
   claim if fails error { error.points_into(lines) }
+  claim if fails error { discretion.for_member(error.problem, @shape) }
   claim if succeeds { fitting.list_fits(result, @shape) }
   claim if succeeds { meaning.list_header(lines, 0, @shape) == result }
   claim if fails error { meaning.list_header(lines, 0, @shape) fails error }
@@ -187,6 +190,7 @@ pub fn DictionaryHeader.read(self, line: Str) -> Dictionary fails ReadError { @r
 pub fn DictionaryHeader.read_lines(self, lines: [Str]) -> Dictionary fails ReadError {
   claim terminates
   claim if fails error { error.points_into(lines) }
+  claim if fails error { discretion.for_dictionary(error.problem, @fields) }
   claim if succeeds { fitting.dictionary_fits(result, @fields) }
   claim if succeeds { meaning.dictionary_header(lines, @fields) == result }
   claim if fails error { meaning.dictionary_header(lines, @fields) fails error }

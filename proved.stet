@@ -2,8 +2,8 @@
 // users can't import it.
 
 import ./headervalues {
-  Dictionary, DictionaryHeader, Item, ItemHeader, ListHeader, Field, Member, MemberShape, Printable,
-  Token, Value,
+  Dictionary, DictionaryHeader, Item, ItemHeader, ListHeader, Member, Printable, ReadError, Token,
+  Value,
 }
 import ./src/joining { is_joined, is_same_error, is_split_inside_member }
 import ./src/spelling
@@ -67,6 +67,13 @@ pub proof fn split_dictionary_means_the_same(
   }
 
   joining.dictionary(lines, separator, joined, header.declared())
+}
+
+// An error's message depends only on its position and its problem. `read_lines` claims that the
+// problem holds nothing that was sent.
+pub proof fn message_adds_nothing(a: ReadError, b: ReadError) {
+  require a.line == b.line, a.column == b.column, a.problem == b.problem
+  claim "{a}" == "{b}"
 }
 
 // A quoted string and a bare token are neither equal nor spelled alike, whatever their letters.

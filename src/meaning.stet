@@ -2,6 +2,7 @@
 // value_meaning.stet, a part's definition gives the part and the offset at which it ends. The
 // reader claims to agree with these on every input, so change a rule here first.
 
+import ./discretion
 import ./errors { ReadError }
 import ./fitting
 import ./keyed { Entry }
@@ -19,6 +20,8 @@ pub const blank = ascii_set(" \t")
 // ## Whole headers
 
 pub spec fn item_header(lines: [Str], shape: ItemShape) -> Item fails ReadError {
+  claim if fails error { discretion.for_item(error.problem, shape) }
+
   if lines.size == 0 {
     fail ReadError { line: 1, column: 1, problem: :expected_value }
   }
@@ -35,6 +38,7 @@ pub spec fn item_header(lines: [Str], shape: ItemShape) -> Item fails ReadError 
 pub spec fn list_header(lines: [Str], from: Int, shape: MemberShape) -> [Member] fails ReadError {
   require 0 <= from <= lines.size
   decreases lines.size - from
+  claim if fails error { discretion.for_member(error.problem, shape) }
 
   if from == lines.size { return [] }
   first = list_line(lines[from], shape) catch fault { fail error_at(from, fault) }
@@ -62,6 +66,7 @@ pub spec fn dictionary_lines(
 ) -> [Entry<Member>] fails ReadError {
   require 0 <= from <= lines.size
   decreases lines.size - from
+  claim if fails error { discretion.for_dictionary(error.problem, fields) }
 
   if from == lines.size { return [] }
   first = dictionary_line(lines[from], fields) catch fault { fail error_at(from, fault) }
@@ -76,6 +81,9 @@ pub spec fn error_at(index: Int, fault: Fault) -> ReadError {
 
 pub spec fn item_line(line: Str, shape: ItemShape) -> Item fails Fault {
   opaque
+
+  claim if fails fault { discretion.for_item(fault.problem, shape) }
+
   (found, found_end) = item(line, line.bytes.skip(0, blank), shape)
   end = line.bytes.skip(found_end, blank)
   if end < line.size { fail Fault { at: end, problem: :expected_end } }
@@ -84,6 +92,9 @@ pub spec fn item_line(line: Str, shape: ItemShape) -> Item fails Fault {
 
 pub spec fn list_line(line: Str, shape: MemberShape) -> [Member] fails Fault {
   opaque
+
+  claim if fails fault { discretion.for_member(fault.problem, shape) }
+
   if line.bytes.skip(0, blank) == line.size { [] } else { members_from(line, 0, shape) }
 }
 
@@ -91,6 +102,7 @@ pub spec fn list_line(line: Str, shape: MemberShape) -> [Member] fails Fault {
 pub spec fn members_from(line: Str, at: Int, shape: MemberShape) -> [Member] fails Fault {
   require 0 <= at <= line.size
   decreases line.size - at
+  claim if fails fault { discretion.for_member(fault.problem, shape) }
 
   (first, first_end) = member(line, line.bytes.skip(at, blank), shape)
   end = line.bytes.skip(first_end, blank)
@@ -102,6 +114,9 @@ pub spec fn members_from(line: Str, at: Int, shape: MemberShape) -> [Member] fai
 pub spec fn dictionary_line(line: Str, fields: [Field<MemberShape>]) -> [Entry<Member>]
     fails Fault {
   opaque
+
+  claim if fails fault { discretion.for_dictionary(fault.problem, fields) }
+
   if line.bytes.skip(0, blank) == line.size { [] } else { entries_from(line, 0, fields) }
 }
 
@@ -111,6 +126,7 @@ pub spec fn entries_from(line: Str, at: Int, fields: [Field<MemberShape>]) -> [E
   require 0 <= at <= line.size
   decreases line.size - at
   claim if succeeds { at + result.size <= line.size }
+  claim if fails fault { discretion.for_dictionary(fault.problem, fields) }
 
   (first, first_end) = dictionary_entry(line, line.bytes.skip(at, blank), fields)
   end = line.bytes.skip(first_end, blank)
@@ -130,6 +146,7 @@ pub spec fn dictionary_entry(
 
   require 0 <= at <= line.size
   claim if succeeds { at < result.1 <= line.size }
+  claim if fails fault { discretion.for_dictionary(fault.problem, fields) }
 
   (key, key_end) = value_meaning.key(line, at)
   declared = fields.first_where(field => field.key == key)
@@ -143,6 +160,7 @@ pub spec fn member_assignment(line: Str, at: Int, shape: MemberShape) -> (Member
 
   require 0 <= at <= line.size
   claim if succeeds { at <= result.1 <= line.size }
+  claim if fails fault { discretion.for_member(fault.problem, shape) }
 
   if is_at(line, at, '=') { return member(line, at + 1, shape) }
   if shape is :inner_list(_) { fail Fault { at, problem: :expected_inner_list } }
@@ -160,6 +178,7 @@ pub spec fn member(line: Str, at: Int, shape: MemberShape) -> (Member, Int) fail
 
   require 0 <= at <= line.size
   claim if succeeds { at < result.1 <= line.size }
+  claim if fails fault { discretion.for_member(fault.problem, shape) }
 
   if is_at(line, at, '(') {
     if shape is :item(declared) { fail Fault { at, problem: :wrong_type(declared.value) } }
@@ -178,6 +197,7 @@ pub spec fn inner_list(line: Str, at: Int, shape: InnerListShape) -> (InnerList,
 
   require 0 <= at < line.size
   claim if succeeds { at < result.1 <= line.size }
+  claim if fails fault { discretion.for_inner_list(fault.problem, shape) }
 
   (items, items_end) = rest_of_items(line, at, at + 1, shape.item)
   (found, end) = parameters(line, items_end, shape.parameters)
@@ -190,6 +210,7 @@ pub spec fn rest_of_items(line: Str, opening: Int, at: Int, shape: ItemShape) ->
   require 0 <= opening < at <= line.size
   decreases line.size - at
   claim if succeeds { at + result.0.size < result.1 <= line.size }
+  claim if fails fault { discretion.for_item(fault.problem, shape) }
 
   start = line.bytes.skip(at, space)
   if start == line.size { fail Fault { at: opening, problem: :unclosed_inner_list } }
@@ -207,6 +228,7 @@ pub spec fn item(line: Str, at: Int, shape: ItemShape) -> (Item, Int) fails Faul
 
   require 0 <= at <= line.size
   claim if succeeds { at < result.1 <= line.size }
+  claim if fails fault { discretion.for_item(fault.problem, shape) }
 
   (value, value_end) = typed_value(line, at, shape.value)
   (found, end) = parameters(line, value_end, shape.parameters)
@@ -219,6 +241,7 @@ pub spec fn parameters(line: Str, at: Int, fields: [Field<ValueShape>]) -> (Para
 
   require 0 <= at <= line.size
   claim if succeeds { at <= result.1 <= line.size }
+  claim if fails fault { discretion.for_parameters(fault.problem, fields) }
 
   (arrivals, end) = parameter_series(line, at, fields)
   found = keyed.from_entries(arrivals)
@@ -238,6 +261,7 @@ pub spec fn parameter_series(
   require 0 <= at <= line.size
   decreases line.size - at
   claim if succeeds { at + result.0.size <= result.1 <= line.size }
+  claim if fails fault { discretion.for_parameters(fault.problem, fields) }
 
   if not is_at(line, at, ';') { return ([], at) }
   (first, first_end) = parameter(line, line.bytes.skip(at + 1, space), fields)
@@ -251,6 +275,7 @@ pub spec fn parameter(line: Str, at: Int, fields: [Field<ValueShape>]) -> (Entry
 
   require 0 <= at <= line.size
   claim if succeeds { at < result.1 <= line.size }
+  claim if fails fault { discretion.for_parameters(fault.problem, fields) }
 
   (key, key_end) = value_meaning.key(line, at)
   declared = fields.first_where(field => field.key == key)
@@ -264,6 +289,7 @@ pub spec fn assignment(line: Str, at: Int, shape: ValueShape) -> (Value, Int) fa
 
   require 0 <= at <= line.size
   claim if succeeds { at <= result.1 <= line.size }
+  claim if fails fault { discretion.for_value(fault.problem, shape) }
 
   if is_at(line, at, '=') { return typed_value(line, at + 1, shape) }
   if shape is not :flag | :anything { fail Fault { at, problem: :wrong_type(shape) } }
@@ -275,6 +301,7 @@ pub spec fn typed_value(line: Str, at: Int, shape: ValueShape) -> (Value, Int) f
 
   require 0 <= at <= line.size
   claim if succeeds { at < result.1 <= line.size }
+  claim if fails fault { discretion.for_value(fault.problem, shape) }
 
   (value, end) = value_meaning.value(line, at)
   if fitting.value_fits(value, shape) { return (value, end) }

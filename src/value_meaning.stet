@@ -2,6 +2,7 @@
 // takes a line and an offset in it, and gives what starts there and the offset at which that ends.
 // The reader claims to agree with these, so they mustn't call its code or share its constants.
 
+import ./discretion
 import ./value_reader { Fault }
 import ./values { Name, Printable, Thousandths, Token, Value }
 
@@ -18,6 +19,7 @@ pub spec fn key(line: Str, at: Int) -> (Name, Int) fails Fault {
 
   require 0 <= at <= line.size
   claim if succeeds { at < result.1 <= line.size }
+  claim if fails fault { discretion.holds_nothing(fault.problem) }
 
   if at == line.size or line[at] is not 'a'..='z' | '*' {
     fail Fault { at, problem: :expected_key }
@@ -32,6 +34,7 @@ pub spec fn value(line: Str, at: Int) -> (Value, Int) fails Fault {
 
   require 0 <= at <= line.size
   claim if succeeds { at < result.1 <= line.size }
+  claim if fails fault { discretion.holds_nothing(fault.problem) }
 
   if at == line.size { fail Fault { at, problem: :expected_value } }
   match line[at] {
@@ -56,6 +59,7 @@ pub spec fn number(line: Str, at: Int) -> (Value, Int) fails Fault {
 
   require 0 <= at <= line.size
   claim if succeeds { at < result.1 <= line.size }
+  claim if fails fault { discretion.holds_nothing(fault.problem) }
 
   is_negative = is_at(line, at, '-')
   start = if is_negative { at + 1 } else { at }
@@ -76,6 +80,7 @@ pub spec fn fraction(line: Str, at: Int) -> (Int, Int) fails Fault {
 
   require 0 <= at <= line.size
   claim if succeeds { at < result.1 <= line.size and 0 <= result.0 < 1000 }
+  claim if fails fault { discretion.holds_nothing(fault.problem) }
 
   (number, end) = digits(line, at, 3)
   (number * 10.power(3 - (end - at)), end)
@@ -87,6 +92,7 @@ pub spec fn digits(line: Str, at: Int, at_most: Int) -> (Int, Int) fails Fault {
   require 0 <= at <= line.size, at_most <= 15
   claim if succeeds { at < result.1 <= min(line.size, at + at_most) }
   claim if succeeds { 0 <= result.0 < 10.power(result.1 - at) }
+  claim if fails fault { discretion.holds_nothing(fault.problem) }
 
   end = line.bytes.skip(at, digit)
   if end == at { fail Fault { at, problem: :expected_digit } }
@@ -110,6 +116,8 @@ pub spec fn rest_of_string(line: Str, opening: Int, at: Int) -> ([u8], Int) fail
   claim if succeeds {
     every c in result.0 { ' ' <= c <= '~' }
   }
+
+  claim if fails fault { discretion.holds_nothing(fault.problem) }
 
   if is_at(line, at, '"') { return ([], at + 1) }
   place = if is_at(line, at, '\\') { at + 1 } else { at }
