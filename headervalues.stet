@@ -117,6 +117,7 @@ pub fn ItemHeader.read(self, line: Str) -> Item fails ReadError { @read_lines([l
 
 // Reads the values of all the lines with the header's name. An item needs exactly one.
 pub fn ItemHeader.read_lines(self, lines: [Str]) -> Item fails ReadError {
+  claim never panics
   claim terminates
   claim if fails error { error.points_into(lines) }
   claim if fails error { discretion.for_item(error.problem, @shape) }
@@ -130,6 +131,7 @@ pub fn ItemHeader.read_lines(self, lines: [Str]) -> Item fails ReadError {
 // Returns the canonical text, or fails if the item doesn't have this shape.
 pub fn ItemHeader.write(self, value: Item) -> Text fails WriteError {
   claim succeeds == fitting.item_fits(value, @shape)
+  claim if succeeds { result == spelling.of_item(value) }
   claim if succeeds { spelling.is_printable(result) }
   claim terminates
 
@@ -151,6 +153,7 @@ pub fn ListHeader.read(self, line: Str) -> List<Member> fails ReadError { @read_
 
 // Reads the values of all the lines with the header's name, in the order that they arrived.
 pub fn ListHeader.read_lines(self, lines: [Str]) -> List<Member> fails ReadError {
+  claim never panics
   claim terminates
   claim if fails error { error.points_into(lines) }
   claim if fails error { discretion.for_member(error.problem, @shape) }
@@ -165,6 +168,7 @@ pub fn ListHeader.read_lines(self, lines: [Str]) -> List<Member> fails ReadError
 // empty text, and then the header is best left out.
 pub fn ListHeader.write(self, list: [Member]) -> Text fails WriteError {
   claim succeeds == fitting.list_fits(list, @shape)
+  claim if succeeds { result == spelling.of_list(list, 0) }
   claim if succeeds { spelling.is_printable(result) }
   claim terminates
 
@@ -188,6 +192,7 @@ pub fn DictionaryHeader.read(self, line: Str) -> Dictionary fails ReadError { @r
 
 // Reads the values of all the lines with the header's name, in the order that they arrived.
 pub fn DictionaryHeader.read_lines(self, lines: [Str]) -> Dictionary fails ReadError {
+  claim never panics
   claim terminates
   claim if fails error { error.points_into(lines) }
   claim if fails error { discretion.for_dictionary(error.problem, @fields) }
@@ -202,6 +207,7 @@ pub fn DictionaryHeader.read_lines(self, lines: [Str]) -> Dictionary fails ReadE
 // this shape. An empty one has an empty text, and then the header is best left out.
 pub fn DictionaryHeader.write(self, dictionary: Dictionary) -> Text fails WriteError {
   claim succeeds == fitting.dictionary_fits(dictionary, @fields)
+  claim if succeeds { result == spelling.of_dictionary(dictionary.entries, 0) }
   claim if succeeds { spelling.is_printable(result) }
   claim terminates
 

@@ -2,10 +2,11 @@
 // users can't import it.
 
 import ./headervalues {
-  Dictionary, DictionaryHeader, Item, ItemHeader, ListHeader, Member, Printable, ReadError, Token,
-  Value,
+  Dictionary, DictionaryHeader, Fields, Item, ItemHeader, ListHeader, Member, Printable, ReadError,
+  Token, Value, ValueShape,
 }
 import ./src/joining { is_joined, is_same_error, is_split_inside_member }
+import ./src/meaning
 import ./src/spelling
 
 // Whatever is written reads back as an equal value.
@@ -34,6 +35,23 @@ pub proof fn list_can_be_written(header: ListHeader, lines: [Str]) {
 
 pub proof fn dictionary_can_be_written(header: DictionaryHeader, lines: [Str]) {
   claim if header.read_lines(lines) returns dictionary { header.write(dictionary) succeeds }
+}
+
+// All that `read_lines` claims holds for `read` too.
+
+pub proof fn item_on_one_line(header: ItemHeader, line: Str) {
+  claim if header.read_lines([line]) returns item { header.read(line) == item }
+  claim if header.read_lines([line]) fails error { header.read(line) fails error }
+}
+
+pub proof fn list_on_one_line(header: ListHeader, line: Str) {
+  claim if header.read_lines([line]) returns list { header.read(line) == list }
+  claim if header.read_lines([line]) fails error { header.read(line) fails error }
+}
+
+pub proof fn dictionary_on_one_line(header: DictionaryHeader, line: Str) {
+  claim if header.read_lines([line]) returns dictionary { header.read(line) == dictionary }
+  claim if header.read_lines([line]) fails error { header.read(line) fails error }
 }
 
 // A header that's split between members means the same as the joined line. If it's refused, so is
@@ -67,6 +85,33 @@ pub proof fn split_dictionary_means_the_same(
   }
 
   joining.dictionary(lines, separator, joined, header.declared())
+}
+
+// A key that was sent is never lost. It's found by `get` if it's declared and by `unknown` if it
+// isn't, and never by both.
+
+pub proof fn no_member_is_lost(header: DictionaryHeader, lines: [Str]) {
+  spec fields = header.declared()
+
+  claim if header.read_lines(lines) returns dictionary and dictionary.unknown() returns unknown {
+    every sent in meaning.dictionary_lines(lines, 0, fields) {
+      is_declared = any field in fields { field.key == sent.key }
+      (dictionary.get(sent.key) is not none) == is_declared
+        and (any pair in unknown { pair.0 == sent.key }) == not is_declared
+    }
+  }
+}
+
+pub proof fn no_parameter_is_lost(line: Str, at: Int, fields: Fields<ValueShape>) {
+  require 0 <= at <= line.size
+  claim if meaning.parameters(line, at, fields) returns (parameters, _)
+      and parameters.unknown() returns unknown {
+    every sent in meaning.parameter_series(line, at, fields).0 {
+      is_declared = any field in fields { field.key == sent.key }
+      (parameters.get(sent.key) is not none) == is_declared
+        and (any pair in unknown { pair.0 == sent.key }) == not is_declared
+    }
+  }
 }
 
 // An error's message depends only on its position and its problem. `read_lines` claims that the

@@ -69,6 +69,12 @@ pub fn read_dictionary_header(lines: [Str], fields: Fields<MemberShape>) -> Dict
   claim if succeeds { fitting.dictionary_fits(result, fields) }
   claim if succeeds { meaning.dictionary_header(lines, fields) == result }
   claim if fails error { meaning.dictionary_header(lines, fields) fails error }
+  claim if succeeds {
+    every sent in meaning.dictionary_lines(lines, 0, fields) {
+      any entry in result.entries { entry.key == sent.key }
+    }
+  }
+
   claim every sent: Dictionary {
     if fitting.dictionary_fits(sent, fields)
         and lines.size == 1
