@@ -112,6 +112,23 @@ pub proof fn no_parameter_is_lost(line: Str, at: Int, fields: Fields<ValueShape>
         and (any pair in unknown { pair.0 == sent.key }) == not is_declared
     }
   }
+
+  parameters_are_marked(line, at, fields)
+}
+
+proof fn parameters_are_marked(line: Str, at: Int, fields: Fields<ValueShape>) {
+  require 0 <= at <= line.size
+  decreases line.size - at
+  claim if meaning.parameter_series(line, at, fields) returns (series, _) {
+    every sent in series {
+      sent.is_declared == any field in fields { field.key == sent.key }
+    }
+  }
+
+  if at < line.size
+      and meaning.parameter(line, line.bytes.skip(at + 1, meaning.space), fields) returns (_, end) {
+    parameters_are_marked(line, end, fields)
+  }
 }
 
 // An error's message depends only on its position and its problem. `read_lines` claims that the

@@ -261,12 +261,6 @@ pub spec fn parameter_series(
   require 0 <= at <= line.size
   decreases line.size - at
   claim if succeeds { at + result.0.size <= result.1 <= line.size }
-  claim if succeeds {
-    every entry in result.0 {
-      entry.is_declared == any field in fields { field.key == entry.key }
-    }
-  }
-
   claim if fails fault { discretion.for_parameters(fault.problem, fields) }
 
   if not is_at(line, at, ';') { return ([], at) }

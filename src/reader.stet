@@ -90,6 +90,7 @@ pub fn read_dictionary_header(lines: [Str], fields: Fields<MemberShape>) -> Dict
 
     invariant if rest succeeds { whole == entries + rest }
     invariant if rest fails error { whole fails error }
+    invariant every entry in entries { fitting.dictionary_entry_fits(entry, fields) }
     invariant every sent: Dictionary {
       if fitting.dictionary_fits(sent, fields)
           and lines.size == 1
@@ -102,6 +103,10 @@ pub fn read_dictionary_header(lines: [Str], fields: Fields<MemberShape>) -> Dict
   }
 
   dictionary = keyed.from_entries(entries)
+
+  // Sorting adds no entry. Without this step, the proof takes over a minute.
+  prove every entry in dictionary.entries { fitting.dictionary_entry_fits(entry, fields) }
+
   shapes.check_required(fields, dictionary) catch problem { fail at_end(lines, problem) }
   dictionary
 }
@@ -392,6 +397,7 @@ fn read_parameters(line: Str, edit at: Size, fields: Fields<ValueShape>) -> Para
     spec whole = meaning.parameter_series(line, old at, fields)
     spec rest = meaning.parameter_series(line, at, fields)
 
+    decreases line.size - at
     invariant if rest succeeds { whole == (entries + rest.0, rest.1) }
     invariant if rest fails fault { whole fails fault }
     invariant every entry in entries { fitting.parameter_fits(entry, fields) }
