@@ -41,9 +41,7 @@ proof fn key(line: Str, joined: Str, shift: Int, at: Int) {
   require is_within(line, joined, shift, at)
 
   claim if alone succeeds { within == (alone.0, alone.1 + shift) }
-  claim if alone fails fault { (within fails moved and is_moved(moved, fault, shift)) }
-
-  skip(line, joined, shift, at, value_meaning.in_key)
+  claim if alone fails fault { within fails moved and is_moved(moved, fault, shift) }
 }
 
 proof fn digits(line: Str, joined: Str, shift: Int, at: Int, at_most: Int) {
@@ -53,11 +51,7 @@ proof fn digits(line: Str, joined: Str, shift: Int, at: Int, at_most: Int) {
   require is_within(line, joined, shift, at), at_most <= 15
 
   claim if alone succeeds { within == (alone.0, alone.1 + shift) }
-  claim if alone fails fault { (within fails moved and is_moved(moved, fault, shift)) }
-
-  skip(line, joined, shift, at, value_meaning.digit)
-  end = line.bytes.skip(at, value_meaning.digit)
-  prove joined.bytes[at + shift..end + shift] == line.bytes[at..end]
+  claim if alone fails fault { within fails moved and is_moved(moved, fault, shift) }
 }
 
 proof fn fraction(line: Str, joined: Str, shift: Int, at: Int) {
@@ -67,9 +61,7 @@ proof fn fraction(line: Str, joined: Str, shift: Int, at: Int) {
   require is_within(line, joined, shift, at)
 
   claim if alone succeeds { within == (alone.0, alone.1 + shift) }
-  claim if alone fails fault { (within fails moved and is_moved(moved, fault, shift)) }
-
-  digits(line, joined, shift, at, 3)
+  claim if alone fails fault { within fails moved and is_moved(moved, fault, shift) }
 }
 
 proof fn number(line: Str, joined: Str, shift: Int, at: Int) {
@@ -79,7 +71,7 @@ proof fn number(line: Str, joined: Str, shift: Int, at: Int) {
   require is_within(line, joined, shift, at)
 
   claim if alone succeeds { within == (alone.0, alone.1 + shift) }
-  claim if alone fails fault { (within fails moved and is_moved(moved, fault, shift)) }
+  claim if alone fails fault { within fails moved and is_moved(moved, fault, shift) }
 
   start = if value_meaning.is_at(line, at, '-') { at + 1 } else { at }
   digits(line, joined, shift, start, 15)
@@ -166,6 +158,7 @@ proof fn parameter(line: Str, joined: Str, shift: Int, at: Int, fields: [Field<V
       or (within fails moved and is_moved(moved, fault, shift))
   }
 
+  // The key is the same, so it has the same field, whose shape the value is read with.
   key(line, joined, shift, at)
   if value_meaning.key(line, at) returns (name, end) {
     assignment(

@@ -147,7 +147,6 @@ pub proof fn list(lines: [Str], separator: Str, joined: Str, shape: MemberShape)
       or (together fails moved and is_same_error(moved, error, lines, separator))
   }
 
-  line_is_within(lines, separator, joined, 0)
   list_header(lines, separator, joined, 0, shape)
 }
 
@@ -221,7 +220,6 @@ pub proof fn dictionary(lines: [Str], separator: Str, joined: Str, fields: [Fiel
       or (together fails moved and is_same_error(moved, error, lines, separator))
   }
 
-  line_is_within(lines, separator, joined, 0)
   dictionary_lines(lines, separator, joined, 0, fields)
   line_is_within(lines, separator, joined, lines.size - 1)
 }

@@ -91,6 +91,7 @@ fn last_of_each_key<T: Copy + Owned>(take sorted: List<Entry<T>>) -> List<Entry<
 
   var kept = List<Entry<T>>()
   for index, next in take sorted {
+    // The last entry that's kept has the key of the one before `next`, so only it can be repeated.
     invariant keys_ascend(kept)
     invariant if index == 0 {
       kept.size == 0

@@ -49,13 +49,6 @@ pub fn read_list_header(lines: [Str], shape: MemberShape) -> List<Member> fails 
 
     invariant if rest succeeds { whole == list + rest }
     invariant if rest fails error { whole fails error }
-    invariant every sent: List<Member> {
-      if fitting.list_fits(sent, shape)
-          and lines.size == 1
-          and lines[0] == spelling.of_list(sent, 0) {
-        if index == 0 { list.is_empty() } else { list == sent }
-      }
-    }
 
     list.append(read_list_line(line, shape) catch fault { fail on_line(index, fault) })
   }
