@@ -2,8 +2,8 @@
 // users can't import it.
 
 import ./headervalues {
-  Dictionary, DictionaryHeader, Fields, Item, ItemHeader, ListHeader, Member, Printable, ReadError,
-  Token, Value, ValueShape,
+  Dictionary, DictionaryHeader, Fields, Item, ItemHeader, ListHeader, Member, Name, Parameters,
+  Printable, ReadError, Token, Value, ValueShape,
 }
 import ./src/joining { is_joined, is_same_error, is_split_inside_member }
 import ./src/meaning
@@ -142,4 +142,19 @@ pub proof fn message_adds_nothing(a: ReadError, b: ReadError) {
 pub proof fn strings_are_not_tokens(string: Printable, token: Token) {
   claim Value.string(string) != Value.token(token)
   claim spelling.of_value(:string(string)) != spelling.of_value(:token(token))
+}
+
+// A generic function is proved for the types that it's called with. These calls have the claims of
+// `of`, `set` and `remove` proved for the two that the package hands out.
+
+pub fn edited_parameters(pairs: [(Name, Value)], key: Name, value: Value) -> Parameters {
+  var parameters = Parameters.of(pairs)
+  parameters.set(key, value)
+  parameters
+}
+
+pub fn edited_dictionary(pairs: [(Name, Member)], key: Name, member: Member) -> Dictionary {
+  var dictionary = Dictionary.of(pairs)
+  dictionary.set(key, member)
+  dictionary
 }
