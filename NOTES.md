@@ -18,9 +18,11 @@
    that I required is missing.
 3. A quoted string is never taken for a bare token, nor a token for a string.
 4. A list or a dictionary means the same whether it came on one line or was split between members.
+   If it's refused, that's for the same problem at the same place.
 5. A member or a parameter that I didn't declare isn't lost, and is never handed to me as one that
    I did.
 6. A malformed header gives me an error that says where. It never crashes or hangs my service.
+7. The message of an error in reading never repeats what was sent, so I can log it.
 
 ## Other rules
 - Each line has to hold whole members, so a quoted string or an inner list can't go on to the next.
@@ -31,5 +33,7 @@
   list. Nothing may come before a `;`, or on either side of a `=`.
 - A missing key is reported where it could last have come: at the end of the parameters, or of the
   last line. An unclosed string or inner list is reported where it opens.
+- Of several problems, the first that's met in reading is reported. Of several missing keys, it's
+  the one that was declared first.
 - A required flag has to be present, but may be off.
 - An integer stands for a decimal only in reading. `write` refuses `:integer(1)` for a decimal.

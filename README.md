@@ -75,22 +75,43 @@ Each header has `read(line)`, `read_lines(lines)` and `write(value)`.
   so keep your server's limit on headers.
 
 ## What's proved
-These hold for every shape and every input. proved.stet has the laws, and src/fitting.stet and
-src/spelling.stet define their terms.
+These hold for every shape and every input. proved.stet and headervalues.stet have the claims, and
+src/meaning.stet, value_meaning.stet, fitting.stet, spelling.stet, joining.stet and discretion.stet
+define their terms.
 
-- Whatever `write` returns, `read` with the same shape turns back into an equal value, unknown
-  members and parameters included. Whatever is read can be written.
+- Any text, canonical or not, is read as the grammar in src/meaning.stet says. It's accepted exactly
+  if the grammar accepts it, with the grammar's value, and otherwise it's refused with the grammar's
+  problem, line and column. An item is refused unless it has exactly one line.
+- A list or a dictionary that's split between members means the same as its lines joined by a comma
+  and any spaces or tabs. If it's refused, so is the joined line, for the same problem at the same
+  byte. That leaves out a header with a blank line, or with a line before its last that's refused
+  for leaving a string or an inner list open.
+- No member or parameter that was sent is lost, unless a later one has the same key, and then the
+  last wins whole. `get` finds it if it's declared, `unknown` lists it if it isn't, and never both.
+- `write` returns the canonical text, and `read` with the same shape turns that back into an equal
+  value, unknown members and parameters included. Whatever is read can be written.
 - What's read has the declared types, each number is in its range, each required key is there, and
   a key counts as declared exactly if the shape names it. `write` fails exactly when that isn't so.
 - A quoted string and a bare token are never equal, and never spelled alike.
 - What's written is printable ASCII, so it can't start another header.
-- Reading and writing always end, and never panic. A `ReadError` points into the lines it was given.
+- A `ReadError`'s message repeats nothing that was sent. It depends only on the position and the
+  problem, and any key or range in the problem is one that you declared.
+- `of` keeps the last value of each key. `set` and `remove` change their own key and no other.
+- Reading and writing always end, and never panic, unless memory runs out. A `ReadError` points into
+  the lines it was given.
 
 These are only tested:
 
-- That a list or a dictionary split across lines means the same as the joined line.
-- Which text is accepted apart from canonical text, and what it's read as: extra spaces and zeros,
-  keys in another order, and repeated keys. Acceptance is compared with a plain version of the
-  grammar, on every line of up to 4 characters from a set of 15, and on damaged samples.
-- That an error has the right problem and the right position.
-- `of`, `set`, `remove` and `unknown`, and the functions that declare a shape.
+- That the grammar is the right one, since it's laid out like the reader and could share a mistake
+  with it. What's accepted is compared with a second grammar that tries every way to cut a line, on
+  every line of up to 4 characters from a set of 15, and on damaged samples. Values, unknown keys
+  and the positions of bad values are compared with what a random sender meant. The positions of
+  other errors have fixed cases, and so does a blank line among others.
+- The words of each message, and a `WriteError`'s path and problem. The path is made of keys from
+  the value that you gave to `write`.
+- The functions that declare a shape, a member's `value`, `items` and `parameters`, the `as_`
+  methods, and how a value, an item or a member prints.
+- That a header with tens of thousands of members doesn't take quadratic time.
+
+These are checked at run time: that a shape has no repeated key or empty range, and that a key or a
+value that you make can be spelled.
