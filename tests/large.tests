@@ -1,6 +1,7 @@
 // The package sets no limit on a header's size, so a large one mustn't take quadratic time.
 
-import headervalues { DictionaryHeader, ListHeader, any_member }
+import headervalues { DictionaryHeader, Keyed, ListHeader, any_member }
+import ./helpers { rate_limit }
 
 const count = 50_000
 
@@ -19,4 +20,20 @@ test "a long string, a long inner list and many parameters" {
   line = `"` + `\"`.repeat(count) + `", (` + "a ".repeat(count) + "a)" + parameters
   shape = ListHeader(any_member())
   expect shape.write(shape.read(line)) == line
+}
+
+// Quadratic work on short keys is cheap enough that `count` of them would still pass.
+const flood = 250_000
+
+// Drops the unknown keys that aren't wanted, in the way that README.md says to.
+fn drop_unknown<T: Copy + Owned>(edit keyed: Keyed<T>, is_wanted: fn(Str) -> Bool) {
+  for (key, _) in keyed.unknown() {
+    if not is_wanted(key) { keyed.remove(key) }
+  }
+}
+
+test "many unknown members are dropped before a header is passed on" {
+  var header = rate_limit.read("limit=1" + List.filled_by(flood, n => ",k{n}").join(""))
+  drop_unknown(edit header, _ => false)
+  expect rate_limit.write(header) == "limit=1"
 }
