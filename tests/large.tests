@@ -1,6 +1,6 @@
 // The package sets no limit on a header's size, so a large one mustn't take quadratic time.
 
-import headervalues { DictionaryHeader, Keyed, ListHeader, any_member }
+import headervalues { DictionaryHeader, Keyed, ListHeader, Member, any_member }
 import ./helpers { rate_limit }
 
 const count = 50_000
@@ -36,4 +36,32 @@ test "many unknown members are dropped before a header is passed on" {
   var header = rate_limit.read("limit=1" + List.filled_by(flood, n => ",k{n}").join(""))
   drop_unknown(edit header, _ => false)
   expect rate_limit.write(header) == "limit=1"
+}
+
+// Where a sender can put as many keys as it likes.
+type Place = members | item_parameters | inner_list_parameters | inner_item_parameters
+
+test "any share of a flood of unknown keys can be dropped, wherever they were sent" {
+  // The service wants the keys that end with this, which is none, a tenth or all of them.
+  ending = each<Str>("x", "7", "")
+  sent = List.filled_by(flood, n => "k{n}")
+  wanted = sent.filter(key => key.ends_with(ending)).sorted()
+  left = match each(Place.all) {
+    :members => keys_left(DictionaryHeader([]).read(sent.join(",")), ending)
+    :item_parameters => keys_left(only_member("a;{sent.join(";")}").parameters(), ending)
+    :inner_list_parameters => keys_left(only_member("();{sent.join(";")}").parameters(), ending)
+    :inner_item_parameters => {
+      member = only_member("(a;{sent.join(";")})")
+      keys_left((try member.items())[0].parameters, ending)
+    }
+  }
+
+  expect left == wanted
+}
+
+fn only_member(line: Str) -> Member { ListHeader(any_member()).read(line)[0] }
+
+fn keys_left<T: Copy + Owned>(take keyed: Keyed<T>, ending: Str) -> List<Text> {
+  drop_unknown(edit keyed, key => key.ends_with(ending))
+  keyed.unknown().map(pair => "{pair.0}")
 }
