@@ -65,7 +65,11 @@ Each header has `read(line)`, `read_lines(lines)` and `write(value)`.
 - A `Dictionary` or `Parameters` has `get(key)` for what you declared, and `unknown()` for the rest.
   Make one with `new()` or `of(pairs)`, and change it with `set` and `remove`.
 - Writing fails with a `WriteError` if the value doesn't have the shape. Unknown members and
-  parameters are written too, so `remove` any that you don't want to pass on.
+  parameters are written too.
+- To choose which unknown keys are passed on, call `retain_unknown(key => key == "trace")`, or
+  `retain_unknown(_ => false)` for none. A member that stays keeps its own unknown parameters. Don't
+  `remove` them one by one: each `set` or `remove` looks at every key, and the sender chooses how
+  many there are.
 - Canonical text has its keys sorted, `, ` between members, one space between inner items, no
   needless zeros, and no `=?1`.
 - To make a value from outside data, use `Token.of(text)`, `Printable.of(text)`, `Name.of(key)`,
@@ -97,6 +101,7 @@ define their terms.
 - A `ReadError`'s message repeats nothing that was sent. It depends only on the position and the
   problem, and any key or range in the problem is one that you declared.
 - `of` keeps the last value of each key. `set` and `remove` change their own key and no other.
+  `retain_unknown` removes the unknown keys that you don't want, and changes nothing else.
 - Reading and writing always end, and never panic, unless memory runs out. A `ReadError` points into
   the lines it was given.
 
@@ -111,7 +116,7 @@ These are only tested:
   the value that you gave to `write`.
 - The functions that declare a shape, a member's `value`, `items` and `parameters`, the `as_`
   methods, and how a value, an item or a member prints.
-- That a header with tens of thousands of members doesn't take quadratic time.
+- That reading, writing and `retain_unknown` don't take quadratic time on a large header.
 
 These are checked at run time: that a shape has no repeated key or empty range, and that a key or a
 value that you make can be spelled.

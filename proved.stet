@@ -145,7 +145,8 @@ pub proof fn strings_are_not_tokens(string: Printable, token: Token) {
 }
 
 // A generic function is proved for the types that it's called with. These calls have the claims of
-// `of`, `set` and `remove` proved for the two that the package hands out.
+// `of`, `set`, `remove` and `retain_unknown` proved for the two that the package hands out, and
+// for any choice of keys to keep.
 
 pub fn edited_parameters(pairs: [(Name, Value)], key: Name, value: Value) -> Parameters {
   var parameters = Parameters.of(pairs)
@@ -156,5 +157,15 @@ pub fn edited_parameters(pairs: [(Name, Value)], key: Name, value: Value) -> Par
 pub fn edited_dictionary(pairs: [(Name, Member)], key: Name, member: Member) -> Dictionary {
   var dictionary = Dictionary.of(pairs)
   dictionary.set(key, member)
+  dictionary
+}
+
+pub fn retained_parameters(take parameters: Parameters, wanted: [Str]) -> Parameters {
+  parameters.retain_unknown(key => wanted.has(key))
+  parameters
+}
+
+pub fn retained_dictionary(take dictionary: Dictionary, wanted: [Str]) -> Dictionary {
+  dictionary.retain_unknown(key => wanted.has(key))
   dictionary
 }

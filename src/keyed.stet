@@ -157,11 +157,26 @@ pub fn Keyed.set(edit self, key: Name, take value: T) {
   @entries.insert(@place_for(key), Entry { key, value, is_declared: true })
 }
 
-// Removes a key if it's there, whether it's declared or unknown.
+// Removes a key if it's there, whether it's declared or unknown. It looks at every entry, so use
+// `retain_unknown` for keys whose number is up to the sender.
 pub fn Keyed.remove(edit self, key: Str) {
   claim identical(@entries, (old self).others(key))
 
   @entries.retain(entry => entry.key != key)
+}
+
+// Keeps the unknown keys that are wanted and removes the other unknown ones, in one pass. It
+// doesn't look inside a value, so a member that stays keeps all of its parameters.
+pub fn Keyed.retain_unknown(edit self, is_wanted: pure fn(Str) -> Bool) {
+  claim every entry in (old self).entries {
+    (entry.is_declared or is_wanted(entry.key)) == any kept in @entries { identical(kept, entry) }
+  }
+
+  claim every kept in @entries {
+    any entry in (old self).entries { identical(kept, entry) }
+  }
+
+  @entries.retain(entry => entry.is_declared or is_wanted(entry.key))
 }
 
 // The entries, declared or unknown, that don't have this key.

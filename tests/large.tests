@@ -25,16 +25,9 @@ test "a long string, a long inner list and many parameters" {
 // Quadratic work on short keys is cheap enough that `count` of them would still pass.
 const flood = 250_000
 
-// Drops the unknown keys that aren't wanted, in the way that README.md says to.
-fn drop_unknown<T: Copy + Owned>(edit keyed: Keyed<T>, is_wanted: fn(Str) -> Bool) {
-  for (key, _) in keyed.unknown() {
-    if not is_wanted(key) { keyed.remove(key) }
-  }
-}
-
 test "many unknown members are dropped before a header is passed on" {
   var header = rate_limit.read("limit=1" + List.filled_by(flood, n => ",k{n}").join(""))
-  drop_unknown(edit header, _ => false)
+  header.retain_unknown(_ => false)
   expect rate_limit.write(header) == "limit=1"
 }
 
@@ -62,6 +55,6 @@ test "any share of a flood of unknown keys can be dropped, wherever they were se
 fn only_member(line: Str) -> Member { ListHeader(any_member()).read(line)[0] }
 
 fn keys_left<T: Copy + Owned>(take keyed: Keyed<T>, ending: Str) -> List<Text> {
-  drop_unknown(edit keyed, key => key.ends_with(ending))
+  keyed.retain_unknown(key => key.ends_with(ending))
   keyed.unknown().map(pair => "{pair.0}")
 }

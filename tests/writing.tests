@@ -38,6 +38,14 @@ test "a member can be changed, and the unknown ones are passed on" {
   expect rate_limit.write(header) == "limit=50"
 }
 
+test "only the unknown members that are wanted are passed on, each with its parameters" {
+  var header = rate_limit.read("limit=900;x, trace=abc;y, beta, regions=(), zone=1")
+  header.retain_unknown(key => key == "trace")
+  expect rate_limit.write(header) == "limit=900;x, regions=(), trace=abc;y"
+  header.retain_unknown(_ => false)
+  expect rate_limit.write(header) == "limit=900;x, regions=()"
+}
+
 test "lists and items are written too" {
   list = ListHeader(any_member())
   expect list.write(list.read(`b,"b" ,( 1  2.0 );x=?1,?1`)) == `b, "b", (1 2.0);x, ?1`
