@@ -2,9 +2,10 @@
 // users can't import it.
 
 import ./headervalues {
-  Dictionary, DictionaryHeader, Fields, Item, ItemHeader, ListHeader, Member, Name, Parameters,
-  Printable, ReadError, Token, Value, ValueShape,
+  Dictionary, DictionaryHeader, Fields, InnerListShape, Item, ItemHeader, ItemShape, ListHeader,
+  Member, Name, Parameters, Printable, ReadError, Token, Value, ValueShape,
 }
+import ./src/fitting
 import ./src/joining { is_joined, is_same_error, is_split_inside_member }
 import ./src/meaning
 import ./src/spelling
@@ -142,6 +143,22 @@ pub proof fn message_adds_nothing(a: ReadError, b: ReadError) {
 pub proof fn strings_are_not_tokens(string: Printable, token: Token) {
   claim Value.string(string) != Value.token(token)
   claim spelling.of_value(:string(string)) != spelling.of_value(:token(token))
+}
+
+// However a header was declared, there's no place in it that refuses every value. Each value's
+// shape is held by an item's or an inner list's.
+
+spec fn can_be_met(shape: ValueShape) -> Bool {
+  any value: Value { fitting.value_fits(value, shape) }
+}
+
+pub proof fn item_can_be_met(shape: ItemShape) {
+  claim can_be_met(shape.value)
+  claim every field in shape.parameters { can_be_met(field.shape) }
+}
+
+pub proof fn inner_list_can_be_met(shape: InnerListShape) {
+  claim every field in shape.parameters { can_be_met(field.shape) }
 }
 
 // A generic function is proved for the types that it's called with. These calls have the claims of
