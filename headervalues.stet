@@ -14,7 +14,7 @@ import ./src/keyed
 import ./src/meaning
 import ./src/members
 import ./src/reader
-import ./src/shapes
+import ./src/shapes { allows_a_value, each_allows_a_value }
 import ./src/spelling
 import ./src/values { max_fractional, max_integer }
 import ./src/writer
@@ -78,6 +78,8 @@ pub fn any_value() -> ValueShape { :anything }
 
 // A member that's one value, with these parameters.
 pub fn item(value: ValueShape, parameters: Fields<ValueShape> = []) -> MemberShape {
+  require allows_a_value(value), each_allows_a_value(parameters)
+
   :item(ItemShape { value, parameters })
 }
 
@@ -88,6 +90,10 @@ pub fn inner_list(
   parameters: Fields<ValueShape> = [],
   item_parameters: Fields<ValueShape> = [],
 ) -> MemberShape {
+  require allows_a_value(value),
+    each_allows_a_value(parameters),
+    each_allows_a_value(item_parameters)
+
   :inner_list(InnerListShape { item: ItemShape { value, parameters: item_parameters }, parameters })
 }
 
@@ -109,6 +115,8 @@ pub fn optional<Shape: Copy + Owned>(key: Name, take shape: Shape) -> Field<Shap
 pub type ItemHeader { shape: ItemShape }
 
 pub fn ItemHeader.new(value: ValueShape, parameters: Fields<ValueShape> = []) -> ItemHeader {
+  require allows_a_value(value), each_allows_a_value(parameters)
+
   ItemHeader { shape: ItemShape { value, parameters } }
 }
 

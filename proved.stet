@@ -8,6 +8,7 @@ import ./headervalues {
 import ./src/fitting
 import ./src/joining { is_joined, is_same_error, is_split_inside_member }
 import ./src/meaning
+import ./src/shapes
 import ./src/spelling
 
 // Whatever is written reads back as an equal value.
@@ -155,10 +156,30 @@ spec fn can_be_met(shape: ValueShape) -> Bool {
 pub proof fn item_can_be_met(shape: ItemShape) {
   claim can_be_met(shape.value)
   claim every field in shape.parameters { can_be_met(field.shape) }
+
+  has_example(shape.value)
+  prove every field in shape.parameters { can_be_met(field.shape) } by { has_example(field.shape) }
 }
 
 pub proof fn inner_list_can_be_met(shape: InnerListShape) {
   claim every field in shape.parameters { can_be_met(field.shape) }
+
+  prove every field in shape.parameters { can_be_met(field.shape) } by { has_example(field.shape) }
+}
+
+proof fn has_example(shape: ValueShape) {
+  require shapes.allows_a_value(shape)
+  claim can_be_met(shape)
+
+  example: Value = match shape {
+    :integer(low, _) => :integer(low)
+    :decimal(low, _) => :decimal(low)
+    :token => :token("a")
+    :string => :string("")
+    :flag | :anything => :flag(true)
+  }
+
+  prove fitting.value_fits(example, shape)
 }
 
 // A generic function is proved for the types that it's called with. These calls have the claims of

@@ -23,9 +23,24 @@ pub type Fields<Shape: Copy + Owned> = List<Field<Shape>>
     every j in 0..i { it[i].key != it[j].key }
   }
 
+// An empty range would refuse every sender, and blame them for the declarer's mistake.
+pub fn allows_a_value(shape: ValueShape) -> Bool {
+  match shape {
+    :integer(low, high) => low <= high
+    :decimal(low, high) => low <= high
+    :token | :string | :flag | :anything => true
+  }
+}
+
+pub fn each_allows_a_value(fields: [Field<ValueShape>]) -> Bool {
+  fields.all(field => allows_a_value(field.shape))
+}
+
 pub data ItemShape { value: ValueShape, parameters: Fields<ValueShape> }
+  where allows_a_value(value), each_allows_a_value(parameters)
 
 pub data InnerListShape { item: ItemShape, parameters: Fields<ValueShape> }
+  where each_allows_a_value(parameters)
 
 pub type MemberShape = item(ItemShape) | inner_list(InnerListShape) | anything
 

@@ -1,12 +1,52 @@
 // A shape that nothing could fit is the declarer's mistake, so it mustn't be blamed on each sender.
 
-import headervalues { ItemHeader }
 import sim
 import tasks
+import headervalues {
+  InnerListShape, ItemHeader, ItemShape, MemberShape, ValueShape, decimal, inner_list, integer,
+  item, optional, token,
+}
 
 test "a range that's empty is a panic, even if it's written as a case" {
   sim.allow_panics(1)
   (low, high) = each((10, 1), (0, -1))
   expect tasks.isolated(() => ItemHeader(:integer(low, high))) fails report
     and report.reason == :panic
+}
+
+// The ways to put a value's shape in a member's.
+type Place =
+  | item
+  | parameter
+  | inner_item
+  | inner_list_parameter
+  | inner_item_parameter
+  | record
+  | inner_list_record
+
+fn member_with(shape: ValueShape, place: Place) -> MemberShape {
+  match place {
+    :item => item(shape)
+    :parameter => item(token(), [optional("a", token()), optional("b", shape)])
+    :inner_item => inner_list(shape)
+    :inner_list_parameter => inner_list(token(), [optional("a", shape)])
+    :inner_item_parameter => inner_list(token(), [], [optional("a", shape)])
+    :record => :item(ItemShape { value: shape, parameters: [] })
+    :inner_list_record => :inner_list(InnerListShape {
+      item: ItemShape { value: token(), parameters: [] },
+      parameters: [optional("a", shape)],
+    })
+  }
+}
+
+test "it's a panic wherever it's declared" {
+  sim.allow_panics(1)
+  shape = each<ValueShape>(:integer(5, 4), :decimal(0.5, 0.499))
+  place = each(Place.all)
+  expect tasks.isolated(() => member_with(shape, place)) fails report and report.reason == :panic
+}
+
+test "a range can hold a single number" {
+  expect ItemHeader(integer(5, 5)).read("5").value == :integer(5)
+  expect ItemHeader(decimal(0.5, 0.5)).read("0.5").value == :decimal(0.5)
 }
