@@ -31,6 +31,18 @@ test "a number or a flag is returned only as its own type" {
   expect Value.flag(false).as_flag() == false and Value.integer(1).as_flag() is none
 }
 
+test "any value is returned unchanged as its own type, and as no other" (value: Value) {
+  var returned = List<Value>()
+  if value.as_integer() is some(number) { returned.push(:integer(number)) }
+  if value.as_decimal() is some(number) { returned.push(:decimal(number)) }
+  if value.as_token() is some(token) { returned.push(:token(token)) }
+  if value.as_string() is some(string) { returned.push(:string(string)) }
+  if value.as_flag() is some(is_on) { returned.push(:flag(is_on)) }
+  expect returned == [value]
+}
+
+test "a string keeps the spaces at its ends" { expect Value.string(" a ").as_string() == " a " }
+
 test "what can't be spelled isn't a value" {
   expect Token.of(each("", "1st", "a b", "a,b", "a;b", `a"`, "é")) is none
   expect Printable.of(each("a\r\nSet-Cookie: b", "\t", "é")) is none

@@ -1,6 +1,6 @@
 import headervalues {
-  InnerList, Item, ListHeader, Member, Parameters, Problem, any_member, decimal, flag, inner_list,
-  item, optional, required, token,
+  InnerList, Item, ListHeader, Member, Parameters, Problem, Value, any_member, decimal, flag,
+  inner_list, item, optional, required, token,
 }
 import ./helpers { at_column }
 
@@ -31,6 +31,11 @@ test "an inner list has parameters, and so do its items" {
     and list[0].items() == items[..]
     and list[0].parameters() == parameters
   expect spellings(list) == ["(north;q=0.5 south);strict"]
+}
+
+test "an inner list gives all of its items, even if it has none" (values: List<Value>) {
+  member = anything.read("({values.map(value => "{value}").join(" ")})")[0]
+  expect member.items() is some(items) and items.map(found => found.value) == values
 }
 
 test "a list of any members can mix types, and punctuation in a string is just text" {
