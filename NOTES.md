@@ -6,11 +6,20 @@
   along: an integer has at most 15 digits, a decimal has 12 before the point and 3 after, a key is
   in lower case, and a string is printable ASCII.
 - **Are the RFC's other types wanted?** SPEC.md lists its types, and byte sequences, dates and
-  display strings aren't among them. They're refused as malformed, even in an unknown member.
+  display strings aren't among them. They're refused as malformed, even in an unknown member. So a
+  peer that adds `sig=:aGk=:` loses its whole header. They could be kept aside as text instead.
 - **Does the order of keys matter?** It's taken not to, since there's to be one spelling for each
   value. So keys are written in sorted order, where the RFC keeps the order that they came in.
+  So a header whose order matters to its receiver can't be passed on through this package.
 - **What does a repeated key mean?** The last one wins, as in the RFC. The earlier ones still have
   to fit the shape.
+- **Should a blank line among others be refused?** It adds no members, so the lines `a`, blank and
+  `b` are read as `a, b`. But if a proxy joins them first, `a, , b` is refused. Refusing the blank
+  line, or allowing the extra comma, would make the two agree.
+- **May a service write a key that it didn't declare?** Only if it was read, and unchanged, so that
+  a misspelled key is caught. So it can't change an unknown `hops=1` to `hops=2`, give an
+  `any_member()` a parameter, or build a dictionary whose keys aren't known in advance. That would
+  take a `set_unknown`.
 
 ## Rules that must always hold
 1. What I write reads back as an equal value, and equal values are written the same way.
@@ -23,6 +32,10 @@
    I did.
 6. A malformed header gives me an error that says where. It never crashes or hangs my service.
 7. The message of an error in reading never repeats what was sent, so I can log it.
+8. However many keys a sender puts in a header, I can read it, drop the unknown ones and write it
+   without quadratic work.
+9. A range that no number could fit is my mistake. It stops me where I declare it, and is never
+   blamed on a sender.
 
 ## Other rules
 - Each line has to hold whole members, so a quoted string or an inner list can't go on to the next.

@@ -1,7 +1,9 @@
 # headervalues
 Reads header values such as `limit=100;window=60, regions=(north south);strict` as typed items,
 lists or dictionaries, according to a shape that you declare, and writes each back in one canonical
-spelling. The syntax is that of Structured Fields (RFC 8941).
+spelling. The syntax is that of Structured Fields (RFC 8941), with two differences that a peer may
+notice: a byte sequence such as `:aGk=:` refuses the whole header, even in an unknown member, and
+keys are written in sorted order.
 
 Add it to your project with `stet add PATH/TO/THIS/FOLDER local/headervalues`.
 
@@ -63,7 +65,9 @@ Each header has `read(line)`, `read_lines(lines)` and `write(value)`.
   Match on a `Value`, or use `as_integer()`, `as_decimal()`, `as_token()`, `as_string()` or
   `as_flag()`. Values, items and members print in canonical spelling.
 - A `Dictionary` or `Parameters` has `get(key)` for what you declared, and `unknown()` for the rest.
-  Make one with `new()` or `of(pairs)`, and change it with `set` and `remove`.
+  Make one with `new()` or `of(pairs)`, and change it with `set` and `remove`. `write` refuses a key
+  from `of` or `set` that the shape doesn't declare, so an unknown key can be passed on or dropped,
+  but not added or changed.
 - Writing fails with a `WriteError` if the value doesn't have the shape. Unknown members and
   parameters are written too.
 - To choose which unknown keys are passed on, call `retain_unknown(key => key == "trace")`, or
@@ -104,6 +108,10 @@ define their terms.
   `retain_unknown` removes the unknown keys that you don't want, and changes nothing else.
 - Reading and writing always end, and never panic, unless memory runs out. A `ReadError` points into
   the lines it was given.
+
+`stet prove deps` proves these again in your project. But Stet can't yet carry "never panic" into
+your own code that reads a header, so give that `must only panic explicitly`, and not
+`must not panic` or `claim never panics`.
 
 These are only tested:
 
