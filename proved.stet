@@ -158,7 +158,6 @@ pub proof fn item_can_be_met(shape: ItemShape) {
   claim every field in shape.parameters { can_be_met(field.shape) }
 
   has_example(shape.value)
-  prove every field in shape.parameters { can_be_met(field.shape) } by { has_example(field.shape) }
 }
 
 pub proof fn inner_list_can_be_met(shape: InnerListShape) {
