@@ -1,25 +1,12 @@
 # Notes
 
 ## Open questions about the spec
-- **Which syntax?** SPEC.md names none, but its example is a Structured Field (RFC 8941), so the
-  package uses that syntax, and what it writes can be read by any parser for it. Its limits come
-  along: an integer has at most 15 digits, a decimal has 12 before the point and 3 after, a key is
-  in lower case, and a string is printable ASCII.
 - **Are the RFC's other types wanted?** SPEC.md lists its types, and byte sequences, dates and
   display strings aren't among them. They're refused as malformed, even in an unknown member. So a
   peer that adds `sig=:aGk=:` loses its whole header. They could be kept aside as text instead.
-- **Does the order of keys matter?** It's taken not to, since there's to be one spelling for each
-  value. So keys are written in sorted order, where the RFC keeps the order that they came in.
-  So a header whose order matters to its receiver can't be passed on through this package.
-- **What does a repeated key mean?** The last one wins, as in the RFC. The earlier ones still have
-  to fit the shape.
 - **Should a blank line among others be refused?** It adds no members, so the lines `a`, blank and
   `b` are read as `a, b`. But if a proxy joins them first, `a, , b` is refused. Refusing the blank
   line, or allowing the extra comma, would make the two agree.
-- **May a service write a key that it didn't declare?** Only if it was read, and unchanged, so that
-  a misspelled key is caught. So it can't change an unknown `hops=1` to `hops=2`, give an
-  `any_member()` a parameter, or build a dictionary whose keys aren't known in advance. That would
-  take a `set_unknown`.
 
 ## Rules that must always hold
 1. What I write reads back as an equal value, and equal values are written the same way.
@@ -38,6 +25,12 @@
    blamed on a sender.
 
 ## Other rules
+- The syntax is that of Structured Fields, with its limits: an integer has at most 15 digits, a
+  decimal has 12 before the point and 3 after, a key is in lower case, and a quoted string is
+  printable ASCII.
+- Keys are written sorted, whatever order they came in.
+- Of repeated keys the last wins, and the earlier ones must still fit the shape.
+- A key that I didn't declare can be passed on or dropped, but not added or changed.
 - Each line has to hold whole members, so a quoted string or an inner list can't go on to the next.
 - A blank line adds no members, though a comma with nothing after it is refused.
 - A header that's absent is an empty list or dictionary, unless a member is required. An item needs

@@ -76,6 +76,8 @@ Each header has `read(line)`, `read_lines(lines)` and `write(value)`.
   many there are.
 - Canonical text has its keys sorted, `, ` between members, one space between inner items, no
   needless zeros, and no `=?1`.
+- **A header whose order matters, such as a signed one, has to be passed on as it came.** `write`
+  sorts the keys and respells the values, so keep the lines that you read, and send those.
 - To make a value from outside data, use `Token.of(text)`, `Printable.of(text)`, `Name.of(key)`,
   `Integer.of(n)` or `Fractional.of(n)`, which return none for what can't be spelled. Without them,
   that's a panic, and so is a shape with a repeated key or an empty range.
