@@ -1,4 +1,6 @@
-import headervalues { DictionaryHeader, ItemHeader, ListHeader, ReadError, any_member, integer }
+import headervalues {
+  DictionaryHeader, ItemHeader, ListHeader, ReadError, any_member, inner_list, integer,
+}
 import ./helpers { at_column, rate_limit }
 
 const list = ListHeader(any_member())
@@ -69,6 +71,26 @@ test "a blank line has no members, and nor does a header that's absent" {
     column: 1,
     problem: :missing("limit"),
   }
+}
+
+test "a blank line among others is refused, just past its last byte" {
+  (lines, words) = each<(List<Text>, Str)>(
+    (["a", "", "b"], "line 2, column 1: expected a value"),
+    (["", "a"], "line 1, column 1: expected a value"),
+    (["", ""], "line 1, column 1: expected a value"),
+    (["a", " \t "], "line 2, column 4: expected a value"),
+  )
+
+  expect list.read_lines(lines) fails error and "{error}" == words
+}
+
+test "a blank line has the joined line's problem, unless an earlier one comes first" {
+  expect rate_limit.read_lines(["limit=1", "  "]) fails error
+    and "{error}" == "line 2, column 3: expected a key, in lower case"
+  expect rate_limit.read_lines(["limit=5000", ""]) fails error
+    and error == at_column(7, :out_of_range(integer(0, 1000)))
+  expect ListHeader(inner_list(integer())).read_lines(["(1)", ""]) fails error
+    and error == ReadError { line: 2, column: 1, problem: :expected_inner_list }
 }
 
 test "a member can't be split, so an open quote can't swallow the next line" {
