@@ -7,14 +7,9 @@ import ./meaning
 import ./shapes { Field, MemberShape }
 
 // Whether `joined` is the lines with `separator` between them, which is a comma and any spaces or
-// tabs. No line may be blank, since the joined one would then have a comma with no member.
+// tabs.
 pub spec fn is_joined(lines: [Str], separator: Str, joined: Str) -> Bool {
-  lines.size > 0
-    and joined == lines.join(separator)
-    and is_separator(separator)
-    and every line in lines {
-      any c in line.bytes { c is not ' ' | '\t' }
-    }
+  lines.size > 0 and joined == lines.join(separator) and is_separator(separator)
 }
 
 pub spec fn is_separator(text: [u8]) -> Bool {
@@ -72,7 +67,6 @@ proof fn line_is_within(lines: [Str], separator: Str, joined: Str, index: Int) {
   require is_joined(lines, separator, joined), 0 <= index < lines.size
 
   claim is_within(lines[index], joined, start, 0)
-  claim lines[index].bytes.skip(0, meaning.blank) < lines[index].size
   claim (end == joined.size) == (index + 1 == lines.size)
   claim if end < joined.size {
     next = start_of(lines, separator, index + 1)
@@ -119,7 +113,7 @@ proof fn list_header(lines: [Str], separator: Str, joined: Str, from: Int, shape
   spec apart = meaning.list_header(lines, from, shape)
   spec together = meaning.members_from(joined, start, shape)
 
-  require is_joined(lines, separator, joined), 0 <= from < lines.size
+  require is_joined(lines, separator, joined), lines.size > 1, 0 <= from < lines.size
   decreases lines.size - from
 
   claim start <= joined.size
@@ -147,7 +141,7 @@ pub proof fn list(lines: [Str], separator: Str, joined: Str, shape: MemberShape)
       or (together fails moved and is_same_error(moved, error, lines, separator))
   }
 
-  list_header(lines, separator, joined, 0, shape)
+  if lines.size > 1 { list_header(lines, separator, joined, 0, shape) }
 }
 
 // ## Dictionaries
@@ -192,7 +186,7 @@ proof fn dictionary_lines(
   spec apart = meaning.dictionary_lines(lines, from, fields)
   spec together = meaning.entries_from(joined, start, fields)
 
-  require is_joined(lines, separator, joined), 0 <= from < lines.size
+  require is_joined(lines, separator, joined), lines.size > 1, 0 <= from < lines.size
   decreases lines.size - from
 
   claim start <= joined.size
@@ -220,6 +214,6 @@ pub proof fn dictionary(lines: [Str], separator: Str, joined: Str, fields: [Fiel
       or (together fails moved and is_same_error(moved, error, lines, separator))
   }
 
-  dictionary_lines(lines, separator, joined, 0, fields)
+  if lines.size > 1 { dictionary_lines(lines, separator, joined, 0, fields) }
   line_is_within(lines, separator, joined, lines.size - 1)
 }
