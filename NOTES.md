@@ -4,17 +4,14 @@
 - **Are the RFC's other types wanted?** SPEC.md lists its types, and byte sequences, dates and
   display strings aren't among them. They're refused as malformed, even in an unknown member. So a
   peer that adds `sig=:aGk=:` loses its whole header. They could be kept aside as text instead.
-- **Should a blank line among others be refused?** It adds no members, so the lines `a`, blank and
-  `b` are read as `a, b`. But if a proxy joins them first, `a, , b` is refused. Refusing the blank
-  line, or allowing the extra comma, would make the two agree.
 
 ## Rules that must always hold
 1. What I write reads back as an equal value, and equal values are written the same way.
 2. What I read or write has the types that I declared. No number is outside its range, and nothing
    that I required is missing.
 3. A quoted string is never taken for a bare token, nor a token for a string.
-4. A list or a dictionary means the same whether it came on one line or was split between members.
-   If it's refused, that's for the same problem at the same place.
+4. A list or a dictionary that's split between members means the same as its joined line, blank
+   lines included. If it's refused, that's for the same problem at the same place.
 5. A member or a parameter that I didn't declare isn't lost, and is never handed to me as one that
    I did.
 6. A malformed header gives me an error that says where. It never crashes or hangs my service.
@@ -32,9 +29,11 @@
 - Of repeated keys the last wins, and the earlier ones must still fit the shape.
 - A key that I didn't declare can be passed on or dropped, but not added or changed.
 - Each line has to hold whole members, so a quoted string or an inner list can't go on to the next.
-- A blank line adds no members, though a comma with nothing after it is refused.
-- A header that's absent is an empty list or dictionary, unless a member is required. An item needs
-  exactly one line.
+- In a list or a dictionary of two or more lines, a blank line (empty, or only spaces and tabs) is
+  refused. Its problem is the joined line's, and its position is just past its last byte. A comma
+  with nothing after it is refused too.
+- No lines, or one blank line alone, is an empty list or dictionary, unless a member is required. An
+  item needs exactly one line.
 - Spaces and tabs may surround a line and its commas. Spaces alone may follow a `;` and pad an inner
   list. Nothing may come before a `;`, or on either side of a `=`.
 - A missing key is reported where it could last have come: at the end of the parameters, or of the

@@ -61,6 +61,8 @@ Each header has `read(line)`, `read_lines(lines)` and `write(value)`.
 
 - Reading fails with a `ReadError`, which has the `line`, the `column` and the `problem`. One bad
   member refuses the whole header. The message never repeats what was sent, so it's safe to log.
+- A list or a dictionary is empty if it has no lines, or one blank line. A blank line among others
+  is refused, as `a, , b` is.
 - A `Member` has `value()` if it's an item, `items()` if it's an inner list, and `parameters()`.
   Match on a `Value`, or use `as_integer()`, `as_decimal()`, `as_token()`, `as_string()` or
   `as_flag()`. Values, items and members print in canonical spelling.
@@ -94,7 +96,7 @@ define their terms.
   problem, line and column. An item is refused unless it has exactly one line.
 - A list or a dictionary that's split between members means the same as its lines joined by a comma
   and any spaces or tabs. If it's refused, so is the joined line, for the same problem at the same
-  byte. That leaves out a header with a blank line, or with a line before its last that's refused
+  byte. That includes blank lines. It leaves out a header with a line before its last that's refused
   for leaving a string or an inner list open.
 - No member or parameter that was sent is lost, unless a later one has the same key, and then the
   last wins whole. `get` finds it if it's declared, `unknown` lists it if it isn't, and never both.
@@ -121,7 +123,7 @@ These are only tested:
   with it. What's accepted is compared with a second grammar that tries every way to cut a line, on
   every line of up to 4 characters from a set of 15, and on damaged samples. Values, unknown keys
   and the positions of bad values are compared with what a random sender meant. The positions of
-  other errors have fixed cases, and so does a blank line among others.
+  other errors have fixed cases.
 - The words of each message, and a `WriteError`'s path and problem. The path is made of keys from
   the value that you gave to `write`.
 - The functions that declare a shape, a member's `value`, `items` and `parameters`, the `as_`

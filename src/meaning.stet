@@ -41,7 +41,7 @@ pub spec fn list_header(lines: [Str], from: Int, shape: MemberShape) -> [Member]
   claim if fails error { discretion.for_member(error.problem, shape) }
 
   if from == lines.size { return [] }
-  first = list_line(lines[from], shape) catch fault { fail error_at(from, fault) }
+  first = list_line(lines[from], lines.size == 1, shape) catch fault { fail error_at(from, fault) }
   first + list_header(lines, from + 1, shape)
 }
 
@@ -69,7 +69,10 @@ pub spec fn dictionary_lines(
   claim if fails error { discretion.for_dictionary(error.problem, fields) }
 
   if from == lines.size { return [] }
-  first = dictionary_line(lines[from], fields) catch fault { fail error_at(from, fault) }
+  first = dictionary_line(lines[from], lines.size == 1, fields) catch fault {
+    fail error_at(from, fault)
+  }
+
   first + dictionary_lines(lines, from + 1, fields)
 }
 
@@ -90,12 +93,14 @@ pub spec fn item_line(line: Str, shape: ItemShape) -> Item fails Fault {
   found
 }
 
-pub spec fn list_line(line: Str, shape: MemberShape) -> [Member] fails Fault {
+// A line needs a member, unless it's the header's only one.
+pub spec fn list_line(line: Str, is_only_line: Bool, shape: MemberShape) -> [Member] fails Fault {
   opaque
 
   claim if fails fault { discretion.for_member(fault.problem, shape) }
 
-  if line.bytes.skip(0, blank) == line.size { [] } else { members_from(line, 0, shape) }
+  if is_only_line and line.bytes.skip(0, blank) == line.size { return [] }
+  members_from(line, 0, shape)
 }
 
 // One member or more, with commas between them, from `at` to the end of the line.
@@ -111,13 +116,17 @@ pub spec fn members_from(line: Str, at: Int, shape: MemberShape) -> [Member] fai
   [first] + members_from(line, end + 1, shape)
 }
 
-pub spec fn dictionary_line(line: Str, fields: [Field<MemberShape>]) -> [Entry<Member>]
-    fails Fault {
+pub spec fn dictionary_line(
+  line: Str,
+  is_only_line: Bool,
+  fields: [Field<MemberShape>],
+) -> [Entry<Member>] fails Fault {
   opaque
 
   claim if fails fault { discretion.for_dictionary(fault.problem, fields) }
 
-  if line.bytes.skip(0, blank) == line.size { [] } else { entries_from(line, 0, fields) }
+  if is_only_line and line.bytes.skip(0, blank) == line.size { return [] }
+  entries_from(line, 0, fields)
 }
 
 // The same as `members_from`, for a dictionary.

@@ -50,7 +50,8 @@ pub fn read_list_header(lines: [Str], shape: MemberShape) -> List<Member> fails 
     invariant if rest succeeds { whole == list + rest }
     invariant if rest fails error { whole fails error }
 
-    list.append(read_list_line(line, shape) catch fault { fail on_line(index, fault) })
+    found = read_list_line(line, lines.size == 1, shape) catch fault { fail on_line(index, fault) }
+    list.append(found)
   }
 
   list
@@ -92,7 +93,11 @@ pub fn read_dictionary_header(lines: [Str], fields: Fields<MemberShape>) -> Dict
       }
     }
 
-    entries.append(read_dictionary_line(line, fields) catch fault { fail on_line(index, fault) })
+    found = read_dictionary_line(line, lines.size == 1, fields) catch fault {
+      fail on_line(index, fault)
+    }
+
+    entries.append(found)
   }
 
   dictionary = keyed.from_entries(entries)
@@ -134,20 +139,23 @@ fn read_item_line(line: Str, shape: ItemShape) -> Item fails Fault {
   item
 }
 
-fn read_list_line(line: Str, shape: MemberShape) -> List<Member> fails Fault {
+// A blank line is an empty header if it's the only one. Among others it's a missing member, as it
+// would be once they were joined by commas.
+fn read_list_line(line: Str, is_only_line: Bool, shape: MemberShape) -> List<Member> fails Fault {
   claim if fails fault { fault.at <= line.size }
   claim if succeeds { fitting.list_fits(result, shape) }
-  claim if succeeds { meaning.list_line(line, shape) == result }
-  claim if fails fault { meaning.list_line(line, shape) fails fault }
+  claim if succeeds { meaning.list_line(line, is_only_line, shape) == result }
+  claim if fails fault { meaning.list_line(line, is_only_line, shape) fails fault }
   claim every sent: List<Member> {
-    if fitting.list_fits(sent, shape) and line == spelling.of_list(sent, 0) {
+    if is_only_line and fitting.list_fits(sent, shape) and line == spelling.of_list(sent, 0) {
       succeeds and result == sent
     }
   }
 
   var list = List<Member>(), at: Size = line.bytes.skip(0, blanks)
-  while at < line.size {
-    spec whole = meaning.list_line(line, shape)
+  if is_only_line and at == line.size { return list }
+  while list.is_empty() or at < line.size {
+    spec whole = meaning.list_line(line, is_only_line, shape)
     spec rest = meaning.members_from(line, at + 1, shape)
 
     invariant if list.is_empty() {
@@ -161,7 +169,7 @@ fn read_list_line(line: Str, shape: MemberShape) -> List<Member> fails Fault {
     }
 
     invariant every sent: List<Member> {
-      if fitting.list_fits(sent, shape) and line == spelling.of_list(sent, 0) {
+      if is_only_line and fitting.list_fits(sent, shape) and line == spelling.of_list(sent, 0) {
         list.is_prefix_of(sent) and progress.in_list(line, at, sent, list.size)
       }
     }
@@ -174,23 +182,36 @@ fn read_list_line(line: Str, shape: MemberShape) -> List<Member> fails Fault {
   list
 }
 
-fn read_dictionary_line(line: Str, fields: Fields<MemberShape>) -> List<Entry<Member>> fails Fault {
+fn read_dictionary_line(
+  line: Str,
+  is_only_line: Bool,
+  fields: Fields<MemberShape>,
+) -> List<Entry<Member>> fails Fault {
   claim if fails fault { fault.at <= line.size }
   claim if succeeds {
     every entry in result { fitting.dictionary_entry_fits(entry, fields) }
   }
 
-  claim if succeeds { meaning.dictionary_line(line, fields) == result }
-  claim if fails fault { meaning.dictionary_line(line, fields) fails fault }
+  claim if succeeds {
+    meaning.dictionary_line(line, is_only_line, fields) == result
+  }
+
+  claim if fails fault {
+    meaning.dictionary_line(line, is_only_line, fields) fails fault
+  }
+
   claim every sent: Dictionary {
-    if fitting.dictionary_fits(sent, fields) and line == spelling.of_dictionary(sent.entries, 0) {
+    if is_only_line
+        and fitting.dictionary_fits(sent, fields)
+        and line == spelling.of_dictionary(sent.entries, 0) {
       succeeds and result == sent.entries
     }
   }
 
   var entries = List<Entry<Member>>(), at: Size = line.bytes.skip(0, blanks)
-  while at < line.size {
-    spec whole = meaning.dictionary_line(line, fields)
+  if is_only_line and at == line.size { return entries }
+  while entries.is_empty() or at < line.size {
+    spec whole = meaning.dictionary_line(line, is_only_line, fields)
     spec rest = meaning.entries_from(line, at + 1, fields)
 
     invariant if entries.is_empty() {
@@ -204,7 +225,9 @@ fn read_dictionary_line(line: Str, fields: Fields<MemberShape>) -> List<Entry<Me
     }
 
     invariant every sent: Dictionary {
-      if fitting.dictionary_fits(sent, fields) and line == spelling.of_dictionary(sent.entries, 0) {
+      if is_only_line
+          and fitting.dictionary_fits(sent, fields)
+          and line == spelling.of_dictionary(sent.entries, 0) {
         entries.is_prefix_of(sent.entries)
           and progress.in_dictionary(line, at, sent.entries, entries.size)
       }

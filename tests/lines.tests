@@ -46,7 +46,19 @@ test "so does a dictionary, even if its keys repeat" (picks: List<(u8, Bool)>) {
 }
 
 test "a bad member is refused alike on its own line and in the joined one" {
-  bad = each("limit=1001", "regions=(a 1)", "x=?2", "x;", "x=1.", "x y", "x,", "X", `x="\n"`)
+  bad = each(
+    "",
+    " \t",
+    "limit=1001",
+    "regions=(a 1)",
+    "x=?2",
+    "x;",
+    "x=1.",
+    "x y",
+    "x,",
+    "X",
+    `x="\n"`,
+  )
   lines: List<Str> = ["limit=1", "a, b", bad, "c"]
   expect rate_limit.read_lines(lines) fails apart
     and rate_limit.read(lines.join(", ")) fails joined
@@ -63,8 +75,10 @@ test "a required member can be on any line" {
   }
 }
 
-test "a blank line has no members, and nor does a header that's absent" {
-  expect list.read_lines(["", "a", " ", "b"]) == list.read("a, b")
+test "one blank line alone has no members, and nor does a header that's absent" {
+  blank = each("", "  ", "\t")
+  expect list.read_lines([blank]).is_empty()
+  expect DictionaryHeader([]).read_lines([blank]).entries.is_empty()
   expect list.read_lines([]).is_empty() and DictionaryHeader([]).read_lines([]).entries.is_empty()
   expect rate_limit.read_lines([]) fails ReadError {
     line: 1,
@@ -114,7 +128,7 @@ test "a member can't be split, so an open quote can't swallow the next line" {
 }
 
 test "an error gives its own line, and the column in that line" {
-  expect rate_limit.read_lines(["limit=1", "", "x, y=?"]) fails ReadError {
+  expect rate_limit.read_lines(["limit=1", "w", "x, y=?"]) fails ReadError {
     line: 3,
     column: 7,
     problem: :invalid_flag,
