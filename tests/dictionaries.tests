@@ -59,3 +59,10 @@ test "a bad member is refused where it goes wrong" {
 
   expect rate_limit.read(line) fails error and error == at_column(column, problem)
 }
+
+test "a member of a type that I don't use is kept aside, and the header is still read" {
+  sent = each(":aGk=:", "@1688169599", `%"caf%c3%a9"`)
+  header = rate_limit.read("limit=100, sig={sent}")
+  expect header.get("limit")?.value() == :integer(100)
+  expect header.unknown().map(((key, member)) => "{key} {member}") == ["sig {sent}"]
+}
