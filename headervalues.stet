@@ -73,7 +73,14 @@ pub fn string() -> ValueShape { :string }
 // `?1` or `?0`. A key with no value, such as `strict`, is a flag that's on.
 pub fn flag() -> ValueShape { :flag }
 
-// Any of those five, for the caller to tell apart.
+// Seconds since 1970, such as `@1688169599`, from `low` to `high`, both included.
+pub fn date(low: Integer = -max_integer, high: Integer = max_integer) -> ValueShape {
+  require low <= high
+
+  :date(low, high)
+}
+
+// Any of those, for the caller to tell apart.
 pub fn any_value() -> ValueShape { :anything }
 
 // A member that's one value, with these parameters.

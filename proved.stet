@@ -175,6 +175,7 @@ proof fn has_example(shape: ValueShape) {
     :decimal(low, _) => :decimal(low)
     :token => :token("a")
     :string => :string("")
+    :date(low, _) => :date(low)
     :flag | :anything => :flag(true)
   }
 

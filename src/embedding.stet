@@ -97,6 +97,18 @@ proof fn rest_of_string(line: Str, joined: Str, shift: Int, opening: Int, at: In
   if next <= line.size { rest_of_string(line, joined, shift, opening, next) }
 }
 
+proof fn date(line: Str, joined: Str, shift: Int, at: Int) {
+  spec alone = value_meaning.date(line, at)
+  spec within = value_meaning.date(joined, at + shift)
+
+  require is_within(line, joined, shift, at), at < line.size
+
+  claim if alone succeeds { within == (alone.0, alone.1 + shift) }
+  claim if alone fails fault { within fails moved and is_moved(moved, fault, shift) }
+
+  number(line, joined, shift, at + 1)
+}
+
 proof fn value(line: Str, joined: Str, shift: Int, at: Int) {
   spec alone = value_meaning.value(line, at)
   spec within = value_meaning.value(joined, at + shift)
@@ -111,7 +123,10 @@ proof fn value(line: Str, joined: Str, shift: Int, at: Int) {
 
   number(line, joined, shift, at)
   skip(line, joined, shift, at, value_meaning.in_token)
-  if at < line.size { rest_of_string(line, joined, shift, at, at + 1) }
+  if at < line.size {
+    rest_of_string(line, joined, shift, at, at + 1)
+    date(line, joined, shift, at)
+  }
 }
 
 // ## Items

@@ -13,6 +13,7 @@ pub type Problem =
   | unclosed_string
   | invalid_escape
   | unprintable
+  | invalid_date
   | unclosed_inner_list
   | expected_space
   | expected_comma
@@ -39,6 +40,7 @@ Problem is Shown {
       :unclosed_string => "the string has no closing quote"
       :invalid_escape => "only a quote or a backslash can follow a backslash"
       :unprintable => "a string can hold only printable ASCII"
+      :invalid_date => "a date is a whole number of seconds, with at most 15 digits"
       :unclosed_inner_list => "the inner list has no closing parenthesis"
       :expected_space => "expected a space or a closing parenthesis"
       :expected_comma => "expected a comma"

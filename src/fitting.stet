@@ -15,6 +15,7 @@ pub spec fn value_fits(value: Value, shape: ValueShape) -> Bool {
     :token => value is :token(_)
     :string => value is :string(_)
     :flag => value is :flag(_)
+    :date(low, high) => value is :date(seconds) and low <= seconds <= high
     :anything => true
   }
 }

@@ -12,6 +12,7 @@ pub type ValueShape =
   | token
   | string
   | flag
+  | date(Integer, Integer)
   | anything
 
 // Declares one key of a dictionary, or one parameter.
@@ -26,7 +27,7 @@ pub type Fields<Shape: Copy + Owned> = List<Field<Shape>>
 // An empty range would refuse every sender, and blame them for the declarer's mistake.
 pub fn allows_a_value(shape: ValueShape) -> Bool {
   match shape {
-    :integer(low, high) => low <= high
+    :integer(low, high) | :date(low, high) => low <= high
     :decimal(low, high) => low <= high
     :token | :string | :flag | :anything => true
   }
@@ -76,6 +77,8 @@ ValueShape is Shown {
       :token => "a bare token"
       :string => "a quoted string"
       :flag => "a flag"
+      :date(low, high) if low == -max_integer and high == max_integer => "a date"
+      :date(low, high) => "a date from {low} to {high}"
       :anything => "a single value"
     }
   }
@@ -88,6 +91,7 @@ pub fn ValueShape.check(self, value: Value) fails Problem {
   is_in_range = match (self, value) {
     (:integer(low, high), :integer(number)) => low <= number <= high
     (:decimal(low, high), :decimal(number)) => low <= number <= high
+    (:date(low, high), :date(seconds)) => low <= seconds <= high
     (:token, :token(_)) | (:string, :string(_)) | (:flag, :flag(_)) | (:anything, _) => true
     else => fail :wrong_type(self)
   }

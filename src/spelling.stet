@@ -23,6 +23,7 @@ pub spec fn of_value(value: Value) -> [u8] {
     :token(token) => token.bytes
     :string(string) => ['"'] + of_string(string.bytes, 0)
     :flag(is_on) => ['?', if is_on { '1' } else { '0' }]
+    :date(seconds) => ['@'] + of_sign(seconds) + decimal(seconds.abs())
   }
 }
 

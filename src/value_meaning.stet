@@ -50,6 +50,7 @@ pub spec fn value(line: Str, at: Int) -> (Value, Int) fails Fault {
     '?' if is_at(line, at + 1, '0') => (:flag(false), at + 2)
     '?' if is_at(line, at + 1, '1') => (:flag(true), at + 2)
     '?' => fail Fault { at: at + 1, problem: :invalid_flag }
+    '@' => date(line, at)
     else => fail Fault { at, problem: :expected_value }
   }
 }
@@ -127,4 +128,17 @@ pub spec fn rest_of_string(line: Str, opening: Int, at: Int) -> ([u8], Int) fail
   if c is not ' '..='~' { fail Fault { at: place, problem: :unprintable } }
   (rest, end) = rest_of_string(line, opening, place + 1)
   ([c] + rest, end)
+}
+
+// The date that has its `@` at `at`.
+pub spec fn date(line: Str, at: Int) -> (Value, Int) fails Fault {
+  opaque
+
+  require 0 <= at < line.size
+  claim if succeeds { at < result.1 <= line.size }
+  claim if fails fault { fault == Fault { at, problem: :invalid_date } }
+
+  (found, end) = number(line, at + 1) catch _ { fail Fault { at, problem: :invalid_date } }
+  :integer(seconds) = found else fail Fault { at, problem: :invalid_date }
+  (:date(seconds), end)
 }

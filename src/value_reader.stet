@@ -57,6 +57,7 @@ pub fn read_value(line: Str, edit at: Size) -> Value fails Fault {
     '-' | '0'..='9' => read_number(line, edit at)
     '"' => :string(read_string(line, edit at))
     '?' => :flag(read_flag(line, edit at))
+    '@' => read_date(line, edit at)
     _ if values.token_starts.has(first) => :token(read_token(line, edit at))
     else => fail Fault { at, problem: :expected_value }
   }
@@ -212,4 +213,22 @@ fn read_token(line: Str, edit at: Size) -> Token {
   start = at
   at = line.bytes.skip(start, values.token_characters)
   line[start..at]  // allow(slow-guard): it only looks at the token once more.
+}
+
+fn read_date(line: Str, edit at: Size) -> Value fails Fault {
+  require at < line.size
+  claim if succeeds { old at < at <= line.size }
+  claim if succeeds { value_meaning.date(line, old at) == (result, at) }
+  claim if fails fault { value_meaning.date(line, old at) fails fault }
+  claim every value: Value {
+    if value is :date(_) and spelling.has_value(line, old at, spelling.of_value(value)) {
+      succeeds and result == value and at == old at + spelling.of_value(value).size
+    }
+  }
+
+  malformed = Fault { at, problem: :invalid_date }
+  at += 1
+  number = read_number(line, edit at) catch _ { fail malformed }
+  :integer(seconds) = number else fail malformed
+  :date(seconds)
 }

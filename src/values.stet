@@ -12,7 +12,7 @@ pub const token_characters =
 pub const key_starts = ascii_set_where(c => c is 'a'..='z' | '*')
 pub const key_characters = ascii_set("abcdefghijklmnopqrstuvwxyz0123456789_-.*")
 
-// The limits on numbers are those of RFC 8941.
+// The limits on numbers are those of RFC 9651.
 pub const max_integer = 999_999_999_999_999
 pub const max_fractional: Thousandths = 999_999_999_999.999
 
@@ -35,6 +35,7 @@ pub type Value =
   | token(Token)
   | string(Printable)
   | flag(Bool)
+  | date(Integer)  // In seconds since 1970.
 
 // A value prints in its canonical spelling.
 Value is Shown {
@@ -73,4 +74,8 @@ pub fn Value.as_string(self) -> Str? {
 
 pub fn Value.as_flag(self) -> Bool? {
   if self is :flag(is_on) { is_on } else { none }
+}
+
+pub fn Value.as_date(self) -> Integer? {
+  if self is :date(seconds) { seconds } else { none }
 }

@@ -12,6 +12,8 @@ test "each type of value has its spelling" {
     (:string(`say "a\b"`), `"say \"a\\b\""`),
     (:flag(true), "?1"),
     (:flag(false), "?0"),
+    (:date(0), "@0"),
+    (:date(-max_integer), "@-999999999999999"),
   )
 
   expect "{value}" == spelling
@@ -38,6 +40,7 @@ test "any value is returned unchanged as its own type, and as no other" (value: 
   if value.as_token() is some(token) { returned.push(:token(token)) }
   if value.as_string() is some(string) { returned.push(:string(string)) }
   if value.as_flag() is some(is_on) { returned.push(:flag(is_on)) }
+  if value.as_date() is some(seconds) { returned.push(:date(seconds)) }
   expect returned == [value]
 }
 

@@ -115,6 +115,10 @@ pub fn add_value(edit out: Text, value: Value) {
     :token(token) => out.add(token)
     :string(string) => add_string(edit out, string)
     :flag(is_on) => out.add(if is_on { "?1" } else { "?0" })
+    :date(seconds) => {
+      out.push('@')
+      out.add_int(seconds)
+    }
   }
 }
 

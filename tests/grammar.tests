@@ -28,8 +28,17 @@ fn is_string(text: [u8]) -> Bool {
   unescaped.all(c => ' ' <= c <= '~' and c != '"' and c != '\\')
 }
 
+fn is_date(text: [u8]) -> Bool {
+  text.starts_with("@") and is_number(text[1..]) and not text.has('.')
+}
+
 fn is_value(text: [u8]) -> Bool {
-  is_number(text) or is_token(text) or is_string(text) or text == "?0" or text == "?1"
+  is_number(text)
+    or is_token(text)
+    or is_string(text)
+    or text == "?0"
+    or text == "?1"
+    or is_date(text)
 }
 
 fn is_key(text: [u8]) -> Bool {
@@ -140,6 +149,7 @@ test "so is a full header with any one character put in, replaced or taken out" 
     `k=-123456789012.125;w=?0, r=(n;a "s\"");b, f;g=T/x`,
     `123456789012345;q, ( a  "b" );c=1.5, ()`,
     `"a\\";b=c`,
+    `@-123456789012345;a=@1`,
   )
 
   for at in 0..=sample.size {

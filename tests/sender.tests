@@ -65,11 +65,15 @@ fn Sender.exactly(edit self, choices: [Str]) -> Text {
 }
 
 fn Sender.any_value(edit self) -> Text {
-  match Sim.below(5) {
+  match Sim.below(6) {
     0 => @integer(10.pow(Sim.below(16)) - 1)
     1 => @decimal(chance(3), Sim.below(10.pow(Sim.below(16))))
     2 => @exactly(["a", "*", "Text/x-1:b"])
     3 => @exactly([`""`, `"a"`, `"1"`, `" a, b=(c);d "`, `"\\"`, `"\", \""`])
+    4 => {
+      @add("@")
+      "@" + @integer(10.pow(Sim.below(16)) - 1)
+    }
     else => @exactly(["?0", "?1"])
   }
 }
@@ -209,7 +213,9 @@ test "so is a dictionary, with every unknown member and parameter kept aside" (s
 // What can't stand in place of a value, with the offset in it that's at fault.
 fn bad_values(kind: Kind) -> List<(Text, Int, Problem)> {
   malformed: List<(Text, Int, Problem)> = [
-    ("@", 0, :expected_value),
+    ("#", 0, :expected_value),
+    ("@", 0, :invalid_date),
+    ("@1.5", 0, :invalid_date),
     ("-x", 1, :expected_digit),
     ("12.x", 3, :expected_digit),
     ("-0000000000000001", 1, :too_many_digits),
@@ -223,6 +229,7 @@ fn bad_values(kind: Kind) -> List<(Text, Int, Problem)> {
     :count => [
       ("-501", 0, :out_of_range(integer(-500, 500))),
       ("1.0", 0, :wrong_type(integer(-500, 500))),
+      ("@5", 0, :wrong_type(integer(-500, 500))),
     ]
     :weight => [("2", 0, :out_of_range(decimal(0, 1))), ("?1", 0, :wrong_type(decimal(0, 1)))]
     :token => [(`"north"`, 0, :wrong_type(token()))]

@@ -3,8 +3,8 @@
 import sim
 import tasks
 import headervalues {
-  InnerListShape, ItemHeader, ItemShape, MemberShape, ValueShape, decimal, inner_list, integer,
-  item, optional, token,
+  InnerListShape, ItemHeader, ItemShape, MemberShape, ValueShape, date, decimal, inner_list,
+  integer, item, optional, token,
 }
 
 test "a range that's empty is a panic, even if it's written as a case" {
@@ -41,7 +41,7 @@ fn member_with(shape: ValueShape, place: Place) -> MemberShape {
 
 test "it's a panic wherever it's declared" {
   sim.allow_panics(1)
-  shape = each<ValueShape>(:integer(5, 4), :decimal(0.5, 0.499))
+  shape = each<ValueShape>(:integer(5, 4), :decimal(0.5, 0.499), :date(5, 4))
   place = each(Place.all)
   expect tasks.isolated(() => member_with(shape, place)) fails report and report.reason == :panic
 }
@@ -49,4 +49,5 @@ test "it's a panic wherever it's declared" {
 test "a range can hold a single number" {
   expect ItemHeader(integer(5, 5)).read("5").value == :integer(5)
   expect ItemHeader(decimal(0.5, 0.5)).read("0.5").value == :decimal(0.5)
+  expect ItemHeader(date(5, 5)).read("@5").value == :date(5)
 }
