@@ -55,6 +55,7 @@ A member is `item(value, parameters)`, `inner_list(value, parameters, item_param
 | `string()` | `"say \"hi\""`, in printable ASCII | `:string(…)` |
 | `flag()` | `?1`, `?0`, or a key alone for `?1` | `:flag(true)` |
 | `date()`, `date(low, high)` | `@1688169599`, in seconds since 1970, with up to 15 digits | `:date(1688169599)` |
+| `byte_sequence()` | `:aGk=:`, in standard base64, with all of its padding or none | `:byte_sequence(bytes)` |
 | `any_value()` | any of those | |
 
 ## Reading and writing

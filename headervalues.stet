@@ -80,6 +80,9 @@ pub fn date(low: Integer = -max_integer, high: Integer = max_integer) -> ValueSh
   :date(low, high)
 }
 
+// Bytes in base64 between colons, such as `:aGk=:`.
+pub fn byte_sequence() -> ValueShape { :byte_sequence }
+
 // Any of those, for the caller to tell apart.
 pub fn any_value() -> ValueShape { :anything }
 

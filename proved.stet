@@ -176,6 +176,7 @@ proof fn has_example(shape: ValueShape) {
     :token => :token("a")
     :string => :string("")
     :date(low, _) => :date(low)
+    :byte_sequence => :byte_sequence([])
     :flag | :anything => :flag(true)
   }
 

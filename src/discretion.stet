@@ -11,7 +11,7 @@ pub spec fn holds_nothing(problem: Problem) -> Bool {
     :expected_key | :expected_value | :expected_digit | :too_many_digits | :invalid_flag => true
     :unclosed_string | :invalid_escape | :unprintable | :unclosed_inner_list => true
     :expected_space | :expected_comma | :expected_end | :expected_inner_list => true
-    :invalid_date => true
+    :invalid_date | :invalid_byte_sequence => true
     :undeclared | :not_unknown => true
   }
 }

@@ -109,6 +109,18 @@ proof fn date(line: Str, joined: Str, shift: Int, at: Int) {
   number(line, joined, shift, at + 1)
 }
 
+proof fn byte_sequence(line: Str, joined: Str, shift: Int, at: Int) {
+  spec alone = value_meaning.byte_sequence(line, at)
+  spec within = value_meaning.byte_sequence(joined, at + shift)
+
+  require is_within(line, joined, shift, at), at < line.size
+
+  claim if alone succeeds { within == (alone.0, alone.1 + shift) }
+  claim if alone fails fault { within fails moved and is_moved(moved, fault, shift) }
+
+  skip(line, joined, shift, at + 1, value_meaning.in_base64)
+}
+
 proof fn value(line: Str, joined: Str, shift: Int, at: Int) {
   spec alone = value_meaning.value(line, at)
   spec within = value_meaning.value(joined, at + shift)
@@ -126,6 +138,7 @@ proof fn value(line: Str, joined: Str, shift: Int, at: Int) {
   if at < line.size {
     rest_of_string(line, joined, shift, at, at + 1)
     date(line, joined, shift, at)
+    byte_sequence(line, joined, shift, at)
   }
 }
 

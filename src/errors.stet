@@ -14,6 +14,7 @@ pub type Problem =
   | invalid_escape
   | unprintable
   | invalid_date
+  | invalid_byte_sequence
   | unclosed_inner_list
   | expected_space
   | expected_comma
@@ -41,6 +42,7 @@ Problem is Shown {
       :invalid_escape => "only a quote or a backslash can follow a backslash"
       :unprintable => "a string can hold only printable ASCII"
       :invalid_date => "a date is a whole number of seconds, with at most 15 digits"
+      :invalid_byte_sequence => "a byte sequence is standard base64 between colons"
       :unclosed_inner_list => "the inner list has no closing parenthesis"
       :expected_space => "expected a space or a closing parenthesis"
       :expected_comma => "expected a comma"

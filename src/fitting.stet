@@ -16,6 +16,7 @@ pub spec fn value_fits(value: Value, shape: ValueShape) -> Bool {
     :string => value is :string(_)
     :flag => value is :flag(_)
     :date(low, high) => value is :date(seconds) and low <= seconds <= high
+    :byte_sequence => value is :byte_sequence(_)
     :anything => true
   }
 }

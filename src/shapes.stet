@@ -13,6 +13,7 @@ pub type ValueShape =
   | string
   | flag
   | date(Integer, Integer)
+  | byte_sequence
   | anything
 
 // Declares one key of a dictionary, or one parameter.
@@ -29,7 +30,7 @@ pub fn allows_a_value(shape: ValueShape) -> Bool {
   match shape {
     :integer(low, high) | :date(low, high) => low <= high
     :decimal(low, high) => low <= high
-    :token | :string | :flag | :anything => true
+    :token | :string | :flag | :byte_sequence | :anything => true
   }
 }
 
@@ -79,6 +80,7 @@ ValueShape is Shown {
       :flag => "a flag"
       :date(low, high) if low == -max_integer and high == max_integer => "a date"
       :date(low, high) => "a date from {low} to {high}"
+      :byte_sequence => "a byte sequence"
       :anything => "a single value"
     }
   }
@@ -93,6 +95,7 @@ pub fn ValueShape.check(self, value: Value) fails Problem {
     (:decimal(low, high), :decimal(number)) => low <= number <= high
     (:date(low, high), :date(seconds)) => low <= seconds <= high
     (:token, :token(_)) | (:string, :string(_)) | (:flag, :flag(_)) | (:anything, _) => true
+    (:byte_sequence, :byte_sequence(_)) => true
     else => fail :wrong_type(self)
   }
 

@@ -1,6 +1,7 @@
 // The canonical spelling of each part of a header. The writer claims to write these, and the reader
 // claims that where one comes next, it returns the part that's spelled.
 
+import codec
 import ./keyed { Entry }
 import ./members { InnerList, Item, Member }
 import ./values { Value }
@@ -24,6 +25,7 @@ pub spec fn of_value(value: Value) -> [u8] {
     :string(string) => ['"'] + of_string(string.bytes, 0)
     :flag(is_on) => ['?', if is_on { '1' } else { '0' }]
     :date(seconds) => ['@'] + of_sign(seconds) + decimal(seconds.abs())
+    :byte_sequence(bytes) => [':'] + codec.standard_base64_of(bytes) + [':']
   }
 }
 

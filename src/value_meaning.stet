@@ -2,12 +2,14 @@
 // takes a line and an offset in it, and gives what starts there and the offset at which that ends.
 // The reader claims to agree with these, so they mustn't call its code or share its constants.
 
+import codec
 import ./discretion
 import ./value_reader { Fault }
 import ./values { Name, Printable, Thousandths, Token, Value }
 
 pub const digit = ascii_set_where(c => c is '0'..='9')
 pub const in_key = ascii_set_where(c => c is 'a'..='z' | '0'..='9' | '_' | '-' | '.' | '*')
+pub const in_base64 = ascii_set_where(c => c is 'A'..='Z' | 'a'..='z' | '0'..='9' | '+' | '/' | '=')
 
 // A token can have any visible character but these.
 pub const in_token = ascii_set_where(c => '!' <= c <= '~' and not `"(),;<=>?@[\]{}`.has(c))
@@ -51,6 +53,7 @@ pub spec fn value(line: Str, at: Int) -> (Value, Int) fails Fault {
     '?' if is_at(line, at + 1, '1') => (:flag(true), at + 2)
     '?' => fail Fault { at: at + 1, problem: :invalid_flag }
     '@' => date(line, at)
+    ':' => byte_sequence(line, at)
     else => fail Fault { at, problem: :expected_value }
   }
 }
@@ -141,4 +144,21 @@ pub spec fn date(line: Str, at: Int) -> (Value, Int) fails Fault {
   (found, end) = number(line, at + 1) catch _ { fail Fault { at, problem: :invalid_date } }
   :integer(seconds) = found else fail Fault { at, problem: :invalid_date }
   (:date(seconds), end)
+}
+
+// The byte sequence that has its first colon at `at`.
+pub spec fn byte_sequence(line: Str, at: Int) -> (Value, Int) fails Fault {
+  opaque
+
+  require 0 <= at < line.size
+  claim if succeeds { at < result.1 <= line.size }
+  claim if fails fault { fault == Fault { at, problem: :invalid_byte_sequence } }
+
+  closing = line.bytes.skip(at + 1, in_base64)
+  if is_at(line, closing, ':')
+      and codec.base64_decoded_across_lines(line.bytes[at + 1..closing]) is some(bytes) {
+    return (:byte_sequence(bytes), closing + 1)
+  }
+
+  fail Fault { at, problem: :invalid_byte_sequence }
 }

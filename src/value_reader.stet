@@ -1,6 +1,7 @@
 // Reads a key or a value. Each function starts at the offset `at` in a line, and moves it past what
 // it read.
 
+import codec
 import ./errors { Problem }
 import ./spelling
 import ./value_meaning
@@ -58,6 +59,7 @@ pub fn read_value(line: Str, edit at: Size) -> Value fails Fault {
     '"' => :string(read_string(line, edit at))
     '?' => :flag(read_flag(line, edit at))
     '@' => read_date(line, edit at)
+    ':' => read_byte_sequence(line, edit at)
     _ if values.token_starts.has(first) => :token(read_token(line, edit at))
     else => fail Fault { at, problem: :expected_value }
   }
@@ -231,4 +233,25 @@ fn read_date(line: Str, edit at: Size) -> Value fails Fault {
   number = read_number(line, edit at) catch _ { fail malformed }
   :integer(seconds) = number else fail malformed
   :date(seconds)
+}
+
+fn read_byte_sequence(line: Str, edit at: Size) -> Value fails Fault {
+  require at < line.size
+  claim if succeeds { old at < at <= line.size }
+  claim if succeeds { value_meaning.byte_sequence(line, old at) == (result, at) }
+  claim if fails fault { value_meaning.byte_sequence(line, old at) fails fault }
+  claim every value: Value {
+    if value is :byte_sequence(_) and spelling.has_value(line, old at, spelling.of_value(value)) {
+      succeeds and result == value and at == old at + spelling.of_value(value).size
+    }
+  }
+
+  malformed = Fault { at, problem: :invalid_byte_sequence }
+  start = at + 1
+
+  // `from_base64` would also take line breaks and the URL-safe alphabet, so it's never given those.
+  at = line.bytes.skip(start, values.base64_characters)
+  base64 = line.bytes[start..at]
+  if not eat(line, edit at, ':') { fail malformed }
+  :byte_sequence(codec.from_base64(base64) else fail malformed)
 }

@@ -12,6 +12,9 @@ pub const token_characters =
 pub const key_starts = ascii_set_where(c => c is 'a'..='z' | '*')
 pub const key_characters = ascii_set("abcdefghijklmnopqrstuvwxyz0123456789_-.*")
 
+pub const base64_characters =
+  ascii_set("ABCDEFGHIJKLMNOPQRSTUVWXYZabcdefghijklmnopqrstuvwxyz0123456789+/=")
+
 // The limits on numbers are those of RFC 9651.
 pub const max_integer = 999_999_999_999_999
 pub const max_fractional: Thousandths = 999_999_999_999.999
@@ -36,6 +39,7 @@ pub type Value =
   | string(Printable)
   | flag(Bool)
   | date(Integer)  // In seconds since 1970.
+  | byte_sequence(List<u8>)
 
 // A value prints in its canonical spelling.
 Value is Shown {
@@ -78,4 +82,8 @@ pub fn Value.as_flag(self) -> Bool? {
 
 pub fn Value.as_date(self) -> Integer? {
   if self is :date(seconds) { seconds } else { none }
+}
+
+pub fn Value.as_byte_sequence(self) -> [u8]? {
+  if self is :byte_sequence(bytes) { bytes[..] } else { none }
 }

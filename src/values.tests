@@ -14,6 +14,8 @@ test "each type of value has its spelling" {
     (:flag(false), "?0"),
     (:date(0), "@0"),
     (:date(-max_integer), "@-999999999999999"),
+    (:byte_sequence([]), "::"),
+    (:byte_sequence([0xfb, 0xff]), ":+/8=:"),
   )
 
   expect "{value}" == spelling
@@ -41,6 +43,7 @@ test "any value is returned unchanged as its own type, and as no other" (value: 
   if value.as_string() is some(string) { returned.push(:string(string)) }
   if value.as_flag() is some(is_on) { returned.push(:flag(is_on)) }
   if value.as_date() is some(seconds) { returned.push(:date(seconds)) }
+  if value.as_byte_sequence() is some(bytes) { returned.push(:byte_sequence(bytes)) }
   expect returned == [value]
 }
 

@@ -1,5 +1,6 @@
 // Writes values in their canonical spelling.
 
+import codec
 import ./keyed { Entry }
 import ./members { Dictionary, InnerList, Item, Member, Parameters }
 import ./spelling
@@ -118,6 +119,11 @@ pub fn add_value(edit out: Text, value: Value) {
     :date(seconds) => {
       out.push('@')
       out.add_int(seconds)
+    }
+    :byte_sequence(bytes) => {
+      out.push(':')
+      codec.add_base64(edit out, bytes, codec.base64_standard)
+      out.push(':')
     }
   }
 }

@@ -32,6 +32,18 @@ fn is_date(text: [u8]) -> Bool {
   text.starts_with("@") and is_number(text[1..]) and not text.has('.')
 }
 
+fn is_byte_sequence(text: [u8]) -> Bool {
+  if text.size < 2 or text[0] != ':' or text[text.size - 1] != ':' { return false }
+  any_cut(text[1..text.size - 1], (digits, padding) => {
+    digits.all(c => c.is_letter() or c.is_digit() or c is '+' | '/') and match digits.size % 4 {
+      0 => padding == ""
+      1 => false
+      2 => padding == "" or padding == "=="
+      else => padding == "" or padding == "="
+    }
+  })
+}
+
 fn is_value(text: [u8]) -> Bool {
   is_number(text)
     or is_token(text)
@@ -39,6 +51,7 @@ fn is_value(text: [u8]) -> Bool {
     or text == "?0"
     or text == "?1"
     or is_date(text)
+    or is_byte_sequence(text)
 }
 
 fn is_key(text: [u8]) -> Bool {
@@ -143,6 +156,19 @@ test "every short line is accepted exactly if the grammar allows it" {
   expect_agreement_from("", 4)
 }
 
+// Tries each text of up to `more` of the pieces, between `start` and `end`.
+fn expect_agreement_between(start: Str, pieces: [Str], more: Int, end: Str) {
+  expect_agreement("{start}{end}")
+  if more == 0 { return }
+  for piece in pieces {
+    expect_agreement_between("{start}{piece}", pieces, more - 1, end)
+  }
+}
+
+test "so is a byte sequence with padding anywhere" {
+  expect_agreement_between(":", ["a", "="], 10, ":")
+}
+
 test "so is a full header with any one character put in, replaced or taken out" {
   set_time_limit(120s)
   sample = each(
@@ -150,6 +176,7 @@ test "so is a full header with any one character put in, replaced or taken out" 
     `123456789012345;q, ( a  "b" );c=1.5, ()`,
     `"a\\";b=c`,
     `@-123456789012345;a=@1`,
+    `:aGk+/w==:;a=:aGk:;b=::`,
   )
 
   for at in 0..=sample.size {

@@ -22,6 +22,12 @@ test "a long string, a long inner list and many parameters" {
   expect shape.write(shape.read(line)) == line
 }
 
+test "a long byte sequence" {
+  line = ":" + "aGkh".repeat(10 * count) + ":"
+  shape = ListHeader(any_member())
+  expect shape.write(shape.read(line)) == line
+}
+
 // Quadratic work on short keys is cheap enough that `count` of them would still pass.
 const flood = 250_000
 

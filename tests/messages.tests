@@ -1,8 +1,8 @@
 // The words of each error, as a user would get them.
 
 import headervalues {
-  Dictionary, DictionaryHeader, Item, ItemHeader, ValueShape, any_value, date, decimal, flag,
-  integer, string, token,
+  Dictionary, DictionaryHeader, Item, ItemHeader, ValueShape, any_value, byte_sequence, date,
+  decimal, flag, integer, string, token,
 }
 import ./helpers { rate_limit }
 
@@ -20,6 +20,7 @@ test "each problem in reading has its own message" {
     (`a="\b"`, 5, "only a quote or a backslash can follow a backslash"),
     (`a="é"`, 4, "a string can hold only printable ASCII"),
     ("a=@b", 3, "a date is a whole number of seconds, with at most 15 digits"),
+    ("a=:b:", 3, "a byte sequence is standard base64 between colons"),
     ("a=(b", 3, "the inner list has no closing parenthesis"),
     ("a=(b,c)", 5, "expected a space or a closing parenthesis"),
     ("a b", 3, "expected a comma"),
@@ -59,6 +60,7 @@ test "a shape is described with its range, unless that's the widest" {
     (date(), "a date"),
     (date(low: 0), "a date from 0 to 999999999999999"),
     (date(high: 0), "a date from -999999999999999 to 0"),
+    (byte_sequence(), "a byte sequence"),
     (any_value(), "a single value"),
   )
 

@@ -33,7 +33,7 @@ test "a malformed value is refused where it goes wrong" {
     ("  +1", 3, :expected_value),
     (".5", 1, :expected_value),
     ("é", 1, :expected_value),
-    (":aGk=:", 1, :expected_value),
+    ("<a>", 1, :expected_value),
     ("-", 2, :expected_digit),
     ("1.", 3, :expected_digit),
     ("1000000000000000", 1, :too_many_digits),
