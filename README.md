@@ -1,9 +1,8 @@
 # headervalues
 Reads header values such as `limit=100;window=60, regions=(north south);strict` as typed items,
 lists or dictionaries, according to a shape that you declare, and writes each back in one canonical
-spelling. The syntax is that of Structured Fields (RFC 8941), with two differences that a peer may
-notice: a byte sequence such as `:aGk=:` refuses the whole header, even in an unknown member, and
-keys are written in sorted order.
+spelling. The syntax is that of Structured Fields (RFC 9651), with all eight of its types, but keys
+are written in sorted order.
 
 Add it to your project with `stet add PATH/TO/THIS/FOLDER local/headervalues`.
 
@@ -56,6 +55,7 @@ A member is `item(value, parameters)`, `inner_list(value, parameters, item_param
 | `flag()` | `?1`, `?0`, or a key alone for `?1` | `:flag(true)` |
 | `date()`, `date(low, high)` | `@1688169599`, in seconds since 1970, with up to 15 digits | `:date(1688169599)` |
 | `byte_sequence()` | `:aGk=:`, in standard base64, with all of its padding or none | `:byte_sequence(bytes)` |
+| `display_string()` | `%"caf%c3%a9"`, which holds any text | `:display_string("café")` |
 | `any_value()` | any of those | |
 
 ## Reading and writing
@@ -66,8 +66,9 @@ Each header has `read(line)`, `read_lines(lines)` and `write(value)`.
 - A list or a dictionary is empty if it has no lines, or one blank line. A blank line among others
   is refused, as `a, , b` is.
 - A `Member` has `value()` if it's an item, `items()` if it's an inner list, and `parameters()`.
-  Match on a `Value`, or use `as_integer()`, `as_decimal()`, `as_token()`, `as_string()` or
-  `as_flag()`. Values, items and members print in canonical spelling.
+  Match on a `Value`, or use `as_integer()`, `as_decimal()`, `as_token()`, `as_string()`,
+  `as_flag()`, `as_date()`, `as_byte_sequence()` or `as_display_string()`. Values, items and members
+  print in canonical spelling.
 - A `Dictionary` or `Parameters` has `get(key)` for what you declared, and `unknown()` for the rest.
   Make one with `new()` or `of(pairs)`, and change it with `set` and `remove`. `write` refuses a key
   from `of` or `set` that the shape doesn't declare, so an unknown key can be passed on or dropped,
@@ -79,12 +80,14 @@ Each header has `read(line)`, `read_lines(lines)` and `write(value)`.
   `remove` them one by one: each `set` or `remove` looks at every key, and the sender chooses how
   many there are.
 - Canonical text has its keys sorted, `, ` between members, one space between inner items, no
-  needless zeros, and no `=?1`.
+  needless zeros, and no `=?1`. A byte sequence is padded, with its spare bits zero. A display
+  string escapes exactly `%`, `"` and the bytes that aren't printable ASCII.
 - **A header whose order matters, such as a signed one, has to be passed on as it came.** `write`
   sorts the keys and respells the values, so keep the lines that you read, and send those.
 - To make a value from outside data, use `Token.of(text)`, `Printable.of(text)`, `Name.of(key)`,
   `Integer.of(n)` or `Fractional.of(n)`, which return none for what can't be spelled. Without them,
-  that's a panic, and so is a shape with a repeated key or an empty range.
+  that's a panic, and so is a shape with a repeated key or an empty range. A date's seconds are an
+  `Integer`. A byte sequence can hold any bytes, and a display string any text.
 - There's no limit on a header's size. What's read takes some tens of times the memory of its text,
   so keep your server's limit on headers.
 
@@ -99,7 +102,7 @@ define their terms.
 - A list or a dictionary that's split between members means the same as its lines joined by a comma
   and any spaces or tabs. If it's refused, so is the joined line, for the same problem at the same
   byte. That includes blank lines. It leaves out a header with a line before its last that's refused
-  for leaving a string or an inner list open.
+  for leaving a quoted string, a display string or an inner list open.
 - No member or parameter that was sent is lost, unless a later one has the same key, and then the
   last wins whole. `get` finds it if it's declared, `unknown` lists it if it isn't, and never both.
 - `write` returns the canonical text, and `read` with the same shape turns that back into an equal

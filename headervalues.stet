@@ -83,7 +83,10 @@ pub fn date(low: Integer = -max_integer, high: Integer = max_integer) -> ValueSh
 // Bytes in base64 between colons, such as `:aGk=:`.
 pub fn byte_sequence() -> ValueShape { :byte_sequence }
 
-// Any of those, for the caller to tell apart.
+// Any Unicode text, with its UTF-8 escaped, such as `%"caf%c3%a9"`.
+pub fn display_string() -> ValueShape { :display_string }
+
+// Any of those eight, for the caller to tell apart.
 pub fn any_value() -> ValueShape { :anything }
 
 // A member that's one value, with these parameters.

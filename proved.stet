@@ -177,6 +177,7 @@ proof fn has_example(shape: ValueShape) {
     :string => :string("")
     :date(low, _) => :date(low)
     :byte_sequence => :byte_sequence([])
+    :display_string => :display_string("")
     :flag | :anything => :flag(true)
   }
 

@@ -12,6 +12,7 @@ pub spec fn holds_nothing(problem: Problem) -> Bool {
     :unclosed_string | :invalid_escape | :unprintable | :unclosed_inner_list => true
     :expected_space | :expected_comma | :expected_end | :expected_inner_list => true
     :invalid_date | :invalid_byte_sequence => true
+    :invalid_display_string | :unclosed_display_string => true
     :undeclared | :not_unknown => true
   }
 }

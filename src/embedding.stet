@@ -18,7 +18,8 @@ pub spec fn is_within(line: Str, joined: Str, shift: Int, at: Int) -> Bool {
 
 // Whether the fault is that the line stopped in the middle of a member, where `joined` goes on.
 pub spec fn is_cut_short(fault: Fault, line: Str, joined: Str, shift: Int) -> Bool {
-  fault.problem is :unclosed_string | :unclosed_inner_list and shift + line.size < joined.size
+  fault.problem is :unclosed_string | :unclosed_display_string | :unclosed_inner_list
+    and shift + line.size < joined.size
 }
 
 pub spec fn is_moved(moved: Fault, fault: Fault, shift: Int) -> Bool {
@@ -121,6 +122,38 @@ proof fn byte_sequence(line: Str, joined: Str, shift: Int, at: Int) {
   skip(line, joined, shift, at + 1, value_meaning.in_base64)
 }
 
+proof fn rest_of_display_string(line: Str, joined: Str, shift: Int, opening: Int, at: Int) {
+  spec alone = value_meaning.rest_of_display_string(line, opening, at)
+  spec within = value_meaning.rest_of_display_string(joined, opening + shift, at + shift)
+
+  require is_within(line, joined, shift, at), 0 <= opening < at
+  decreases line.size - at
+
+  claim if alone succeeds { within == (alone.0, alone.1 + shift) }
+  claim if alone fails fault {
+    is_cut_short(fault, line, joined, shift)
+      or (within fails moved and is_moved(moved, fault, shift))
+  }
+
+  next = if value_meaning.is_at(line, at, '%') { at + 3 } else { at + 1 }
+  if next <= line.size { rest_of_display_string(line, joined, shift, opening, next) }
+}
+
+proof fn display_string(line: Str, joined: Str, shift: Int, at: Int) {
+  spec alone = value_meaning.display_string(line, at)
+  spec within = value_meaning.display_string(joined, at + shift)
+
+  require is_within(line, joined, shift, at), at < line.size
+
+  claim if alone succeeds { within == (alone.0, alone.1 + shift) }
+  claim if alone fails fault {
+    is_cut_short(fault, line, joined, shift)
+      or (within fails moved and is_moved(moved, fault, shift))
+  }
+
+  if at + 2 <= line.size { rest_of_display_string(line, joined, shift, at, at + 2) }
+}
+
 proof fn value(line: Str, joined: Str, shift: Int, at: Int) {
   spec alone = value_meaning.value(line, at)
   spec within = value_meaning.value(joined, at + shift)
@@ -139,6 +172,7 @@ proof fn value(line: Str, joined: Str, shift: Int, at: Int) {
     rest_of_string(line, joined, shift, at, at + 1)
     date(line, joined, shift, at)
     byte_sequence(line, joined, shift, at)
+    display_string(line, joined, shift, at)
   }
 }
 

@@ -15,6 +15,8 @@ pub type Problem =
   | unprintable
   | invalid_date
   | invalid_byte_sequence
+  | invalid_display_string
+  | unclosed_display_string
   | unclosed_inner_list
   | expected_space
   | expected_comma
@@ -43,6 +45,9 @@ Problem is Shown {
       :unprintable => "a string can hold only printable ASCII"
       :invalid_date => "a date is a whole number of seconds, with at most 15 digits"
       :invalid_byte_sequence => "a byte sequence is standard base64 between colons"
+      :invalid_display_string =>
+        "a display string is printable ASCII in quotes, with UTF-8 escaped in lower-case hex"
+      :unclosed_display_string => "the display string has no closing quote"
       :unclosed_inner_list => "the inner list has no closing parenthesis"
       :expected_space => "expected a space or a closing parenthesis"
       :expected_comma => "expected a comma"

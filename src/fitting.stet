@@ -17,6 +17,7 @@ pub spec fn value_fits(value: Value, shape: ValueShape) -> Bool {
     :flag => value is :flag(_)
     :date(low, high) => value is :date(seconds) and low <= seconds <= high
     :byte_sequence => value is :byte_sequence(_)
+    :display_string => value is :display_string(_)
     :anything => true
   }
 }

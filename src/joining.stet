@@ -16,10 +16,11 @@ pub spec fn is_separator(text: [u8]) -> Bool {
   text.size > 0 and text[0] == ',' and every i in 1..text.size { text[i] is ' ' | '\t' }
 }
 
-// Whether the error shows that the header was split inside a string or an inner list, and so not
-// between members.
+// Whether the error shows that the header was split inside a string of either kind or an inner
+// list, and so not between members.
 pub spec fn is_split_inside_member(error: ReadError, lines: [Str]) -> Bool {
-  error.problem is :unclosed_string | :unclosed_inner_list and error.line < lines.size
+  error.problem is :unclosed_string | :unclosed_display_string | :unclosed_inner_list
+    and error.line < lines.size
 }
 
 // Whether `moved` has the error's problem, and is at the same byte once the lines are joined.

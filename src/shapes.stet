@@ -14,6 +14,7 @@ pub type ValueShape =
   | flag
   | date(Integer, Integer)
   | byte_sequence
+  | display_string
   | anything
 
 // Declares one key of a dictionary, or one parameter.
@@ -30,7 +31,7 @@ pub fn allows_a_value(shape: ValueShape) -> Bool {
   match shape {
     :integer(low, high) | :date(low, high) => low <= high
     :decimal(low, high) => low <= high
-    :token | :string | :flag | :byte_sequence | :anything => true
+    :token | :string | :flag | :byte_sequence | :display_string | :anything => true
   }
 }
 
@@ -81,6 +82,7 @@ ValueShape is Shown {
       :date(low, high) if low == -max_integer and high == max_integer => "a date"
       :date(low, high) => "a date from {low} to {high}"
       :byte_sequence => "a byte sequence"
+      :display_string => "a display string"
       :anything => "a single value"
     }
   }
@@ -95,7 +97,7 @@ pub fn ValueShape.check(self, value: Value) fails Problem {
     (:decimal(low, high), :decimal(number)) => low <= number <= high
     (:date(low, high), :date(seconds)) => low <= seconds <= high
     (:token, :token(_)) | (:string, :string(_)) | (:flag, :flag(_)) | (:anything, _) => true
-    (:byte_sequence, :byte_sequence(_)) => true
+    (:byte_sequence, :byte_sequence(_)) | (:display_string, :display_string(_)) => true
     else => fail :wrong_type(self)
   }
 

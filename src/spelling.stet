@@ -26,6 +26,7 @@ pub spec fn of_value(value: Value) -> [u8] {
     :flag(is_on) => ['?', if is_on { '1' } else { '0' }]
     :date(seconds) => ['@'] + of_sign(seconds) + decimal(seconds.abs())
     :byte_sequence(bytes) => [':'] + codec.standard_base64_of(bytes) + [':']
+    :display_string(text) => ['%', '"'] + of_display_string(text.bytes, 0)
   }
 }
 
@@ -52,6 +53,22 @@ pub spec fn of_string(string: [u8], from: Int) -> [u8] {
   c = string[from]
   (if c == '"' or c == '\\' { ['\\', c] } else { [c] }) + of_string(string, from + 1)
 }
+
+// A display string from the index `from` to its closing quote.
+pub spec fn of_display_string(text: [u8], from: Int) -> [u8] {
+  decreases text.size - from
+  claim is_printable(result)
+
+  if not 0 <= from < text.size { return ['"'] }
+  of_display_byte(text[from]) + of_display_string(text, from + 1)
+}
+
+pub spec fn of_display_byte(c: u8) -> [u8] {
+  if ' ' <= c <= '~' and c != '%' and c != '"' { return [c] }
+  ['%', hex_digit(c / 16), hex_digit(c % 16)]
+}
+
+spec fn hex_digit(number: u8) -> u8 { "0123456789abcdef"[number % 16] }
 
 // ## Items
 

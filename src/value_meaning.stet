@@ -8,6 +8,7 @@ import ./value_reader { Fault }
 import ./values { Name, Printable, Thousandths, Token, Value }
 
 pub const digit = ascii_set_where(c => c is '0'..='9')
+pub const in_hex = ascii_set_where(c => c is '0'..='9' | 'a'..='f')
 pub const in_key = ascii_set_where(c => c is 'a'..='z' | '0'..='9' | '_' | '-' | '.' | '*')
 pub const in_base64 = ascii_set_where(c => c is 'A'..='Z' | 'a'..='z' | '0'..='9' | '+' | '/' | '=')
 
@@ -54,6 +55,7 @@ pub spec fn value(line: Str, at: Int) -> (Value, Int) fails Fault {
     '?' => fail Fault { at: at + 1, problem: :invalid_flag }
     '@' => date(line, at)
     ':' => byte_sequence(line, at)
+    '%' => display_string(line, at)
     else => fail Fault { at, problem: :expected_value }
   }
 }
@@ -161,4 +163,51 @@ pub spec fn byte_sequence(line: Str, at: Int) -> (Value, Int) fails Fault {
   }
 
   fail Fault { at, problem: :invalid_byte_sequence }
+}
+
+// The display string that has its `%` at `at`.
+pub spec fn display_string(line: Str, at: Int) -> (Value, Int) fails Fault {
+  opaque
+
+  require 0 <= at < line.size
+  claim if succeeds { at < result.1 <= line.size }
+  claim if fails fault { fault.at == at and discretion.holds_nothing(fault.problem) }
+
+  if not is_at(line, at + 1, '"') { fail Fault { at, problem: :invalid_display_string } }
+  (bytes, end) = rest_of_display_string(line, at, at + 2)
+  if not is_utf8(bytes) { fail Fault { at, problem: :invalid_display_string } }
+  (:display_string(bytes), end)
+}
+
+// The bytes from `at` to the closing quote, of a display string that starts at `opening`.
+pub spec fn rest_of_display_string(line: Str, opening: Int, at: Int) -> ([u8], Int) fails Fault {
+  require 0 <= opening < at <= line.size
+  decreases line.size - at
+  claim if succeeds { at + result.0.size < result.1 <= line.size }
+  claim if fails fault {
+    fault.at == opening and discretion.holds_nothing(fault.problem)
+  }
+
+  if at == line.size {
+    fail Fault { at: opening, problem: :unclosed_display_string }
+  }
+
+  if line[at] == '"' { return ([], at + 1) }
+  (c, next) = display_byte(line, at)
+    else fail Fault { at: opening, problem: :invalid_display_string }
+  (rest, end) = rest_of_display_string(line, opening, next)
+  ([c] + rest, end)
+}
+
+// The byte that a character or an escape stands for, or none if there's neither.
+pub spec fn display_byte(line: Str, at: Int) -> (u8, Int)? {
+  require 0 <= at < line.size
+
+  if line[at] is not ' '..='~' { return none }
+  if line[at] != '%' { return (line[at], at + 1) }
+  if at + 3 > line.size or not (in_hex.has(line[at + 1]) and in_hex.has(line[at + 2])) {
+    return none
+  }
+
+  (u8(digit_of(line[at + 1]) * 16 + digit_of(line[at + 2])), at + 3)
 }

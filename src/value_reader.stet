@@ -60,6 +60,7 @@ pub fn read_value(line: Str, edit at: Size) -> Value fails Fault {
     '?' => :flag(read_flag(line, edit at))
     '@' => read_date(line, edit at)
     ':' => read_byte_sequence(line, edit at)
+    '%' => read_display_string(line, edit at)
     _ if values.token_starts.has(first) => :token(read_token(line, edit at))
     else => fail Fault { at, problem: :expected_value }
   }
@@ -254,4 +255,55 @@ fn read_byte_sequence(line: Str, edit at: Size) -> Value fails Fault {
   base64 = line.bytes[start..at]
   if not eat(line, edit at, ':') { fail malformed }
   :byte_sequence(codec.from_base64(base64) else fail malformed)
+}
+
+fn read_display_string(line: Str, edit at: Size) -> Value fails Fault {
+  require at < line.size
+  claim if succeeds { old at < at <= line.size }
+  claim if succeeds { value_meaning.display_string(line, old at) == (result, at) }
+  claim if fails fault { value_meaning.display_string(line, old at) fails fault }
+  claim every value: Value {
+    if value is :display_string(_) and spelling.has_value(line, old at, spelling.of_value(value)) {
+      succeeds and result == value and at == old at + spelling.of_value(value).size
+    }
+  }
+
+  opening = at
+  malformed = Fault { at: opening, problem: :invalid_display_string }
+  at += 1
+  if not eat(line, edit at, '"') { fail malformed }
+  var bytes = List<u8>()
+  while not eat(line, edit at, '"') {
+    if at == line.size {
+      fail Fault { at: opening, problem: :unclosed_display_string }
+    }
+
+    bytes.push(read_display_byte(line, edit at) else fail malformed)
+  }
+
+  :display_string(bytes.into_text() else fail malformed)
+}
+
+// Reads a character or an escape of a display string, or returns none if there's neither.
+fn read_display_byte(line: Str, edit at: Size) -> u8? {
+  require at < line.size
+  claim if result is some(c) { value_meaning.display_byte(line, old at) == some((c, at)) }
+  claim if result is none { value_meaning.display_byte(line, old at) is none }
+
+  c = line[at]
+  at += 1
+  if c is not ' '..='~' { return none }
+  if c != '%' { return c }
+  high = try read_hex_digit(line, edit at)
+  high * 16 + (try read_hex_digit(line, edit at))
+}
+
+fn read_hex_digit(line: Str, edit at: Size) -> u8? {
+  c = try line.get(at)
+  at += 1
+  match c {
+    '0'..='9' => c - '0'
+    'a'..='f' => c - 'a' + 10
+    else => none
+  }
 }

@@ -40,6 +40,7 @@ pub type Value =
   | flag(Bool)
   | date(Integer)  // In seconds since 1970.
   | byte_sequence(List<u8>)
+  | display_string(Text)
 
 // A value prints in its canonical spelling.
 Value is Shown {
@@ -86,4 +87,8 @@ pub fn Value.as_date(self) -> Integer? {
 
 pub fn Value.as_byte_sequence(self) -> [u8]? {
   if self is :byte_sequence(bytes) { bytes[..] } else { none }
+}
+
+pub fn Value.as_display_string(self) -> Str? {
+  if self is :display_string(text) { text[..] } else { none }
 }

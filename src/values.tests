@@ -16,6 +16,8 @@ test "each type of value has its spelling" {
     (:date(-max_integer), "@-999999999999999"),
     (:byte_sequence([]), "::"),
     (:byte_sequence([0xfb, 0xff]), ":+/8=:"),
+    (:display_string(""), `%""`),
+    (:display_string(" ~\u{7f}\u{0}😀"), `%" ~%7f%00%f0%9f%98%80"`),
   )
 
   expect "{value}" == spelling
@@ -44,6 +46,7 @@ test "any value is returned unchanged as its own type, and as no other" (value: 
   if value.as_flag() is some(is_on) { returned.push(:flag(is_on)) }
   if value.as_date() is some(seconds) { returned.push(:date(seconds)) }
   if value.as_byte_sequence() is some(bytes) { returned.push(:byte_sequence(bytes)) }
+  if value.as_display_string() is some(text) { returned.push(:display_string(text)) }
   expect returned == [value]
 }
 

@@ -125,6 +125,7 @@ pub fn add_value(edit out: Text, value: Value) {
       codec.add_base64(edit out, bytes, codec.base64_standard)
       out.push(':')
     }
+    :display_string(text) => add_display_string(edit out, text)
   }
 }
 
@@ -158,4 +159,23 @@ fn add_string(edit out: Text, string: Printable) {
   }
 
   out.push('"')
+}
+
+fn add_display_string(edit out: Text, text: Str) {
+  claim out == old out + ['%', '"'] + spelling.of_display_string(text.bytes, 0)
+
+  out.add(`%"`)
+  for c in text.bytes { add_display_byte(edit out, c) }
+  out.push('"')
+}
+
+fn add_display_byte(edit out: Text, c: u8) {
+  claim out == old out + spelling.of_display_byte(c)
+
+  if c is ' '..='~' and c is not '%' | '"' {
+    out.push(c)
+  } else {
+    out.push('%')
+    codec.add_hex(edit out, [c])
+  }
 }

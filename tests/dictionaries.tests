@@ -66,3 +66,12 @@ test "a member of a type that I don't use is kept aside, and the header is still
   expect header.get("limit")?.value() == :integer(100)
   expect header.unknown().map(((key, member)) => "{key} {member}") == ["sig {sent}"]
 }
+
+test "unknown values of the newer types are passed on in canonical spelling" {
+  header = rate_limit.read(`sig=:aGk:, limit=100;until=@01688169599, note=%"caf%c3%a9 %61"`)
+  limit = header.get("limit") else panic("it's required")
+  expect limit.value() == :integer(100)
+  expect limit.parameters().unknown() == [("until", :date(1_688_169_599))]
+  expect header.unknown().map(pair => "{pair.0}") == ["note", "sig"]
+  expect rate_limit.write(header) == `limit=100;until=@1688169599, note=%"caf%c3%a9 a", sig=:aGk=:`
+}

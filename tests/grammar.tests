@@ -44,6 +44,16 @@ fn is_byte_sequence(text: [u8]) -> Bool {
   })
 }
 
+fn is_display_string(text: [u8]) -> Bool {
+  inner = text.strip_prefix(`%"`)?.strip_suffix(`"`) else return false
+  inner.all(c => ' ' <= c <= '~' and c != '"')
+    and inner.split('%')
+      .list()[1..]
+      .all(part => part.size >= 2 and part[..2] == part[..2].lower_ascii())
+    and inner.percent_decode() is some(bytes)
+    and bytes.utf8() is not none
+}
+
 fn is_value(text: [u8]) -> Bool {
   is_number(text)
     or is_token(text)
@@ -52,6 +62,7 @@ fn is_value(text: [u8]) -> Bool {
     or text == "?1"
     or is_date(text)
     or is_byte_sequence(text)
+    or is_display_string(text)
 }
 
 fn is_key(text: [u8]) -> Bool {
@@ -169,6 +180,11 @@ test "so is a byte sequence with padding anywhere" {
   expect_agreement_between(":", ["a", "="], 10, ":")
 }
 
+test "so is a display string with any few characters and escapes" {
+  pieces: List<Str> = ["a", "%", `"`, `\`, "%c0", "%c3", "%ed", "%f4", "%80", "%a9"]
+  expect_agreement_between(`%"`, pieces, 4, `"`)
+}
+
 test "so is a full header with any one character put in, replaced or taken out" {
   set_time_limit(120s)
   sample = each(
@@ -177,6 +193,7 @@ test "so is a full header with any one character put in, replaced or taken out" 
     `"a\\";b=c`,
     `@-123456789012345;a=@1`,
     `:aGk+/w==:;a=:aGk:;b=::`,
+    `%"a\%22%e2%9f%af";b=%""`,
   )
 
   for at in 0..=sample.size {

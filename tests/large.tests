@@ -22,8 +22,8 @@ test "a long string, a long inner list and many parameters" {
   expect shape.write(shape.read(line)) == line
 }
 
-test "a long byte sequence" {
-  line = ":" + "aGkh".repeat(10 * count) + ":"
+test "a long byte sequence and a long display string" {
+  line = ":" + "aGkh".repeat(10 * count) + `:, %"` + "a%c3%a9".repeat(10 * count) + `"`
   shape = ListHeader(any_member())
   expect shape.write(shape.read(line)) == line
 }

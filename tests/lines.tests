@@ -58,12 +58,23 @@ test "a bad member is refused alike on its own line and in the joined one" {
     "x,",
     "X",
     `x="\n"`,
+    "x=@",
+    "x=:aGk=",
+    "x=%",
+    `x=%"%4`,
   )
   lines: List<Str> = ["limit=1", "a, b", bad, "c"]
   expect rate_limit.read_lines(lines) fails apart
     and rate_limit.read(lines.join(", ")) fails joined
     and apart.line == 3
     and joined == at_column("limit=1, a, b, ".size + apart.column, apart.problem)
+}
+
+test "a comma in a display string doesn't split it, on its own line or the joined one" {
+  lines: List<Str> = [`%"a, b", (@1 :YQ:)`, "::"]
+  members = list.read_lines(lines)
+  expect members.size == 3 and members == list.read(lines.join(", "))
+  expect list.write(members) == `%"a, b", (@1 :YQ==:), ::`
 }
 
 test "a required member can be on any line" {
@@ -112,6 +123,12 @@ test "a member can't be split, so an open quote can't swallow the next line" {
     line: 1,
     column: 4,
     problem: :unclosed_string,
+  }
+
+  expect list.read_lines([`a, %"b`, `c"`]) fails ReadError {
+    line: 1,
+    column: 4,
+    problem: :unclosed_display_string,
   }
 
   expect list.read_lines(["(a", "b)"]) fails ReadError {

@@ -2,12 +2,15 @@
 
 import headervalues {
   Dictionary, DictionaryHeader, Item, ItemHeader, ValueShape, any_value, byte_sequence, date,
-  decimal, flag, integer, string, token,
+  decimal, display_string, flag, integer, string, token,
 }
 import ./helpers { rate_limit }
 
 const digit_limits =
   "an integer has at most 15 digits, and a decimal 12 before its point and 3 after"
+
+const display_rules =
+  "a display string is printable ASCII in quotes, with UTF-8 escaped in lower-case hex"
 
 test "each problem in reading has its own message" {
   (line, column, words) = each<(Str, Int, Str)>(
@@ -21,6 +24,8 @@ test "each problem in reading has its own message" {
     (`a="é"`, 4, "a string can hold only printable ASCII"),
     ("a=@b", 3, "a date is a whole number of seconds, with at most 15 digits"),
     ("a=:b:", 3, "a byte sequence is standard base64 between colons"),
+    (`a=%"%"`, 3, display_rules),
+    (`a=%"b`, 3, "the display string has no closing quote"),
     ("a=(b", 3, "the inner list has no closing parenthesis"),
     ("a=(b,c)", 5, "expected a space or a closing parenthesis"),
     ("a b", 3, "expected a comma"),
@@ -61,6 +66,7 @@ test "a shape is described with its range, unless that's the widest" {
     (date(low: 0), "a date from 0 to 999999999999999"),
     (date(high: 0), "a date from -999999999999999 to 0"),
     (byte_sequence(), "a byte sequence"),
+    (display_string(), "a display string"),
     (any_value(), "a single value"),
   )
 

@@ -65,7 +65,7 @@ fn Sender.exactly(edit self, choices: [Str]) -> Text {
 }
 
 fn Sender.any_value(edit self) -> Text {
-  match Sim.below(7) {
+  match Sim.below(8) {
     0 => @integer(10.pow(Sim.below(16)) - 1)
     1 => @decimal(chance(3), Sim.below(10.pow(Sim.below(16))))
     2 => @exactly(["a", "*", "Text/x-1:b"])
@@ -75,6 +75,7 @@ fn Sender.any_value(edit self) -> Text {
       "@" + @integer(10.pow(Sim.below(16)) - 1)
     }
     5 => @exactly(["::", ":YQ==:", ":+/8=:", ":aGkh:"])
+    6 => @exactly([`%""`, `%"a"`, `%" a, b=(c);d "`, `%"\"`, `%"%22%25%c3%a9"`])
     else => @exactly(["?0", "?1"])
   }
 }
@@ -219,6 +220,7 @@ fn bad_values(kind: Kind) -> List<(Text, Int, Problem)> {
     ("@1.5", 0, :invalid_date),
     (":aQ=:", 0, :invalid_byte_sequence),
     (":aGk=", 0, :invalid_byte_sequence),
+    (`%"a%c3"`, 0, :invalid_display_string),
     ("-x", 1, :expected_digit),
     ("12.x", 3, :expected_digit),
     ("-0000000000000001", 1, :too_many_digits),
