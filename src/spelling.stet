@@ -25,7 +25,7 @@ pub spec fn of_value(value: Value) -> [u8] {
     :string(string) => ['"'] + of_string(string.bytes, 0)
     :flag(is_on) => ['?', if is_on { '1' } else { '0' }]
     :date(seconds) => ['@'] + of_sign(seconds) + decimal(seconds.abs())
-    :byte_sequence(bytes) => [':'] + codec.standard_base64_of(bytes) + [':']
+    :byte_sequence(bytes) => [':'] + of_base64(bytes) + [':']
     :display_string(text) => ['%', '"'] + of_display_string(text.bytes, 0)
   }
 }
@@ -52,6 +52,17 @@ pub spec fn of_string(string: [u8], from: Int) -> [u8] {
   if not 0 <= from < string.size { return ['"'] }
   c = string[from]
   (if c == '"' or c == '\\' { ['\\', c] } else { [c] }) + of_string(string, from + 1)
+}
+
+pub spec fn of_base64(bytes: [u8]) -> [u8] {
+  opaque
+
+  claim every c in result { c is 'A'..='Z' | 'a'..='z' | '0'..='9' | '+' | '/' | '=' }
+  claim codec.base64_decoded_lenient(result) == some(bytes)
+
+  proof codec.base64_round_trip(bytes, codec.base64_standard)
+
+  codec.standard_base64_of(bytes)
 }
 
 // A display string from the index `from` to its closing quote.

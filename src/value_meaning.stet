@@ -158,7 +158,7 @@ pub spec fn byte_sequence(line: Str, at: Int) -> (Value, Int) fails Fault {
 
   closing = line.bytes.skip(at + 1, in_base64)
   if is_at(line, closing, ':')
-      and codec.base64_decoded_across_lines(line.bytes[at + 1..closing]) is some(bytes) {
+      and codec.base64_decoded_lenient(line.bytes[at + 1..closing]) is some(bytes) {
     return (:byte_sequence(bytes), closing + 1)
   }
 

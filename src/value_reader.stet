@@ -253,8 +253,16 @@ fn read_byte_sequence(line: Str, edit at: Size) -> Value fails Fault {
   // `from_base64` would also take line breaks and the URL-safe alphabet, so it's never given those.
   at = line.bytes.skip(start, values.base64_characters)
   base64 = line.bytes[start..at]
+  proof has_no_line_breaks(base64)
   if not eat(line, edit at, ':') { fail malformed }
   :byte_sequence(codec.from_base64(base64) else fail malformed)
+}
+
+proof fn has_no_line_breaks(text: [u8]) {
+  require every c in text { c is not '\r' | '\n' }
+  claim codec.without_line_breaks(text) == text
+
+  if text.size > 0 { has_no_line_breaks(text[..text.size - 1]) }
 }
 
 fn read_display_string(line: Str, edit at: Size) -> Value fails Fault {
@@ -266,22 +274,72 @@ fn read_display_string(line: Str, edit at: Size) -> Value fails Fault {
     if value is :display_string(_) and spelling.has_value(line, old at, spelling.of_value(value)) {
       succeeds and result == value and at == old at + spelling.of_value(value).size
     }
+  } by {
+    display_string_reads_back(line, old at, value)
   }
 
   opening = at
   malformed = Fault { at: opening, problem: :invalid_display_string }
   at += 1
   if not eat(line, edit at, '"') { fail malformed }
+  :display_string(read_display_bytes(line, opening, edit at).into_text() else fail malformed)
+}
+
+// Reads up to the closing quote and past it, in a display string that starts at `opening`.
+fn read_display_bytes(line: Str, opening: Size, edit at: Size) -> List<u8> fails Fault {
+  require opening < at <= line.size
+  claim if succeeds { old at < at <= line.size }
+  claim if succeeds {
+    value_meaning.rest_of_display_string(line, opening, old at) == (result, at)
+  }
+
+  claim if fails fault {
+    value_meaning.rest_of_display_string(line, opening, old at) fails fault
+  }
+
   var bytes = List<u8>()
   while not eat(line, edit at, '"') {
+    spec whole = value_meaning.rest_of_display_string(line, opening, old at)
+    spec rest = value_meaning.rest_of_display_string(line, opening, at)
+
+    invariant if rest succeeds { whole == (bytes + rest.0, rest.1) }
+    invariant if rest fails fault { whole fails fault }
+
     if at == line.size {
       fail Fault { at: opening, problem: :unclosed_display_string }
     }
 
-    bytes.push(read_display_byte(line, edit at) else fail malformed)
+    c = read_display_byte(line, edit at)
+      else fail Fault { at: opening, problem: :invalid_display_string }
+    bytes.push(c)
   }
 
-  :display_string(bytes.into_text() else fail malformed)
+  bytes
+}
+
+proof fn display_string_reads_back(line: Str, at: Int, value: Value) {
+  spec part = spelling.of_value(value)
+
+  require value is :display_string(_), spelling.has_value(line, at, part)
+
+  claim value_meaning.display_string(line, at) == (value, at + part.size)
+
+  if value is :display_string(text) { display_bytes_read_back(line, at, at + 2, text.bytes, 0) }
+}
+
+proof fn display_bytes_read_back(line: Str, opening: Int, at: Int, text: [u8], from: Int) {
+  spec part = spelling.of_display_string(text, from)
+
+  require 0 <= opening < at, 0 <= from <= text.size, appears_at(line, part, at)
+  decreases text.size - from
+
+  claim value_meaning.rest_of_display_string(line, opening, at) == (text[from..], at + part.size)
+
+  if from < text.size {
+    next = at + spelling.of_display_byte(text[from]).size
+    prove value_meaning.display_byte(line, at) == some((text[from], next))
+    display_bytes_read_back(line, opening, next, text, from + 1)
+  }
 }
 
 // Reads a character or an escape of a display string, or returns none if there's neither.
