@@ -94,7 +94,7 @@ Each header has `read(line)`, `read_lines(lines)` and `write(value)`.
 ## What's proved
 These hold for every shape and every input. proved.stet and headervalues.stet have the claims, and
 src/meaning.stet, value_meaning.stet, fitting.stet, spelling.stet, joining.stet and discretion.stet
-define their terms.
+define their terms, with std's definitions of base64 and UTF-8.
 
 - Any text, canonical or not, is read as the grammar in src/meaning.stet says. It's accepted exactly
   if the grammar accepts it, with the grammar's value, and otherwise it's refused with the grammar's
@@ -107,9 +107,13 @@ define their terms.
   last wins whole. `get` finds it if it's declared, `unknown` lists it if it isn't, and never both.
 - `write` returns the canonical text, and `read` with the same shape turns that back into an equal
   value, unknown members and parameters included. Whatever is read can be written.
-- What's read has the declared types, each number is in its range, each required key is there, and
-  a key counts as declared exactly if the shape names it. `write` fails exactly when that isn't so.
+- What's read has the declared types, each number and date is in its range, each required key is
+  there, and a key counts as declared exactly if the shape names it. `write` fails exactly when that
+  isn't so.
 - A quoted string and a bare token are never equal, and never spelled alike.
+- Whatever you declared, a value that's spelled out is read as a quoted string, a flag, a date, a
+  byte sequence or a display string exactly if it starts with `"`, `?`, `@`, `:` or `%`, in that
+  order. So a date is never taken for an integer, nor a display string for a quoted one.
 - What's written is printable ASCII, so it can't start another header.
 - A `ReadError`'s message repeats nothing that was sent. It depends only on the position and the
   problem, and any key or range in the problem is one that you declared.
@@ -126,9 +130,9 @@ These are only tested:
 
 - That the grammar is the right one, since it's laid out like the reader and could share a mistake
   with it. What's accepted is compared with a second grammar that tries every way to cut a line, on
-  every line of up to 4 characters from a set of 15, and on damaged samples. Values, unknown keys
-  and the positions of bad values are compared with what a random sender meant. The positions of
-  other errors have fixed cases.
+  every line of up to 4 characters from a set of 15, on short byte sequences and display strings,
+  and on damaged samples. Values, unknown keys and the positions of bad values are compared with
+  what a random sender meant. The positions of other errors have fixed cases.
 - The words of each message, and a `WriteError`'s path and problem. The path is made of keys from
   the value that you gave to `write`.
 - The functions that declare a shape, a member's `value`, `items` and `parameters`, the `as_`

@@ -8,6 +8,7 @@ import ./members { Dictionary, InnerList, Item, Member, Parameters }
 import ./progress
 import ./shapes { Fields, InnerListShape, ItemShape, MemberShape, ValueShape }
 import ./spelling
+import ./value_meaning
 import ./value_reader { Fault, eat, read_key, read_value }
 import ./values { Value }
 
@@ -494,8 +495,8 @@ fn read_typed_value(line: Str, edit at: Size, shape: ValueShape) -> Value fails 
     }
   }
 
-  // Quotes alone decide whether a value is a string.
-  claim if succeeds { (result is :string(_)) == (line[old at] == '"') }
+  // Whatever was declared, a value isn't taken for one of another type.
+  claim if succeeds { value_meaning.is_marked_by(result, line[old at]) }
 
   start = at
   value = read_value(line, edit at)

@@ -17,6 +17,15 @@ pub const in_token = ascii_set_where(c => '!' <= c <= '~' and not `"(),;<=>?@[\]
 
 pub spec fn is_at(line: [u8], at: Int, c: u8) -> Bool { 0 <= at < line.size and line[at] == c }
 
+// Whether a value has the type that its first byte marks. A number or a token has no mark.
+pub spec fn is_marked_by(value: Value, first: u8) -> Bool {
+  (value is :string(_)) == (first == '"')
+    and (value is :flag(_)) == (first == '?')
+    and (value is :date(_)) == (first == '@')
+    and (value is :byte_sequence(_)) == (first == ':')
+    and (value is :display_string(_)) == (first == '%')
+}
+
 pub spec fn key(line: Str, at: Int) -> (Name, Int) fails Fault {
   opaque
 

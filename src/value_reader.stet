@@ -50,8 +50,7 @@ pub fn read_value(line: Str, edit at: Size) -> Value fails Fault {
     }
   }
 
-  // Quotes alone decide whether a value is a string.
-  claim if succeeds { (result is :string(_)) == (line[old at] == '"') }
+  claim if succeeds { value_meaning.is_marked_by(result, line[old at]) }
 
   first = line.get(at) else fail Fault { at, problem: :expected_value }
   match first {
