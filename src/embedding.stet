@@ -118,8 +118,6 @@ proof fn byte_sequence(line: Str, joined: Str, shift: Int, at: Int) {
 
   claim if alone succeeds { within == (alone.0, alone.1 + shift) }
   claim if alone fails fault { within fails moved and is_moved(moved, fault, shift) }
-
-  skip(line, joined, shift, at + 1, value_meaning.in_base64)
 }
 
 proof fn rest_of_display_string(line: Str, joined: Str, shift: Int, opening: Int, at: Int) {
