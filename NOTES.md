@@ -5,22 +5,28 @@ None.
 
 ## Rules that must always hold
 1. What I write reads back as an equal value, is spelled in one way, and is printable ASCII, for all
-   eight types.
-2. What I read or write has the types that I declared. No number or date is outside its range, and
-   nothing that I required is missing.
+   eight types and every shape.
+2. What I read or write has the types that I declared. No number or date is outside its range, no
+   token is outside its list, no type is outside its choice, no free key is unchecked, and nothing
+   that I required is missing.
 3. No value equals one of another type, or is taken for one: a quoted string isn't a bare token, a
    date isn't an integer, and a display string isn't a quoted string. The one exception is that an
-   integer is read as a decimal where I declared that.
+   integer is read as a decimal where I declared a decimal and no integer.
 4. A list or a dictionary that's split between members means the same as its joined line, blank
    lines included. If it's refused, that's for the same problem at the same place.
 5. A member or a parameter that I didn't declare isn't lost, and is never handed to me as one that
-   I did.
+   I did. A free key counts as declared.
 6. A malformed header gives me an error that says where. It never crashes or hangs my service.
-7. The message of an error in reading never repeats what was sent, so I can log it.
-8. However many keys a sender puts in a header, I can read it, drop the unknown ones and write it
-   without quadratic work.
-9. A range that no number or date could fit is my mistake. It stops me where I declare it, and is
-   never blamed on a sender.
+7. The message of an error in reading never repeats what was sent, not even a free key, so I can log
+   it.
+8. However many keys a sender puts in a header, free ones included, I can read it, list its keys,
+   drop the unknown ones and write it without quadratic work.
+9. A mistake in a shape stops me where I declare it, and is never blamed on a sender. These are
+   mistakes: an empty range, even inside a choice; no tokens, a repeated token, or one that can't be
+   spelled; a choice that's empty, includes any value, or has two alternatives of one type; and a
+   member's two shapes that aren't one item and one inner list.
+10. The order of my tokens or alternatives never changes what's accepted, the value that's read, or
+    where an error is.
 
 ## Other rules
 - The syntax is that of Structured Fields, with its limits: an integer has at most 15 digits, a
@@ -50,3 +56,14 @@ None.
   the one that was declared first.
 - A required flag has to be present, but may be off.
 - An integer stands for a decimal only in reading. `write` refuses `:integer(1)` for a decimal.
+- Listed tokens match whole, and case matters. Another token is out of range, and any other value has
+  the wrong type. Messages say "the token self" or "one of the tokens (miss stale)", in my order.
+- In a choice, a value is judged by the alternative of its own type alone, and if it's out of range
+  the message names only that one. A value of any other type gets every alternative, in my order,
+  joined by " or ". A key alone is a flag that's on.
+- A choice within a choice counts as its alternatives, and a choice of one is that one.
+- Where a member is an item or an inner list, one that starts with `(` is judged by the inner list's
+  shape alone, and any other by the item's, parameters included. I can give the two in either order.
+- A named key is judged by its own shape alone, and never by that of the free keys.
+- A dictionary with free keys has no unknown members, and won't write one that another shape kept
+  aside. Its members' undeclared parameters are still unknown.
