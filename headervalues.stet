@@ -44,6 +44,7 @@ pub type Problem = errors.Problem
 // ## Declaring a shape
 
 pub type ValueShape = shapes.ValueShape
+pub type Tokens = shapes.Tokens
 pub type ItemShape = shapes.ItemShape
 pub type InnerListShape = shapes.InnerListShape
 pub type MemberShape = shapes.MemberShape
@@ -66,6 +67,10 @@ pub fn decimal(low: Fractional = -max_fractional, high: Fractional = max_fractio
 
 // A bare word, such as `north`.
 pub fn token() -> ValueShape { :token }
+
+// One of these bare words, which match whole and by case. There has to be at least one, and none
+// may be repeated.
+pub fn tokens(take listed: Tokens) -> ValueShape { :tokens(listed) }
 
 // Text in double quotes.
 pub fn string() -> ValueShape { :string }

@@ -174,6 +174,7 @@ proof fn has_example(shape: ValueShape) {
     :integer(low, _) => :integer(low)
     :decimal(low, _) => :decimal(low)
     :token => :token("a")
+    :tokens(listed) => :token(listed[0])
     :string => :string("")
     :date(low, _) => :date(low)
     :byte_sequence => :byte_sequence([])

@@ -13,6 +13,7 @@ pub spec fn value_fits(value: Value, shape: ValueShape) -> Bool {
     :integer(low, high) => value is :integer(number) and low <= number <= high
     :decimal(low, high) => value is :decimal(number) and low <= number <= high
     :token => value is :token(_)
+    :tokens(listed) => value is :token(token) and listed.has(token)
     :string => value is :string(_)
     :flag => value is :flag(_)
     :date(low, high) => value is :date(seconds) and low <= seconds <= high

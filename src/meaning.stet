@@ -321,7 +321,10 @@ pub spec fn typed_value(line: Str, at: Int, shape: ValueShape) -> (Value, Int) f
       at,
       problem: :out_of_range(shape),
     }
-    (:date(_, _), :date(_)) => fail Fault { at, problem: :out_of_range(shape) }
+    (:date(_, _), :date(_)) | (:tokens(_), :token(_)) => fail Fault {
+      at,
+      problem: :out_of_range(shape),
+    }
     else => fail Fault { at, problem: :wrong_type(shape) }
   }
 }

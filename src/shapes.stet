@@ -3,19 +3,29 @@
 import ./errors { Problem }
 import ./fitting { has_required, value_fits }
 import ./keyed { Keyed }
-import ./values { Fractional, Integer, Name, Thousandths, Value, max_fractional, max_integer }
+import ./values {
+  Fractional, Integer, Name, Thousandths, Token, Value, max_fractional, max_integer,
+}
 
 // A range includes both of its ends.
 pub type ValueShape =
   | integer(Integer, Integer)
   | decimal(Fractional, Fractional)
   | token
+  | tokens(Tokens)
   | string
   | flag
   | date(Integer, Integer)
   | byte_sequence
   | display_string
   | anything
+
+// The bare tokens that a value may be, in the order that messages name them.
+pub type Tokens = List<Token>
+  where it.size > 0,
+    every i in 0..it.size {
+      every j in 0..i { it[i] != it[j] }
+    }
 
 // Declares one key of a dictionary, or one parameter.
 pub data Field<Shape: Copy + Owned> { key: Name, shape: Shape, is_required: Bool }
@@ -31,7 +41,7 @@ pub fn allows_a_value(shape: ValueShape) -> Bool {
   match shape {
     :integer(low, high) | :date(low, high) => low <= high
     :decimal(low, high) => low <= high
-    :token | :string | :flag | :byte_sequence | :display_string | :anything => true
+    :token | :tokens(_) | :string | :flag | :byte_sequence | :display_string | :anything => true
   }
 }
 
@@ -77,6 +87,8 @@ ValueShape is Shown {
       :decimal(low, high) if low == -max_fractional and high == max_fractional => "a decimal"
       :decimal(low, high) => "a decimal from {Value.decimal(low)} to {Value.decimal(high)}"
       :token => "a bare token"
+      :tokens([only]) => "the token {only}"
+      :tokens(listed) => "one of the tokens ({listed.join(" ")})"
       :string => "a quoted string"
       :flag => "a flag"
       :date(low, high) if low == -max_integer and high == max_integer => "a date"
@@ -88,7 +100,7 @@ ValueShape is Shown {
   }
 }
 
-// Fails unless the value has the declared type, and is in its range.
+// Fails unless the value has the declared type, and is in its range or among its tokens.
 pub fn ValueShape.check(self, value: Value) fails Problem {
   claim succeeds == value_fits(value, self)
 
@@ -96,6 +108,7 @@ pub fn ValueShape.check(self, value: Value) fails Problem {
     (:integer(low, high), :integer(number)) => low <= number <= high
     (:decimal(low, high), :decimal(number)) => low <= number <= high
     (:date(low, high), :date(seconds)) => low <= seconds <= high
+    (:tokens(listed), :token(token)) => listed.has(token)
     (:token, :token(_)) | (:string, :string(_)) | (:flag, :flag(_)) | (:anything, _) => true
     (:byte_sequence, :byte_sequence(_)) | (:display_string, :display_string(_)) => true
     else => fail :wrong_type(self)

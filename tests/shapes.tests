@@ -3,8 +3,8 @@
 import sim
 import tasks
 import headervalues {
-  InnerListShape, ItemHeader, ItemShape, MemberShape, ValueShape, date, decimal, inner_list,
-  integer, item, optional, token,
+  InnerListShape, ItemHeader, ItemShape, MemberShape, Token, ValueShape, date, decimal, inner_list,
+  integer, item, optional, token, tokens,
 }
 
 test "a range that's empty is a panic, even if it's written as a case" {
@@ -50,4 +50,16 @@ test "a range can hold a single number" {
   expect ItemHeader(integer(5, 5)).read("5").value == :integer(5)
   expect ItemHeader(decimal(0.5, 0.5)).read("0.5").value == :decimal(0.5)
   expect ItemHeader(date(5, 5)).read("@5").value == :date(5)
+}
+
+test "no tokens, a repeated token or one that can't be spelled is a panic" {
+  sim.allow_panics(1)
+  words = each<List<Text>>([], ["a", "a"], ["a", "b", "a"], ["1x"], ["a", ""], ["a b"])
+  expect tasks.isolated(() => tokens(words.map(word => Token(word)))) fails report
+    and report.reason == :panic
+}
+
+test "tokens that differ in case aren't repeats" {
+  line = each<Str>("a", "A")
+  expect ItemHeader(tokens(["a", "A"])).read(line).value.as_token() == line
 }
