@@ -45,6 +45,7 @@ pub type Problem = errors.Problem
 
 pub type ValueShape = shapes.ValueShape
 pub type Tokens = shapes.Tokens
+pub type Choice = shapes.Choice
 pub type ItemShape = shapes.ItemShape
 pub type InnerListShape = shapes.InnerListShape
 pub type MemberShape = shapes.MemberShape
@@ -93,6 +94,14 @@ pub fn display_string() -> ValueShape { :display_string }
 
 // Any of those eight, for the caller to tell apart.
 pub fn any_value() -> ValueShape { :anything }
+
+// A value that fits the alternative of its own type. A choice within it counts as its
+// alternatives. It needs at least one, no two may have one type, and none may be `any_value()`.
+pub fn choice(alternatives: [ValueShape]) -> ValueShape {
+  require alternatives.size > 0, shapes.are_alternatives(shapes.flattened(alternatives))
+
+  shapes.choice_of(shapes.flattened(alternatives))
+}
 
 // A member that's one value, with these parameters.
 pub fn item(value: ValueShape, parameters: Fields<ValueShape> = []) -> MemberShape {

@@ -170,7 +170,7 @@ proof fn has_example(shape: ValueShape) {
   require shapes.allows_a_value(shape)
   claim can_be_met(shape)
 
-  example: Value = match shape {
+  example: Value = match fitting.alternatives(shape)[0] {
     :integer(low, _) => :integer(low)
     :decimal(low, _) => :decimal(low)
     :token => :token("a")
@@ -179,7 +179,7 @@ proof fn has_example(shape: ValueShape) {
     :date(low, _) => :date(low)
     :byte_sequence => :byte_sequence([])
     :display_string => :display_string("")
-    :flag | :anything => :flag(true)
+    :flag | :choice(_) | :anything => :flag(true)
   }
 
   prove fitting.value_fits(example, shape)

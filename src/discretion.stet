@@ -2,6 +2,7 @@
 // reader's own declaration, since nothing in it then comes from the sender.
 
 import ./errors { Problem }
+import ./fitting
 import ./shapes { Field, InnerListShape, ItemShape, MemberShape, ValueShape }
 
 // There's no `else`, so that a problem that's added has to be put on one side.
@@ -18,7 +19,9 @@ pub spec fn holds_nothing(problem: Problem) -> Bool {
 }
 
 pub spec fn for_value(problem: Problem, shape: ValueShape) -> Bool {
-  holds_nothing(problem) or problem == :wrong_type(shape) or problem == :out_of_range(shape)
+  holds_nothing(problem)
+    or problem == :wrong_type(shape)
+    or any alternative in fitting.alternatives(shape) { problem == :out_of_range(alternative) }
 }
 
 pub spec fn for_parameters(problem: Problem, fields: [Field<ValueShape>]) -> Bool {

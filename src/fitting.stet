@@ -8,7 +8,16 @@ import ./shapes {
 }
 import ./values { Name, Value }
 
+// A shape that isn't a choice is its own only alternative.
+pub spec fn alternatives(shape: ValueShape) -> [ValueShape] {
+  if shape is :choice(choice) { choice.alternatives } else { [shape] }
+}
+
 pub spec fn value_fits(value: Value, shape: ValueShape) -> Bool {
+  any alternative in alternatives(shape) { fits_alternative(value, alternative) }
+}
+
+pub spec fn fits_alternative(value: Value, shape: ValueShape) -> Bool {
   match shape {
     :integer(low, high) => value is :integer(number) and low <= number <= high
     :decimal(low, high) => value is :decimal(number) and low <= number <= high
@@ -19,6 +28,7 @@ pub spec fn value_fits(value: Value, shape: ValueShape) -> Bool {
     :date(low, high) => value is :date(seconds) and low <= seconds <= high
     :byte_sequence => value is :byte_sequence(_)
     :display_string => value is :display_string(_)
+    :choice(_) => false  // No alternative is a choice.
     :anything => true
   }
 }

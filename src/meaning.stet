@@ -3,7 +3,7 @@
 // reader claims to agree with these on every input, so change a rule here first.
 
 import ./discretion
-import ./errors { ReadError }
+import ./errors { Problem, ReadError }
 import ./fitting
 import ./keyed { Entry }
 import ./members { Dictionary, InnerList, Item, Member, Parameters }
@@ -174,7 +174,7 @@ pub spec fn member_assignment(line: Str, at: Int, shape: MemberShape) -> (Member
   if is_at(line, at, '=') { return member(line, at + 1, shape) }
   if shape is :inner_list(_) { fail Fault { at, problem: :expected_inner_list } }
   declared = if shape is :item(item_shape) { item_shape } else { any_item }
-  if declared.value is not :flag | :anything {
+  if not fitting.value_fits(:flag(true), declared.value) {
     fail Fault { at, problem: :wrong_type(declared.value) }
   }
 
@@ -301,7 +301,7 @@ pub spec fn assignment(line: Str, at: Int, shape: ValueShape) -> (Value, Int) fa
   claim if fails fault { discretion.for_value(fault.problem, shape) }
 
   if is_at(line, at, '=') { return typed_value(line, at + 1, shape) }
-  if shape is not :flag | :anything { fail Fault { at, problem: :wrong_type(shape) } }
+  if not fitting.value_fits(:flag(true), shape) { fail Fault { at, problem: :wrong_type(shape) } }
   (:flag(true), at)
 }
 
@@ -313,18 +313,39 @@ pub spec fn typed_value(line: Str, at: Int, shape: ValueShape) -> (Value, Int) f
   claim if fails fault { discretion.for_value(fault.problem, shape) }
 
   (value, end) = value_meaning.value(line, at)
-  if fitting.value_fits(value, shape) { return (value, end) }
-  match (shape, value) {
-    (:decimal(low, high), :integer(whole)) if low.units <= whole * 1000 <= high.units =>
-      (:decimal(Thousandths.units(whole * 1000)), end)
-    (:integer(_, _), :integer(_)) | (:decimal(_, _), :integer(_) | :decimal(_)) => fail Fault {
-      at,
-      problem: :out_of_range(shape),
-    }
-    (:date(_, _), :date(_)) | (:tokens(_), :token(_)) => fail Fault {
-      at,
-      problem: :out_of_range(shape),
-    }
-    else => fail Fault { at, problem: :wrong_type(shape) }
+  found = accepted(value, shape) catch problem { fail Fault { at, problem } }
+  (found, end)
+}
+
+// What a well-formed value stands for in a shape.
+pub spec fn accepted(value: Value, shape: ValueShape) -> Value fails Problem {
+  opaque
+
+  claim if fails problem { discretion.for_value(problem, shape) }
+
+  if fitting.value_fits(value, shape) { return value }
+  alternatives = fitting.alternatives(shape)
+  if alternatives.first_where(alternative => limits(alternative, value)) is some(own) {
+    fail :out_of_range(own)
+  }
+
+  if value is :integer(whole)
+      and alternatives.first_where(alternative => alternative is :decimal(_, _))
+        is some(:decimal(low, high)) {
+    if not low.units <= whole * 1000 <= high.units { fail :out_of_range(:decimal(low, high)) }
+    return :decimal(Thousandths.units(whole * 1000))
+  }
+
+  fail :wrong_type(shape)
+}
+
+// Whether the shape is a range or a list for values of this one's type.
+pub spec fn limits(shape: ValueShape, value: Value) -> Bool {
+  match shape {
+    :integer(_, _) => value is :integer(_)
+    :decimal(_, _) => value is :decimal(_)
+    :date(_, _) => value is :date(_)
+    :tokens(_) => value is :token(_)
+    else => false
   }
 }

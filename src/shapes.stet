@@ -4,7 +4,7 @@ import ./errors { Problem }
 import ./fitting { has_required, value_fits }
 import ./keyed { Keyed }
 import ./values {
-  Fractional, Integer, Name, Thousandths, Token, Value, max_fractional, max_integer,
+  Fractional, Integer, Kind, Name, Thousandths, Token, Value, max_fractional, max_integer,
 }
 
 // A range includes both of its ends.
@@ -18,6 +18,7 @@ pub type ValueShape =
   | date(Integer, Integer)
   | byte_sequence
   | display_string
+  | choice(Choice)
   | anything
 
 // The bare tokens that a value may be, in the order that messages name them.
@@ -26,6 +27,13 @@ pub type Tokens = List<Token>
     every i in 0..it.size {
       every j in 0..i { it[i] != it[j] }
     }
+
+// Shapes of different types, in the order that messages name them. Only `choice_of` makes one, so
+// no alternative is itself a choice.
+pub type Choice { pub readonly alternatives: List<ValueShape> }
+  claim @alternatives.size > 1 and are_alternatives(@alternatives)
+
+Choice is Equal
 
 // Declares one key of a dictionary, or one parameter.
 pub data Field<Shape: Copy + Owned> { key: Name, shape: Shape, is_required: Bool }
@@ -42,11 +50,52 @@ pub fn allows_a_value(shape: ValueShape) -> Bool {
     :integer(low, high) | :date(low, high) => low <= high
     :decimal(low, high) => low <= high
     :token | :tokens(_) | :string | :flag | :byte_sequence | :display_string | :anything => true
+    :choice(_) => true  // Its ranges were checked when it was made.
   }
 }
 
 pub fn each_allows_a_value(fields: [Field<ValueShape>]) -> Bool {
   fields.all(field => allows_a_value(field.shape))
+}
+
+// The one type that a shape allows, or none if it allows several.
+fn ValueShape.kind(self) -> Kind? {
+  match self {
+    :integer(_, _) => :integer
+    :decimal(_, _) => :decimal
+    :token | :tokens(_) => :token
+    :string => :string
+    :flag => :flag
+    :date(_, _) => :date
+    :byte_sequence => :byte_sequence
+    :display_string => :display_string
+    :choice(_) | :anything => none
+  }
+}
+
+// Whether each shape has a type of its own, so that their order can't decide which judges a value.
+pub fn are_alternatives(shapes: [ValueShape]) -> Bool {
+  every i, shape in shapes {
+    allows_a_value(shape)
+      and shape.kind() is not none
+      and every j in 0..i { shapes[j].kind() != shape.kind() }
+  }
+}
+
+// Replaces each choice by its alternatives.
+pub fn flattened(shapes: [ValueShape]) -> List<ValueShape> {
+  var flat = List<ValueShape>()
+  for shape in shapes {
+    if shape is :choice(choice) { flat.extend(choice.alternatives) } else { flat.push(shape) }
+  }
+
+  flat
+}
+
+pub fn choice_of(take alternatives: List<ValueShape>) -> ValueShape {
+  require alternatives.size > 0, are_alternatives(alternatives)
+
+  if alternatives.size == 1 { alternatives[0] } else { :choice(Choice { alternatives }) }
 }
 
 pub data ItemShape { value: ValueShape, parameters: Fields<ValueShape> }
@@ -81,30 +130,46 @@ pub fn MemberShape.for_inner_list(self) -> read InnerListShape fails Problem {
 
 ValueShape is Shown {
   fn text(self) -> Text {
-    match self {
-      :integer(low, high) if low == -max_integer and high == max_integer => "an integer"
-      :integer(low, high) => "an integer from {low} to {high}"
-      :decimal(low, high) if low == -max_fractional and high == max_fractional => "a decimal"
-      :decimal(low, high) => "a decimal from {Value.decimal(low)} to {Value.decimal(high)}"
-      :token => "a bare token"
-      :tokens([only]) => "the token {only}"
-      :tokens(listed) => "one of the tokens ({listed.join(" ")})"
-      :string => "a quoted string"
-      :flag => "a flag"
-      :date(low, high) if low == -max_integer and high == max_integer => "a date"
-      :date(low, high) => "a date from {low} to {high}"
-      :byte_sequence => "a byte sequence"
-      :display_string => "a display string"
-      :anything => "a single value"
-    }
+    :choice(choice) = self else return words_for(self)
+    choice.alternatives.map(alternative => words_for(alternative)).join(" or ")
   }
+}
+
+fn words_for(shape: ValueShape) -> Text {
+  require shape is not :choice(_)
+
+  match shape {
+    :integer(low, high) if low == -max_integer and high == max_integer => "an integer"
+    :integer(low, high) => "an integer from {low} to {high}"
+    :decimal(low, high) if low == -max_fractional and high == max_fractional => "a decimal"
+    :decimal(low, high) => "a decimal from {Value.decimal(low)} to {Value.decimal(high)}"
+    :token => "a bare token"
+    :tokens([only]) => "the token {only}"
+    :tokens(listed) => "one of the tokens ({listed.join(" ")})"
+    :string => "a quoted string"
+    :flag => "a flag"
+    :date(low, high) if low == -max_integer and high == max_integer => "a date"
+    :date(low, high) => "a date from {low} to {high}"
+    :byte_sequence => "a byte sequence"
+    :display_string => "a display string"
+    :choice(_) => panic("choices aren't nested")
+    :anything => "a single value"
+  }
+}
+
+// Returns the shape that judges a value of this type. That's a choice's alternative of that type if
+// there is one, and otherwise the whole shape.
+fn ValueShape.for_kind(self, kind: Kind) -> read ValueShape {
+  :choice(choice) = self else return self
+  choice.alternatives.first_where(alternative => alternative.kind() == kind) else self
 }
 
 // Fails unless the value has the declared type, and is in its range or among its tokens.
 pub fn ValueShape.check(self, value: Value) fails Problem {
   claim succeeds == value_fits(value, self)
 
-  is_in_range = match (self, value) {
+  shape = @for_kind(values.kind_of(value))
+  is_in_range = match (shape, value) {
     (:integer(low, high), :integer(number)) => low <= number <= high
     (:decimal(low, high), :decimal(number)) => low <= number <= high
     (:date(low, high), :date(seconds)) => low <= seconds <= high
@@ -114,11 +179,11 @@ pub fn ValueShape.check(self, value: Value) fails Problem {
     else => fail :wrong_type(self)
   }
 
-  if not is_in_range { fail :out_of_range(self) }
+  if not is_in_range { fail :out_of_range(shape) }
 }
 
 // Returns what a value that was read stands for. People write `q=1` for `q=1.0`, and that can mean
-// nothing else, so an integer is accepted where a decimal was declared.
+// nothing else, so an integer is accepted where a decimal was declared and no integer was.
 pub fn ValueShape.accept(self, take value: Value) -> Value fails Problem {
   claim if succeeds { value_fits(result, self) }
   claim if value_fits(old value, self) { succeeds and result == old value }
@@ -131,8 +196,12 @@ pub fn ValueShape.accept(self, take value: Value) -> Value fails Problem {
         and number.units == whole * 1000)
   }
 
-  if self is :decimal(_, _) and value is :integer(whole) {
-    value = :decimal(Fractional.of(Thousandths.units(whole * 1000)) else fail :out_of_range(self))
+  if value is :integer(whole) and @for_kind(:integer) is not :integer(_, _) {
+    shape = @for_kind(:decimal)
+    if shape is :decimal(_, _) {
+      number = Fractional.of(Thousandths.units(whole * 1000)) else fail :out_of_range(shape)
+      value = :decimal(number)
+    }
   }
 
   @check(value)

@@ -42,6 +42,22 @@ pub type Value =
   | byte_sequence(List<u8>)
   | display_string(Text)
 
+pub type Kind = integer | decimal | token | string | flag | date | byte_sequence | display_string
+
+// Which of the eight types a value has.
+pub fn kind_of(value: Value) -> Kind {
+  match value {
+    :integer(_) => :integer
+    :decimal(_) => :decimal
+    :token(_) => :token
+    :string(_) => :string
+    :flag(_) => :flag
+    :date(_) => :date
+    :byte_sequence(_) => :byte_sequence
+    :display_string(_) => :display_string
+  }
+}
+
 // A value prints in its canonical spelling.
 Value is Shown {
   fn text(self) -> Text {

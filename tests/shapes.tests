@@ -3,8 +3,8 @@
 import sim
 import tasks
 import headervalues {
-  InnerListShape, ItemHeader, ItemShape, MemberShape, Token, ValueShape, date, decimal, inner_list,
-  integer, item, optional, token, tokens,
+  InnerListShape, ItemHeader, ItemShape, MemberShape, Token, ValueShape, any_value, choice, date,
+  decimal, flag, inner_list, integer, item, optional, token, tokens,
 }
 
 test "a range that's empty is a panic, even if it's written as a case" {
@@ -62,4 +62,23 @@ test "no tokens, a repeated token or one that can't be spelled is a panic" {
 test "tokens that differ in case aren't repeats" {
   line = each<Str>("a", "A")
   expect ItemHeader(tokens(["a", "A"])).read(line).value.as_token() == line
+}
+
+test "a choice that's empty, overlaps or holds an empty range is a panic" {
+  sim.allow_panics(1)
+  alternatives = each<List<ValueShape>>(
+    [],
+    [any_value()],
+    [flag(), any_value()],
+    [integer(0, 5), integer(10, 20)],
+    [flag(), date(), flag()],
+    [tokens(["a"]), tokens(["b"])],
+    [token(), choice([flag(), tokens(["a"])])],
+    [choice([flag(), date()]), choice([token(), date()])],
+    [:integer(5, 4)],
+    [flag(), :decimal(0.5, 0.499)],
+    [:date(5, 4), flag()],
+  )
+
+  expect tasks.isolated(() => choice(alternatives)) fails report and report.reason == :panic
 }
