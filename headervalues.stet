@@ -124,6 +124,19 @@ pub fn inner_list(
   :inner_list(InnerListShape { item: ItemShape { value, parameters: item_parameters }, parameters })
 }
 
+// A member that's judged by an `inner_list(…)` if it starts with `(`, and otherwise by an
+// `item(…)`. Give one of each, in either order.
+pub fn item_or_inner_list(first: MemberShape, second: MemberShape) -> MemberShape {
+  require (first is :item(_) and second is :inner_list(_))
+    or (first is :inner_list(_) and second is :item(_))
+
+  match (first, second) {
+    (:item(single), :inner_list(list)) | (:inner_list(list), :item(single)) =>
+      :item_or_inner_list(single, list)
+    else => panic("one of each is required")
+  }
+}
+
 // An item or an inner list of any values, all of whose parameters are unknown.
 pub fn any_member() -> MemberShape { :anything }
 

@@ -42,6 +42,7 @@ pub spec fn for_member(problem: Problem, shape: MemberShape) -> Bool {
   match shape {
     :item(declared) => for_item(problem, declared)
     :inner_list(declared) => for_inner_list(problem, declared)
+    :item_or_inner_list(item, list) => for_item(problem, item) or for_inner_list(problem, list)
     :anything => for_item(problem, shapes.any_item)
   }
 }

@@ -353,15 +353,9 @@ pub proof fn member(line: Str, joined: Str, shift: Int, at: Int, shape: MemberSh
       or (within fails moved and is_moved(moved, fault, shift))
   }
 
-  item(line, joined, shift, at, if shape is :item(declared) { declared } else { shapes.any_item })
+  item(line, joined, shift, at, meaning.item_shape(shape))
   if at < line.size {
-    inner_list(
-      line,
-      joined,
-      shift,
-      at,
-      if shape is :inner_list(declared) { declared } else { shapes.any_inner_list },
-    )
+    inner_list(line, joined, shift, at, meaning.inner_list_shape(shape))
   }
 }
 
@@ -378,8 +372,7 @@ proof fn member_assignment(line: Str, joined: Str, shift: Int, at: Int, shape: M
   }
 
   if at < line.size { member(line, joined, shift, at + 1, shape) }
-  item_shape = if shape is :item(declared) { declared } else { shapes.any_item }
-  parameters(line, joined, shift, at, item_shape.parameters)
+  parameters(line, joined, shift, at, meaning.item_shape(shape).parameters)
 }
 
 pub proof fn dictionary_entry(

@@ -77,6 +77,10 @@ pub spec fn member_fits(member: Member, shape: MemberShape) -> Bool {
   match shape {
     :item(declared) => member is :item(item) and item_fits(item, declared)
     :inner_list(declared) => member is :inner_list(list) and inner_list_fits(list, declared)
+    :item_or_inner_list(for_item, for_list) => match member {
+      :item(item) => item_fits(item, for_item)
+      :inner_list(list) => inner_list_fits(list, for_list)
+    }
     :anything => match member {
       :item(item) => item_fits(item, any_item)
       :inner_list(list) => inner_list_fits(list, any_inner_list)

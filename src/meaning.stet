@@ -173,7 +173,7 @@ pub spec fn member_assignment(line: Str, at: Int, shape: MemberShape) -> (Member
 
   if is_at(line, at, '=') { return member(line, at + 1, shape) }
   if shape is :inner_list(_) { fail Fault { at, problem: :expected_inner_list } }
-  declared = if shape is :item(item_shape) { item_shape } else { any_item }
+  declared = item_shape(shape)
   if not fitting.value_fits(:flag(true), declared.value) {
     fail Fault { at, problem: :wrong_type(declared.value) }
   }
@@ -191,13 +191,28 @@ pub spec fn member(line: Str, at: Int, shape: MemberShape) -> (Member, Int) fail
 
   if is_at(line, at, '(') {
     if shape is :item(declared) { fail Fault { at, problem: :wrong_type(declared.value) } }
-    (list, end) =
-      inner_list(line, at, if shape is :inner_list(declared) { declared } else { any_inner_list })
+    (list, end) = inner_list(line, at, inner_list_shape(shape))
     (:inner_list(list), end)
   } else {
     if shape is :inner_list(_) { fail Fault { at, problem: :expected_inner_list } }
-    (found, end) = item(line, at, if shape is :item(declared) { declared } else { any_item })
+    (found, end) = item(line, at, item_shape(shape))
     (:item(found), end)
+  }
+}
+
+// The shape that judges a member of each kind, where that kind is allowed.
+
+pub spec fn item_shape(shape: MemberShape) -> ItemShape {
+  match shape {
+    :item(declared) | :item_or_inner_list(declared, _) => declared
+    :inner_list(_) | :anything => any_item
+  }
+}
+
+pub spec fn inner_list_shape(shape: MemberShape) -> InnerListShape {
+  match shape {
+    :inner_list(declared) | :item_or_inner_list(_, declared) => declared
+    :item(_) | :anything => any_inner_list
   }
 }
 

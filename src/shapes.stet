@@ -104,7 +104,11 @@ pub data ItemShape { value: ValueShape, parameters: Fields<ValueShape> }
 pub data InnerListShape { item: ItemShape, parameters: Fields<ValueShape> }
   where each_allows_a_value(parameters)
 
-pub type MemberShape = item(ItemShape) | inner_list(InnerListShape) | anything
+pub type MemberShape =
+  | item(ItemShape)
+  | inner_list(InnerListShape)
+  | item_or_inner_list(ItemShape, InnerListShape)
+  | anything
 
 // The shapes that a member of either kind has when nothing is declared about it.
 pub const any_item = ItemShape { value: :anything, parameters: [] }
@@ -113,7 +117,7 @@ pub const any_inner_list = InnerListShape { item: any_item, parameters: [] }
 // Returns the shape for a member that has turned out to be an item.
 pub fn MemberShape.for_item(self) -> read ItemShape fails Problem {
   match self {
-    :item(shape) => shape
+    :item(shape) | :item_or_inner_list(shape, _) => shape
     :inner_list(_) => fail :expected_inner_list
     :anything => any_item
   }
@@ -123,7 +127,7 @@ pub fn MemberShape.for_item(self) -> read ItemShape fails Problem {
 pub fn MemberShape.for_inner_list(self) -> read InnerListShape fails Problem {
   match self {
     :item(shape) => fail :wrong_type(shape.value)
-    :inner_list(shape) => shape
+    :inner_list(shape) | :item_or_inner_list(_, shape) => shape
     :anything => any_inner_list
   }
 }

@@ -3,8 +3,9 @@
 import sim
 import tasks
 import headervalues {
-  InnerListShape, ItemHeader, ItemShape, MemberShape, Token, ValueShape, any_value, choice, date,
-  decimal, flag, inner_list, integer, item, optional, token, tokens,
+  InnerListShape, ItemHeader, ItemShape, MemberShape, Token, ValueShape, any_member, any_value,
+  choice, date, decimal, flag, inner_list, integer, item, item_or_inner_list, optional, token,
+  tokens,
 }
 
 test "a range that's empty is a panic, even if it's written as a case" {
@@ -81,4 +82,17 @@ test "a choice that's empty, overlaps or holds an empty range is a panic" {
   )
 
   expect tasks.isolated(() => choice(alternatives)) fails report and report.reason == :panic
+}
+
+test "a member's two shapes have to be one item and one inner list" {
+  sim.allow_panics(1)
+  (single, several) = (item(token()), inner_list(token()))
+  shapes = [single, several, any_member(), item_or_inner_list(single, several)]
+  (i, j) = (each(0..4), each(0..4))
+  if (i, j) is (0, 1) | (1, 0) {
+    expect item_or_inner_list(shapes[i], shapes[j]) == shapes[3]
+  } else {
+    expect tasks.isolated(() => item_or_inner_list(shapes[i], shapes[j])) fails report
+      and report.reason == :panic
+  }
 }
