@@ -128,6 +128,26 @@ pub fn Keyed.get(self, key: Str) -> read T? {
   if entry.key == key and entry.is_declared { entry.value } else { none }
 }
 
+// Returns the declared keys with what they hold, in order of key.
+pub fn Keyed.declared(self) -> List<(Name, T)> {
+  claim every entry in @entries {
+    not entry.is_declared
+      or any pair in result { pair.0 == entry.key and identical(pair.1, entry.value) }
+  }
+
+  claim every pair in result {
+    any entry in @entries {
+      entry.is_declared and pair.0 == entry.key and identical(pair.1, entry.value)
+    }
+  }
+
+  claim every j in 0..result.size {
+    every i in 0..j { result[i].0 < result[j].0 }
+  }
+
+  @entries.filter(entry => entry.is_declared).map(entry => (entry.key, entry.value))
+}
+
 // Returns what came under keys that the shape doesn't declare, in order of key.
 pub fn Keyed.unknown(self) -> List<(Name, T)> {
   claim every entry in @entries {

@@ -28,13 +28,15 @@ test "it agrees with a Map" (arrivals: List<(Word, u8, Bool)>, steps: List<Step>
 }
 
 fn expect_agreement(keyed: Keyed<u8>, model: Map<Text, (u8, Bool)>) {
-  var unknown = List<(Name, u8)>()
+  var listed = List<(Name, u8)>(), unknown = List<(Name, u8)>()
   for word in Word.all {
     declared: u8? = if model.get(word.name) is some((value, true)) { value } else { none }
     expect keyed.get(word.name) == declared
+    if declared is some(value) { listed.push((word.name, value)) }
     if model.get(word.name) is some((value, false)) { unknown.push((word.name, value)) }
   }
 
+  expect keyed.declared() == listed
   expect keyed.unknown() == unknown and keyed.entries.size == model.size
 }
 

@@ -75,3 +75,10 @@ test "unknown values of the newer types are passed on in canonical spelling" {
   expect header.unknown().map(pair => "{pair.0}") == ["note", "sig"]
   expect rate_limit.write(header) == `limit=100;until=@1688169599, note=%"caf%c3%a9 a", sig=:aGk=:`
 }
+
+test "the declared members and parameters are listed in order of key, without the unknown ones" {
+  header = rate_limit.read("regions=(north), beta, limit=5;x;window=60")
+  expect header.declared().map(((key, member)) => "{key}: {member}")
+    == ["limit: 5;window=60;x", "regions: (north)"]
+  expect (try header.get("limit")).parameters().declared() == [("window", :integer(60))]
+}
