@@ -226,13 +226,17 @@ pub fn ListHeader.write(self, list: [Member]) -> Text fails WriteError {
 
 // ## A header that's a dictionary
 
-pub type DictionaryHeader { fields: Fields<MemberShape> }
+pub type DictionaryHeader { shape: shapes.DictionaryShape }
 
-internal spec fn DictionaryHeader.declared(self) -> [Field<MemberShape>] { @fields }
+internal spec fn DictionaryHeader.declared(self) -> shapes.DictionaryShape { @shape }
 
-// Declares a dictionary with these members. Any others that arrive are kept aside as unknown.
-pub fn DictionaryHeader.new(fields: Fields<MemberShape>) -> DictionaryHeader {
-  DictionaryHeader { fields }
+// Declares a dictionary with these members. If `free_keys` is given, every other key is declared to
+// have that shape. Otherwise any others that arrive are kept aside as unknown.
+pub fn DictionaryHeader.new(
+  fields: Fields<MemberShape>,
+  free_keys: MemberShape? = none,
+) -> DictionaryHeader {
+  DictionaryHeader { shape: shapes.DictionaryShape { fields, free_keys } }
 }
 
 // Reads a header's value, which is the text after its name and colon.
@@ -243,22 +247,22 @@ pub fn DictionaryHeader.read_lines(self, lines: [Str]) -> Dictionary fails ReadE
   claim never panics
   claim terminates
   claim if fails error { error.points_into(lines) }
-  claim if fails error { discretion.for_dictionary(error.problem, @fields) }
-  claim if succeeds { fitting.dictionary_fits(result, @fields) }
-  claim if succeeds { meaning.dictionary_header(lines, @fields) == result }
-  claim if fails error { meaning.dictionary_header(lines, @fields) fails error }
+  claim if fails error { discretion.for_dictionary(error.problem, @shape) }
+  claim if succeeds { fitting.dictionary_fits(result, @shape) }
+  claim if succeeds { meaning.dictionary_header(lines, @shape) == result }
+  claim if fails error { meaning.dictionary_header(lines, @shape) fails error }
 
-  reader.read_dictionary_header(lines, @fields)
+  reader.read_dictionary_header(lines, @shape)
 }
 
 // Returns the canonical text, unknown members included, or fails if the dictionary doesn't have
 // this shape. An empty one has an empty text, and then the header is best left out.
 pub fn DictionaryHeader.write(self, dictionary: Dictionary) -> Text fails WriteError {
-  claim succeeds == fitting.dictionary_fits(dictionary, @fields)
+  claim succeeds == fitting.dictionary_fits(dictionary, @shape)
   claim if succeeds { result == spelling.of_dictionary(dictionary.entries, 0) }
   claim if succeeds { spelling.is_printable(result) }
   claim terminates
 
-  checker.check_dictionary(dictionary, @fields)
+  checker.check_dictionary(dictionary, @shape)
   writer.dictionary_text(dictionary)
 }

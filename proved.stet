@@ -93,11 +93,12 @@ pub proof fn split_dictionary_means_the_same(
 // isn't, and never by both.
 
 pub proof fn no_member_is_lost(header: DictionaryHeader, lines: [Str]) {
-  spec fields = header.declared()
+  spec shape = header.declared()
 
   claim if header.read_lines(lines) returns dictionary and dictionary.unknown() returns unknown {
-    every sent in meaning.dictionary_lines(lines, 0, fields) {
-      is_declared = any field in fields { field.key == sent.key }
+    every sent in meaning.dictionary_lines(lines, 0, shape) {
+      is_declared = shape.free_keys is not none
+        or any field in shape.fields { field.key == sent.key }
       (dictionary.get(sent.key) is not none) == is_declared
         and (any pair in unknown { pair.0 == sent.key }) == not is_declared
     }

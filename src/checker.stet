@@ -5,23 +5,23 @@ import ./errors { Problem, WriteError }
 import ./fitting
 import ./keyed { Entry }
 import ./members { Dictionary, InnerList, Item, Member, Parameters }
-import ./shapes { Fields, InnerListShape, ItemShape, MemberShape, ValueShape }
+import ./shapes { DictionaryShape, Fields, InnerListShape, ItemShape, MemberShape, ValueShape }
 import ./values { Value }
 
-pub fn check_dictionary(dictionary: Dictionary, fields: Fields<MemberShape>) fails WriteError {
-  claim succeeds == fitting.dictionary_fits(dictionary, fields)
+pub fn check_dictionary(dictionary: Dictionary, shape: DictionaryShape) fails WriteError {
+  claim succeeds == fitting.dictionary_fits(dictionary, shape)
 
   for entry in dictionary.entries {
-    check_dictionary_entry(entry, fields) catch error { fail under(entry.key, error) }
+    check_dictionary_entry(entry, shape) catch error { fail under(entry.key, error) }
   }
 
-  shapes.check_required(fields, dictionary) catch problem { fail here(problem) }
+  shapes.check_required(shape.fields, dictionary) catch problem { fail here(problem) }
 }
 
-fn check_dictionary_entry(entry: Entry<Member>, fields: Fields<MemberShape>) fails WriteError {
-  claim succeeds == fitting.dictionary_entry_fits(entry, fields)
+fn check_dictionary_entry(entry: Entry<Member>, shape: DictionaryShape) fails WriteError {
+  claim succeeds == fitting.dictionary_entry_fits(entry, shape)
 
-  declared = shapes.shape_of(fields, entry.key)
+  declared = shape.for_key(entry.key)
   check_side(entry.is_declared, declared is not none)
   check_member(entry.value, declared else :anything)
 }

@@ -3,7 +3,7 @@
 
 import ./errors { Problem }
 import ./fitting
-import ./shapes { Field, InnerListShape, ItemShape, MemberShape, ValueShape }
+import ./shapes { DictionaryShape, Field, InnerListShape, ItemShape, MemberShape, ValueShape }
 
 // There's no `else`, so that a problem that's added has to be put on one side.
 pub spec fn holds_nothing(problem: Problem) -> Bool {
@@ -47,8 +47,8 @@ pub spec fn for_member(problem: Problem, shape: MemberShape) -> Bool {
   }
 }
 
-pub spec fn for_dictionary(problem: Problem, fields: [Field<MemberShape>]) -> Bool {
-  for_member(problem, :anything) or any field in fields {
+pub spec fn for_dictionary(problem: Problem, shape: DictionaryShape) -> Bool {
+  for_member(problem, shape.free_keys else :anything) or any field in shape.fields {
     problem == :missing(field.key) or for_member(problem, field.shape)
   }
 }

@@ -3,7 +3,7 @@
 // builds on them.
 
 import ./meaning
-import ./shapes { Field, InnerListShape, ItemShape, MemberShape, ValueShape }
+import ./shapes { DictionaryShape, Field, InnerListShape, ItemShape, MemberShape, ValueShape }
 import ./value_meaning
 import ./value_reader { Fault }
 
@@ -375,15 +375,9 @@ proof fn member_assignment(line: Str, joined: Str, shift: Int, at: Int, shape: M
   parameters(line, joined, shift, at, meaning.item_shape(shape).parameters)
 }
 
-pub proof fn dictionary_entry(
-  line: Str,
-  joined: Str,
-  shift: Int,
-  at: Int,
-  fields: [Field<MemberShape>],
-) {
-  spec alone = meaning.dictionary_entry(line, at, fields)
-  spec within = meaning.dictionary_entry(joined, at + shift, fields)
+pub proof fn dictionary_entry(line: Str, joined: Str, shift: Int, at: Int, shape: DictionaryShape) {
+  spec alone = meaning.dictionary_entry(line, at, shape)
+  spec within = meaning.dictionary_entry(joined, at + shift, shape)
 
   require is_within(line, joined, shift, at)
 
@@ -395,12 +389,6 @@ pub proof fn dictionary_entry(
 
   key(line, joined, shift, at)
   if value_meaning.key(line, at) returns (name, end) {
-    member_assignment(
-      line,
-      joined,
-      shift,
-      end,
-      fields.first_where(field => field.key == name)?.shape else :anything,
-    )
+    member_assignment(line, joined, shift, end, meaning.shape_of_key(shape, name) else :anything)
   }
 }

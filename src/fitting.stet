@@ -4,7 +4,8 @@
 import ./keyed { Entry, Keyed }
 import ./members { Dictionary, InnerList, Item, Member, Parameters }
 import ./shapes {
-  Field, InnerListShape, ItemShape, MemberShape, ValueShape, any_inner_list, any_item,
+  DictionaryShape, Field, InnerListShape, ItemShape, MemberShape, ValueShape, any_inner_list,
+  any_item,
 }
 import ./values { Name, Value }
 
@@ -92,15 +93,16 @@ pub spec fn list_fits(list: [Member], shape: MemberShape) -> Bool {
   every member in list { member_fits(member, shape) }
 }
 
-pub spec fn dictionary_entry_fits(entry: Entry<Member>, fields: [Field<MemberShape>]) -> Bool {
-  entry.is_declared == (any field in fields { field.key == entry.key })
-    and (entry.is_declared or member_fits(entry.value, :anything))
-    and every field in fields {
+pub spec fn dictionary_entry_fits(entry: Entry<Member>, shape: DictionaryShape) -> Bool {
+  is_named = any field in shape.fields { field.key == entry.key }
+  entry.is_declared == (is_named or shape.free_keys is not none)
+    and (is_named or member_fits(entry.value, shape.free_keys else :anything))
+    and every field in shape.fields {
       field.key != entry.key or member_fits(entry.value, field.shape)
     }
 }
 
-pub spec fn dictionary_fits(dictionary: Dictionary, fields: [Field<MemberShape>]) -> Bool {
-  has_required(dictionary, fields)
-    and every entry in dictionary.entries { dictionary_entry_fits(entry, fields) }
+pub spec fn dictionary_fits(dictionary: Dictionary, shape: DictionaryShape) -> Bool {
+  has_required(dictionary, shape.fields)
+    and every entry in dictionary.entries { dictionary_entry_fits(entry, shape) }
 }

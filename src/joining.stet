@@ -4,7 +4,7 @@
 import ./embedding { is_cut_short, is_moved, is_within }
 import ./errors { ReadError }
 import ./meaning
-import ./shapes { Field, MemberShape }
+import ./shapes { DictionaryShape, MemberShape }
 
 // Whether `joined` is the lines with `separator` between them, which is a comma and any spaces or
 // tabs.
@@ -147,10 +147,10 @@ pub proof fn list(lines: [Str], separator: Str, joined: Str, shape: MemberShape)
 
 // ## Dictionaries
 
-proof fn entries_from(line: Str, joined: Str, shift: Int, at: Int, fields: [Field<MemberShape>]) {
-  spec alone = meaning.entries_from(line, at, fields)
-  spec within = meaning.entries_from(joined, at + shift, fields)
-  spec later = meaning.entries_from(joined, shift + line.size + 1, fields)
+proof fn entries_from(line: Str, joined: Str, shift: Int, at: Int, shape: DictionaryShape) {
+  spec alone = meaning.entries_from(line, at, shape)
+  spec within = meaning.entries_from(joined, at + shift, shape)
+  spec later = meaning.entries_from(joined, shift + line.size + 1, shape)
 
   require is_within(line, joined, shift, at)
   decreases line.size - at
@@ -168,11 +168,11 @@ proof fn entries_from(line: Str, joined: Str, shift: Int, at: Int, fields: [Fiel
 
   start = line.bytes.skip(at, meaning.blank)
   embedding.skip(line, joined, shift, at, meaning.blank)
-  embedding.dictionary_entry(line, joined, shift, start, fields)
-  if meaning.dictionary_entry(line, start, fields) returns (_, first_end) {
+  embedding.dictionary_entry(line, joined, shift, start, shape)
+  if meaning.dictionary_entry(line, start, shape) returns (_, first_end) {
     end = line.bytes.skip(first_end, meaning.blank)
     embedding.skip(line, joined, shift, first_end, meaning.blank)
-    if end < line.size { entries_from(line, joined, shift, end + 1, fields) }
+    if end < line.size { entries_from(line, joined, shift, end + 1, shape) }
   }
 }
 
@@ -181,11 +181,11 @@ proof fn dictionary_lines(
   separator: Str,
   joined: Str,
   from: Int,
-  fields: [Field<MemberShape>],
+  shape: DictionaryShape,
 ) {
   spec start = start_of(lines, separator, from)
-  spec apart = meaning.dictionary_lines(lines, from, fields)
-  spec together = meaning.entries_from(joined, start, fields)
+  spec apart = meaning.dictionary_lines(lines, from, shape)
+  spec together = meaning.entries_from(joined, start, shape)
 
   require is_joined(lines, separator, joined), lines.size > 1, 0 <= from < lines.size
   decreases lines.size - from
@@ -199,13 +199,13 @@ proof fn dictionary_lines(
   }
 
   line_is_within(lines, separator, joined, from)
-  entries_from(lines[from], joined, start, 0, fields)
-  if from + 1 < lines.size { dictionary_lines(lines, separator, joined, from + 1, fields) }
+  entries_from(lines[from], joined, start, 0, shape)
+  if from + 1 < lines.size { dictionary_lines(lines, separator, joined, from + 1, shape) }
 }
 
-pub proof fn dictionary(lines: [Str], separator: Str, joined: Str, fields: [Field<MemberShape>]) {
-  spec apart = meaning.dictionary_header(lines, fields)
-  spec together = meaning.dictionary_header([joined], fields)
+pub proof fn dictionary(lines: [Str], separator: Str, joined: Str, shape: DictionaryShape) {
+  spec apart = meaning.dictionary_header(lines, shape)
+  spec together = meaning.dictionary_header([joined], shape)
 
   require is_joined(lines, separator, joined)
 
@@ -215,6 +215,6 @@ pub proof fn dictionary(lines: [Str], separator: Str, joined: Str, fields: [Fiel
       or (together fails moved and is_same_error(moved, error, lines, separator))
   }
 
-  if lines.size > 1 { dictionary_lines(lines, separator, joined, 0, fields) }
+  if lines.size > 1 { dictionary_lines(lines, separator, joined, 0, shape) }
   line_is_within(lines, separator, joined, lines.size - 1)
 }

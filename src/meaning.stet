@@ -8,11 +8,12 @@ import ./fitting
 import ./keyed { Entry }
 import ./members { Dictionary, InnerList, Item, Member, Parameters }
 import ./shapes {
-  Field, InnerListShape, ItemShape, MemberShape, ValueShape, any_inner_list, any_item,
+  DictionaryShape, Field, InnerListShape, ItemShape, MemberShape, ValueShape, any_inner_list,
+  any_item,
 }
 import ./value_meaning { is_at }
 import ./value_reader { Fault }
-import ./values { Thousandths, Value }
+import ./values { Name, Thousandths, Value }
 
 pub const space = ascii_set(" ")
 pub const blank = ascii_set(" \t")
@@ -45,11 +46,10 @@ pub spec fn list_header(lines: [Str], from: Int, shape: MemberShape) -> [Member]
   first + list_header(lines, from + 1, shape)
 }
 
-pub spec fn dictionary_header(lines: [Str], fields: [Field<MemberShape>]) -> Dictionary
-    fails ReadError {
-  arrivals = dictionary_lines(lines, 0, fields)
+pub spec fn dictionary_header(lines: [Str], shape: DictionaryShape) -> Dictionary fails ReadError {
+  arrivals = dictionary_lines(lines, 0, shape)
   found = keyed.from_entries(arrivals)
-  if fitting.first_missing(fields, found) is some(key) {
+  if fitting.first_missing(shape.fields, found) is some(key) {
     column = if lines.size == 0 { 1 } else { lines[lines.size - 1].size + 1 }
     fail ReadError { line: max(lines.size, 1), column, problem: :missing(key) }
   }
@@ -59,21 +59,18 @@ pub spec fn dictionary_header(lines: [Str], fields: [Field<MemberShape>]) -> Dic
 
 // The members on the lines from the index `from` on, in the order that they were sent and with
 // their repeats.
-pub spec fn dictionary_lines(
-  lines: [Str],
-  from: Int,
-  fields: [Field<MemberShape>],
-) -> [Entry<Member>] fails ReadError {
+pub spec fn dictionary_lines(lines: [Str], from: Int, shape: DictionaryShape) -> [Entry<Member>]
+    fails ReadError {
   require 0 <= from <= lines.size
   decreases lines.size - from
-  claim if fails error { discretion.for_dictionary(error.problem, fields) }
+  claim if fails error { discretion.for_dictionary(error.problem, shape) }
 
   if from == lines.size { return [] }
-  first = dictionary_line(lines[from], lines.size == 1, fields) catch fault {
+  first = dictionary_line(lines[from], lines.size == 1, shape) catch fault {
     fail error_at(from, fault)
   }
 
-  first + dictionary_lines(lines, from + 1, fields)
+  first + dictionary_lines(lines, from + 1, shape)
 }
 
 pub spec fn error_at(index: Int, fault: Fault) -> ReadError {
@@ -119,48 +116,50 @@ pub spec fn members_from(line: Str, at: Int, shape: MemberShape) -> [Member] fai
 pub spec fn dictionary_line(
   line: Str,
   is_only_line: Bool,
-  fields: [Field<MemberShape>],
+  shape: DictionaryShape,
 ) -> [Entry<Member>] fails Fault {
   opaque
 
-  claim if fails fault { discretion.for_dictionary(fault.problem, fields) }
+  claim if fails fault { discretion.for_dictionary(fault.problem, shape) }
 
   if is_only_line and line.bytes.skip(0, blank) == line.size { return [] }
-  entries_from(line, 0, fields)
+  entries_from(line, 0, shape)
 }
 
 // The same as `members_from`, for a dictionary.
-pub spec fn entries_from(line: Str, at: Int, fields: [Field<MemberShape>]) -> [Entry<Member>]
+pub spec fn entries_from(line: Str, at: Int, shape: DictionaryShape) -> [Entry<Member>]
     fails Fault {
   require 0 <= at <= line.size
   decreases line.size - at
   claim if succeeds { at + result.size <= line.size }
-  claim if fails fault { discretion.for_dictionary(fault.problem, fields) }
+  claim if fails fault { discretion.for_dictionary(fault.problem, shape) }
 
-  (first, first_end) = dictionary_entry(line, line.bytes.skip(at, blank), fields)
+  (first, first_end) = dictionary_entry(line, line.bytes.skip(at, blank), shape)
   end = line.bytes.skip(first_end, blank)
   if end == line.size { return [first] }
   if line[end] != ',' { fail Fault { at: end, problem: :expected_comma } }
-  [first] + entries_from(line, end + 1, fields)
+  [first] + entries_from(line, end + 1, shape)
 }
 
 // ## Members
 
-pub spec fn dictionary_entry(
-  line: Str,
-  at: Int,
-  fields: [Field<MemberShape>],
-) -> (Entry<Member>, Int) fails Fault {
+pub spec fn dictionary_entry(line: Str, at: Int, shape: DictionaryShape) -> (Entry<Member>, Int)
+    fails Fault {
   opaque
 
   require 0 <= at <= line.size
   claim if succeeds { at < result.1 <= line.size }
-  claim if fails fault { discretion.for_dictionary(fault.problem, fields) }
+  claim if fails fault { discretion.for_dictionary(fault.problem, shape) }
 
   (key, key_end) = value_meaning.key(line, at)
-  declared = fields.first_where(field => field.key == key)
-  (value, end) = member_assignment(line, key_end, declared?.shape else :anything)
+  declared = shape_of_key(shape, key)
+  (value, end) = member_assignment(line, key_end, declared else :anything)
   (Entry { key, value, is_declared: declared is not none }, end)
+}
+
+// A named key has its own shape, and any other has that of the free keys, if there is one.
+pub spec fn shape_of_key(shape: DictionaryShape, key: Name) -> MemberShape? {
+  shape.fields.first_where(field => field.key == key)?.shape else shape.free_keys
 }
 
 // What follows a dictionary's key. With no `=`, that's a flag that's on, and its parameters.

@@ -6,7 +6,7 @@ import ./keyed { Entry }
 import ./meaning
 import ./members { Dictionary, InnerList, Item, Member, Parameters }
 import ./progress
-import ./shapes { Fields, InnerListShape, ItemShape, MemberShape, ValueShape }
+import ./shapes { DictionaryShape, Fields, InnerListShape, ItemShape, MemberShape, ValueShape }
 import ./spelling
 import ./value_meaning
 import ./value_reader { Fault, eat, read_key, read_value }
@@ -58,20 +58,19 @@ pub fn read_list_header(lines: [Str], shape: MemberShape) -> List<Member> fails 
   list
 }
 
-pub fn read_dictionary_header(lines: [Str], fields: Fields<MemberShape>) -> Dictionary
-    fails ReadError {
+pub fn read_dictionary_header(lines: [Str], shape: DictionaryShape) -> Dictionary fails ReadError {
   claim if fails error { error.points_into(lines) }
-  claim if succeeds { fitting.dictionary_fits(result, fields) }
-  claim if succeeds { meaning.dictionary_header(lines, fields) == result }
-  claim if fails error { meaning.dictionary_header(lines, fields) fails error }
+  claim if succeeds { fitting.dictionary_fits(result, shape) }
+  claim if succeeds { meaning.dictionary_header(lines, shape) == result }
+  claim if fails error { meaning.dictionary_header(lines, shape) fails error }
   claim if succeeds {
-    every sent in meaning.dictionary_lines(lines, 0, fields) {
+    every sent in meaning.dictionary_lines(lines, 0, shape) {
       any entry in result.entries { entry.key == sent.key }
     }
   }
 
   claim every sent: Dictionary {
-    if fitting.dictionary_fits(sent, fields)
+    if fitting.dictionary_fits(sent, shape)
         and lines.size == 1
         and lines[0] == spelling.of_dictionary(sent.entries, 0) {
       succeeds and result == sent
@@ -80,21 +79,21 @@ pub fn read_dictionary_header(lines: [Str], fields: Fields<MemberShape>) -> Dict
 
   var entries = List<Entry<Member>>()
   for index, line in lines {
-    spec whole = meaning.dictionary_lines(lines, 0, fields)
-    spec rest = meaning.dictionary_lines(lines, index, fields)
+    spec whole = meaning.dictionary_lines(lines, 0, shape)
+    spec rest = meaning.dictionary_lines(lines, index, shape)
 
     invariant if rest succeeds { whole == entries + rest }
     invariant if rest fails error { whole fails error }
-    invariant every entry in entries { fitting.dictionary_entry_fits(entry, fields) }
+    invariant every entry in entries { fitting.dictionary_entry_fits(entry, shape) }
     invariant every sent: Dictionary {
-      if fitting.dictionary_fits(sent, fields)
+      if fitting.dictionary_fits(sent, shape)
           and lines.size == 1
           and lines[0] == spelling.of_dictionary(sent.entries, 0) {
         if index == 0 { entries.is_empty() } else { entries == sent.entries }
       }
     }
 
-    found = read_dictionary_line(line, lines.size == 1, fields) catch fault {
+    found = read_dictionary_line(line, lines.size == 1, shape) catch fault {
       fail on_line(index, fault)
     }
 
@@ -104,9 +103,9 @@ pub fn read_dictionary_header(lines: [Str], fields: Fields<MemberShape>) -> Dict
   dictionary = keyed.from_entries(entries)
 
   // Sorting adds no entry. Without this step, the proof takes over a minute.
-  prove every entry in dictionary.entries { fitting.dictionary_entry_fits(entry, fields) }
+  prove every entry in dictionary.entries { fitting.dictionary_entry_fits(entry, shape) }
 
-  shapes.check_required(fields, dictionary) catch problem { fail at_end(lines, problem) }
+  shapes.check_required(shape.fields, dictionary) catch problem { fail at_end(lines, problem) }
   dictionary
 }
 
@@ -186,24 +185,22 @@ fn read_list_line(line: Str, is_only_line: Bool, shape: MemberShape) -> List<Mem
 fn read_dictionary_line(
   line: Str,
   is_only_line: Bool,
-  fields: Fields<MemberShape>,
+  shape: DictionaryShape,
 ) -> List<Entry<Member>> fails Fault {
   claim if fails fault { fault.at <= line.size }
   claim if succeeds {
-    every entry in result { fitting.dictionary_entry_fits(entry, fields) }
+    every entry in result { fitting.dictionary_entry_fits(entry, shape) }
   }
 
-  claim if succeeds {
-    meaning.dictionary_line(line, is_only_line, fields) == result
-  }
+  claim if succeeds { meaning.dictionary_line(line, is_only_line, shape) == result }
 
   claim if fails fault {
-    meaning.dictionary_line(line, is_only_line, fields) fails fault
+    meaning.dictionary_line(line, is_only_line, shape) fails fault
   }
 
   claim every sent: Dictionary {
     if is_only_line
-        and fitting.dictionary_fits(sent, fields)
+        and fitting.dictionary_fits(sent, shape)
         and line == spelling.of_dictionary(sent.entries, 0) {
       succeeds and result == sent.entries
     }
@@ -212,8 +209,8 @@ fn read_dictionary_line(
   var entries = List<Entry<Member>>(), at: Size = line.bytes.skip(0, blanks)
   if is_only_line and at == line.size { return entries }
   while entries.is_empty() or at < line.size {
-    spec whole = meaning.dictionary_line(line, is_only_line, fields)
-    spec rest = meaning.entries_from(line, at + 1, fields)
+    spec whole = meaning.dictionary_line(line, is_only_line, shape)
+    spec rest = meaning.entries_from(line, at + 1, shape)
 
     invariant if entries.is_empty() {
       at == line.bytes.skip(0, blanks)
@@ -227,7 +224,7 @@ fn read_dictionary_line(
 
     invariant every sent: Dictionary {
       if is_only_line
-          and fitting.dictionary_fits(sent, fields)
+          and fitting.dictionary_fits(sent, shape)
           and line == spelling.of_dictionary(sent.entries, 0) {
         entries.is_prefix_of(sent.entries)
           and progress.in_dictionary(line, at, sent.entries, entries.size)
@@ -235,7 +232,7 @@ fn read_dictionary_line(
     }
 
     if not entries.is_empty() { read_comma(line, edit at) }
-    entries.push(read_dictionary_entry(line, edit at, fields))
+    entries.push(read_dictionary_entry(line, edit at, shape))
     at = line.bytes.skip(at, blanks)
   }
 
@@ -253,26 +250,26 @@ fn read_comma(line: Str, edit at: Size) fails Fault {
 
 // ## The parts of a line
 
-fn read_dictionary_entry(line: Str, edit at: Size, fields: Fields<MemberShape>) -> Entry<Member>
+fn read_dictionary_entry(line: Str, edit at: Size, shape: DictionaryShape) -> Entry<Member>
     fails Fault {
   require at <= line.size
   claim if succeeds { old at < at <= line.size }
   claim if fails fault { fault.at <= line.size }
-  claim if succeeds { fitting.dictionary_entry_fits(result, fields) }
+  claim if succeeds { fitting.dictionary_entry_fits(result, shape) }
   claim if succeeds {
-    meaning.dictionary_entry(line, old at, fields) == (result, at)
+    meaning.dictionary_entry(line, old at, shape) == (result, at)
   }
 
-  claim if fails fault { meaning.dictionary_entry(line, old at, fields) fails fault }
+  claim if fails fault { meaning.dictionary_entry(line, old at, shape) fails fault }
   claim every sent: Entry<Member> {
-    if fitting.dictionary_entry_fits(sent, fields)
+    if fitting.dictionary_entry_fits(sent, shape)
         and spelling.has_member(line, old at, spelling.of_dictionary_entry(sent)) {
       succeeds and result == sent and at == old at + spelling.of_dictionary_entry(sent).size
     }
   }
 
   key = read_key(line, edit at)
-  declared = shapes.shape_of(fields, key)
+  declared = shape.for_key(key)
   value = read_member_assignment(line, edit at, declared else :anything)
   Entry { key, value, is_declared: declared is not none }
 }

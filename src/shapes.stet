@@ -110,6 +110,9 @@ pub type MemberShape =
   | item_or_inner_list(ItemShape, InnerListShape)
   | anything
 
+// A key that isn't among the `fields` has the shape of the `free_keys`, or else is unknown.
+pub data DictionaryShape { fields: Fields<MemberShape>, free_keys: MemberShape? }
+
 // The shapes that a member of either kind has when nothing is declared about it.
 pub const any_item = ItemShape { value: :anything, parameters: [] }
 pub const any_inner_list = InnerListShape { item: any_item, parameters: [] }
@@ -220,6 +223,11 @@ pub fn shape_of<Shape: Copy + Owned>(fields: Fields<Shape>, key: Str) -> read Sh
   }
 
   (try fields.first_where(field => field.key == key)).shape
+}
+
+// Returns the shape for a dictionary's key, named or free, or none if the key is unknown.
+pub fn DictionaryShape.for_key(self, key: Str) -> read MemberShape? {
+  shape_of(@fields, key) else @free_keys
 }
 
 pub fn check_required<Shape: Copy + Owned, T: Copy + Owned>(fields: [Field<Shape>], found: Keyed<T>)

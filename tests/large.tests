@@ -1,6 +1,8 @@
 // The package sets no limit on a header's size, so a large one mustn't take quadratic time.
 
-import headervalues { DictionaryHeader, Keyed, ListHeader, Member, any_member }
+import headervalues {
+  Dictionary, DictionaryHeader, Keyed, ListHeader, Member, any_member, flag, item,
+}
 import ./helpers { rate_limit }
 
 const count = 50_000
@@ -35,6 +37,15 @@ test "many unknown members are dropped before a header is passed on" {
   var header = rate_limit.read("limit=1" + List.filled_by(flood, n => ",k{n}").join(""))
   header.retain_unknown(_ => false)
   expect rate_limit.write(header) == "limit=1"
+}
+
+test "a flood of free keys is read, listed, sifted and written" {
+  shape = DictionaryHeader([], free_keys: item(flag()))
+  sent = List.filled_by(flood, n => "k{n}")
+  var header = shape.read(sent.join(","))
+  header.retain_unknown(_ => false)
+  wanted = Dictionary.of(header.declared().filter(pair => not pair.0.ends_with("7")))
+  expect shape.write(wanted) == sent.filter(key => not key.ends_with("7")).sorted().join(", ")
 }
 
 // Where a sender can put as many keys as it likes.
