@@ -99,6 +99,7 @@ pub fn any_value() -> ValueShape { :anything }
 // alternatives. It needs at least one, no two may have one type, and none may be `any_value()`.
 pub fn choice(alternatives: [ValueShape]) -> ValueShape {
   require alternatives.size > 0, shapes.are_alternatives(shapes.flattened(alternatives))
+  claim fitting.alternatives(result) == alternatives.flat_map(given => fitting.alternatives(given))
 
   shapes.choice_of(shapes.flattened(alternatives))
 }

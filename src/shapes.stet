@@ -3,6 +3,7 @@
 import ./errors { Problem }
 import ./fitting { has_required, value_fits }
 import ./keyed { Keyed }
+import ./meaning
 import ./values {
   Fractional, Integer, Kind, Name, Thousandths, Token, Value, max_fractional, max_integer,
 }
@@ -84,6 +85,8 @@ pub fn are_alternatives(shapes: [ValueShape]) -> Bool {
 
 // Replaces each choice by its alternatives.
 pub fn flattened(shapes: [ValueShape]) -> List<ValueShape> {
+  claim result == shapes.flat_map(shape => fitting.alternatives(shape))
+
   var flat = List<ValueShape>()
   for shape in shapes {
     if shape is :choice(choice) { flat.extend(choice.alternatives) } else { flat.push(shape) }
@@ -194,6 +197,8 @@ pub fn ValueShape.check(self, value: Value) fails Problem {
 pub fn ValueShape.accept(self, take value: Value) -> Value fails Problem {
   claim if succeeds { value_fits(result, self) }
   claim if value_fits(old value, self) { succeeds and result == old value }
+  claim if succeeds { meaning.accepted(old value, self) == result }
+  claim if fails problem { meaning.accepted(old value, self) fails problem }
 
   // A number that doesn't fit is refused, and never changed to one that does.
   claim if succeeds {
