@@ -100,6 +100,10 @@ pub fn any_value() -> ValueShape { :anything }
 pub fn choice(alternatives: [ValueShape]) -> ValueShape {
   require alternatives.size > 0, shapes.are_alternatives(shapes.flattened(alternatives))
   claim fitting.alternatives(result) == alternatives.flat_map(given => fitting.alternatives(given))
+  claim every value: Value {
+    fitting.value_fits(value, result)
+      == any given in alternatives { fitting.value_fits(value, given) }
+  }
 
   shapes.choice_of(shapes.flattened(alternatives))
 }

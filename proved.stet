@@ -134,6 +134,57 @@ proof fn parameters_are_marked(line: Str, at: Int, fields: Fields<ValueShape>) {
   }
 }
 
+// Whatever `get` or `declared` hands over under a free key has the shape of the free keys, and
+// nothing is kept aside. Each free key that's written has that shape too.
+
+pub proof fn free_keys_are_checked(header: DictionaryHeader, lines: [Str], key: Str) {
+  spec shape = header.declared()
+
+  require every field in shape.fields { field.key != key }
+
+  claim if shape.free_keys is some(free) and header.read_lines(lines) returns dictionary {
+    dictionary.unknown().is_empty()
+      and (if dictionary.get(key) is some(member) { fitting.member_fits(member, free) })
+      and every pair in dictionary.declared() { pair.0 != key or fitting.member_fits(pair.1, free) }
+  }
+
+  claim every dictionary: Dictionary {
+    if shape.free_keys is some(free) and header.write(dictionary) succeeds {
+      every entry in dictionary.entries {
+        entry.key != key or fitting.member_fits(entry.value, free)
+      }
+    }
+  }
+}
+
+// The order of a value's tokens and alternatives changes neither what's accepted, the value that's
+// read, nor where an error is.
+
+spec fn is_alike(a: ValueShape, b: ValueShape) -> Bool {
+  if a is :tokens(these) and b is :tokens(those) {
+    return (every token in these { those.has(token) }) and every token in those { these.has(token) }
+  }
+
+  a == b
+}
+
+spec fn has_alternatives_of(a: ValueShape, b: ValueShape) -> Bool {
+  every wanted in fitting.alternatives(b) {
+    any found in fitting.alternatives(a) { is_alike(found, wanted) }
+  }
+}
+
+pub proof fn order_is_ignored(line: Str, at: Int, a: ValueShape, b: ValueShape) {
+  spec first = meaning.typed_value(line, at, a)
+  spec second = meaning.typed_value(line, at, b)
+
+  require 0 <= at <= line.size, has_alternatives_of(a, b), has_alternatives_of(b, a)
+
+  claim every value: Value { fitting.value_fits(value, a) == fitting.value_fits(value, b) }
+  claim if first succeeds { second == first }
+  claim if first fails fault { second fails other and other.at == fault.at }
+}
+
 // An error's message depends only on its position and its problem. `read_lines` claims that the
 // problem holds nothing that was sent.
 pub proof fn message_adds_nothing(a: ReadError, b: ReadError) {

@@ -208,6 +208,12 @@ pub fn ValueShape.accept(self, take value: Value) -> Value fails Problem {
         and number.units == whole * 1000)
   }
 
+  // An integer can't get around its own range by passing for a decimal.
+  claim if succeeds
+      and (any alternative in fitting.alternatives(self) { alternative is :integer(_, _) }) {
+    result == old value
+  }
+
   if value is :integer(whole) and @for_kind(:integer) is not :integer(_, _) {
     shape = @for_kind(:decimal)
     if shape is :decimal(_, _) {
