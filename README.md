@@ -35,28 +35,86 @@ demo/main.stet is a whole program, which reads that header from standard input:
     stet build demo/main.stet -o tmp/demo
     echo 'limit=100;window=60, regions=(north south);strict' | tmp/demo
 
+## A worked example: Permissions-Policy
+The sender chooses this header's keys. Each member is `*`, `self`, or an inner list of `self` and
+quoted origins, which may name where reports go.
+
+```stet
+import local/headervalues {
+  Dictionary, DictionaryHeader, InnerList, Name, choice, inner_list, item, item_or_inner_list,
+  optional, string, token, tokens,
+}
+
+const allowlist = item_or_inner_list(
+  item(tokens(["*", "self"])),
+  inner_list(choice([tokens(["self"]), string()]), [optional("report-to", token())]),
+)
+
+const permissions_policy = DictionaryHeader([], free_keys: allowlist)
+
+test "read a policy, list its features and turn one off" {
+  var policy = permissions_policy.read(`geolocation=(self "https://a.example"), fullscreen=*`)
+  expect policy.declared().map(((feature, allowed)) => "{feature}: {allowed}")
+    == ["fullscreen: *", `geolocation: (self "https://a.example")`]
+
+  policy.set("geolocation", :inner_list(InnerList { items: [] }))
+  expect permissions_policy.write(policy) == "fullscreen=*, geolocation=()"
+
+  expect permissions_policy.read("camera=(*)") fails error
+    and "{error}" == "line 1, column 9: out of range: expected the token self"
+}
+
+type InvalidFeature { name: Text }
+
+// Builds a policy from names that are only known at run time.
+fn deny_all(features: [Str]) -> Dictionary {
+  keys = features.map(name => Name.of(name) else fail InvalidFeature { name })
+  Dictionary.of(keys.map(key => (key, :inner_list(InnerList { items: [] }))))
+}
+
+test "build a policy" {
+  expect permissions_policy.write(deny_all(["usb", "camera"])) == "camera=(), usb=()"
+  expect deny_all(["Web USB"]) fails InvalidFeature { .. }
+}
+```
+
 ## Declaring a shape
 | Header | It's read as |
 |-|-|
 | `ItemHeader(value, parameters)` | an `Item`, which has a `value` and `parameters` |
 | `ListHeader(member)` | a `List<Member>` |
-| `DictionaryHeader(fields)` | a `Dictionary` of `Member`s |
+| `DictionaryHeader(fields)`, `DictionaryHeader(fields, free_keys: member)` | a `Dictionary` of `Member`s |
 
-A member is `item(value, parameters)`, `inner_list(value, parameters, item_parameters)` or
-`any_member()`. Parameters and fields are lists of `required(key, shape)` and
-`optional(key, shape)`, and parameters can be left out. A value is one of these:
+A member is `item(value, parameters)`, `inner_list(value, parameters, item_parameters)`,
+`item_or_inner_list(item(…), inner_list(…))` or `any_member()`. Parameters and fields are lists of
+`required(key, shape)` and `optional(key, shape)`, and parameters can be left out. A value is one of
+these:
 
 | Shape | Text | `Value` |
 |-|-|-|
 | `integer()`, `integer(low, high)` | `-42`, with up to 15 digits | `:integer(-42)` |
 | `decimal()`, `decimal(low, high)` | `0.25`, with up to 12 digits and 3 places. `1` is read as `1.0` | `:decimal(0.25)`, which is exact |
 | `token()` | `text/html` | `:token("text/html")` |
+| `tokens(["miss", "stale"])` | one of those, whole and in the same case | `:token("miss")` |
 | `string()` | `"say \"hi\""`, in printable ASCII | `:string(…)` |
 | `flag()` | `?1`, `?0`, or a key alone for `?1` | `:flag(true)` |
 | `date()`, `date(low, high)` | `@1688169599`, in seconds since 1970, with up to 15 digits | `:date(1688169599)` |
 | `byte_sequence()` | `:aGk=:`, in standard base64, with all of its padding or none | `:byte_sequence(bytes)` |
 | `display_string()` | `%"caf%c3%a9"`, which holds any text | `:display_string("café")` |
-| `any_value()` | any of those | |
+| `choice([token(), string()])` | whatever one of the alternatives allows | |
+| `any_value()` | any of the eight types | |
+
+- **A choice** has alternatives of different types, and listed tokens count as tokens. A value is
+  judged by the alternative of its own type alone, so `1` is read as `1.0` only if there's a decimal
+  and no integer. A choice within a choice counts as its alternatives.
+- **An item or an inner list** is judged by the inner list's shape if it starts with `(`, and
+  otherwise by the item's. Each has its own parameters.
+- **Free keys** are all the keys that `fields` doesn't name. They count as declared, so such a
+  dictionary has no unknown members, and `write` refuses one that another shape kept aside.
+- **A mistake in a shape** is a panic where you declare it, and in a `const` it stops the build.
+  These are mistakes: a repeated key; an empty range; no tokens, a repeated token or one that can't
+  be spelled; a choice that's empty, includes `any_value()` or has two alternatives of one type; and
+  an `item_or_inner_list` that isn't given one of each.
 
 ## Reading and writing
 Each header has `read(line)`, `read_lines(lines)` and `write(value)`.
@@ -69,16 +127,18 @@ Each header has `read(line)`, `read_lines(lines)` and `write(value)`.
   Match on a `Value`, or use `as_integer()`, `as_decimal()`, `as_token()`, `as_string()`,
   `as_flag()`, `as_date()`, `as_byte_sequence()` or `as_display_string()`. Values, items and members
   print in canonical spelling.
-- A `Dictionary` or `Parameters` has `get(key)` for what you declared, and `unknown()` for the rest.
-  Make one with `new()` or `of(pairs)`, and change it with `set` and `remove`. `write` refuses a key
-  from `of` or `set` that the shape doesn't declare, so an unknown key can be passed on or dropped,
-  but not added or changed.
+- A `Dictionary` or `Parameters` has `get(key)` and `declared()` for what you declared, and
+  `unknown()` for the rest. Both lists are of `(key, value)` pairs, in order of key. Make one with
+  `new()` or `of(pairs)`, and change it with `set` and `remove`. `write` refuses a key from `of` or
+  `set` that the shape doesn't declare, so an unknown key can be passed on or dropped, but not added
+  or changed.
 - Writing fails with a `WriteError` if the value doesn't have the shape. Unknown members and
-  parameters are written too.
+  parameters are written too. Unlike a `ReadError`, it names the key at fault, even a free one.
 - To choose which unknown keys are passed on, call `retain_unknown(key => key == "trace")`, or
   `retain_unknown(_ => false)` for none. A member that stays keeps its own unknown parameters. Don't
   `remove` them one by one: each `set` or `remove` looks at every key, and the sender chooses how
-  many there are.
+  many there are. For the same reason, drop or change many free keys in one go, as in
+  `Dictionary.of(header.declared().filter(pair => pair.0 != "md5"))`.
 - Canonical text has its keys sorted, `, ` between members, one space between inner items, no
   needless zeros, and no `=?1`. A byte sequence is padded, with its spare bits zero. A display
   string escapes exactly `%`, `"` and the bytes that aren't printable ASCII.
@@ -107,18 +167,23 @@ define their terms, with std's definitions of base64 and UTF-8.
   last wins whole. `get` finds it if it's declared, `unknown` lists it if it isn't, and never both.
 - `write` returns the canonical text, and `read` with the same shape turns that back into an equal
   value, unknown members and parameters included. Whatever is read can be written.
-- What's read has the declared types, each number and date is in its range, each required key is
-  there, and a key counts as declared exactly if the shape names it. `write` fails exactly when that
-  isn't so.
+- What's read has the declared types, each number and date is in its range, each token is among any
+  that are listed, a choice's value fits one of its alternatives, and each required key is there. A
+  key counts as declared exactly if the shape names it or has free keys, and a free key's member has
+  their shape. `write` fails exactly when that isn't so.
+- `choice` allows exactly the values that the shapes you give it do, however they're nested.
+- Reordering a value's tokens or alternatives changes neither which values fit it, what a text is
+  read as, nor where it's refused. That's proved of one value, and only tested of whole headers.
 - A quoted string and a bare token are never equal, and never spelled alike.
 - Whatever you declared, a value that's spelled out is read as a quoted string, a flag, a date, a
   byte sequence or a display string exactly if it starts with `"`, `?`, `@`, `:` or `%`, in that
   order. So a date is never taken for an integer, nor a display string for a quoted one.
 - What's written is printable ASCII, so it can't start another header.
 - A `ReadError`'s message repeats nothing that was sent. It depends only on the position and the
-  problem, and any key or range in the problem is one that you declared.
+  problem, and any key or shape in the problem is one that you named, so never a free key.
 - `of` keeps the last value of each key. `set` and `remove` change their own key and no other.
   `retain_unknown` removes the unknown keys that you don't want, and changes nothing else.
+  `declared` lists exactly the declared keys, with their values, in order of key.
 - Reading and writing always end, and never panic, unless memory runs out. A `ReadError` points into
   the lines it was given.
 
@@ -132,12 +197,14 @@ These are only tested:
   with it. What's accepted is compared with a second grammar that tries every way to cut a line, on
   every line of up to 4 characters from a set of 15, on short byte sequences and display strings,
   and on damaged samples. Values, unknown keys and the positions of bad values are compared with
-  what a random sender meant. The positions of other errors have fixed cases.
+  what a random sender meant. Random choices, in any order and nesting, are compared with a table.
+  The positions of other errors have fixed cases.
 - The words of each message, and a `WriteError`'s path and problem. The path is made of keys from
   the value that you gave to `write`.
-- The functions that declare a shape, a member's `value`, `items` and `parameters`, the `as_`
+- The other functions that declare a shape, a member's `value`, `items` and `parameters`, the `as_`
   methods, and how a value, an item or a member prints.
-- That reading, writing and `retain_unknown` don't take quadratic time on a large header.
+- That reading, writing, `declared`, `of` and `retain_unknown` don't take quadratic time on a large
+  header.
 
-These are checked at run time: that a shape has no repeated key or empty range, and that a key or a
+These are checked at run time: that a shape has none of the mistakes above, and that a key or a
 value that you make can be spelled.
