@@ -1,7 +1,9 @@
 # Notes
 
 ## Open questions about the spec
-None.
+- Should a member with its default value be left out even if it has parameters, as in `u=3;x=1`? The
+  ticket on defaults leaves out "a member whose value equals its default", but that would lose the
+  parameters, against rules 1 and 5. So such a member is written whole.
 
 ## Rules that must always hold
 1. What I write reads back as an equal value, is spelled in one way, and is printable ASCII, for all
@@ -23,10 +25,13 @@ None.
    drop the unknown ones and write it without quadratic work.
 9. A mistake in a shape stops me where I declare it, and is never blamed on a sender. These are
    mistakes: an empty range, even inside a choice; no tokens, a repeated token, or one that can't be
-   spelled; a choice that's empty, includes any value, or has two alternatives of one type; and a
-   member's two shapes that aren't one item and one inner list.
+   spelled; a choice that's empty, includes any value, or has two alternatives of one type; a
+   member's two shapes that aren't one item and one inner list; a default that couldn't be written
+   as its member; and a default for anything but a dictionary's optional member that's only an item.
 10. The order of my tokens or alternatives never changes what's accepted, the value that's read, or
     where an error is.
+11. A default never replaces a value that was sent, whichever line it came on.
+12. Each dictionary that I read holds every key that has a default.
 
 ## Other rules
 - The syntax is that of Structured Fields, with its limits: an integer has at most 15 digits, a
@@ -53,7 +58,7 @@ None.
 - A missing key is reported where it could last have come: at the end of the parameters, or of the
   last line. An unclosed string or inner list is reported where it opens.
 - Of several problems, the first that's met in reading is reported. Of several missing keys, it's
-  the one that was declared first.
+  the one that was declared first. In writing, that may be a required key or one with a default.
 - A required flag has to be present, but may be off.
 - An integer stands for a decimal only in reading. `write` refuses `:integer(1)` for a decimal.
 - Listed tokens match whole, and case matters. Another token is out of range, and any other value has
@@ -67,3 +72,4 @@ None.
 - A named key is judged by its own shape alone, and never by that of the free keys.
 - A dictionary with free keys has no unknown members, and won't write one that another shape kept
   aside. Its members' undeclared parameters are still unknown.
+- A default is a value with no parameters, so an item with a required parameter can't have one.
