@@ -14,7 +14,7 @@ import ./src/keyed
 import ./src/meaning
 import ./src/members
 import ./src/reader
-import ./src/shapes { allows_a_value, each_allows_a_value }
+import ./src/shapes { allows_a_value, can_be_parameters }
 import ./src/spelling
 import ./src/values { max_fractional, max_integer }
 import ./src/writer
@@ -110,7 +110,7 @@ pub fn choice(alternatives: [ValueShape]) -> ValueShape {
 
 // A member that's one value, with these parameters.
 pub fn item(value: ValueShape, parameters: Fields<ValueShape> = []) -> MemberShape {
-  require allows_a_value(value), each_allows_a_value(parameters)
+  require allows_a_value(value), can_be_parameters(parameters)
 
   :item(ItemShape { value, parameters })
 }
@@ -122,9 +122,7 @@ pub fn inner_list(
   parameters: Fields<ValueShape> = [],
   item_parameters: Fields<ValueShape> = [],
 ) -> MemberShape {
-  require allows_a_value(value),
-    each_allows_a_value(parameters),
-    each_allows_a_value(item_parameters)
+  require allows_a_value(value), can_be_parameters(parameters), can_be_parameters(item_parameters)
 
   :inner_list(InnerListShape { item: ItemShape { value, parameters: item_parameters }, parameters })
 }
@@ -155,12 +153,20 @@ pub fn optional<Shape: Copy + Owned>(key: Name, take shape: Shape) -> Field<Shap
   Field { key, shape, is_required: false }
 }
 
+// A dictionary's key that may be left out, and then has this value. The shape has to be an
+// `item(…)` that the value fits with no parameters.
+pub fn defaulted(key: Name, take shape: MemberShape, take default: Value) -> Field<MemberShape> {
+  require shapes.allows_default(shape, default)
+
+  Field { key, shape, is_required: false, default }
+}
+
 // ## A header that's one item
 
 pub type ItemHeader { shape: ItemShape }
 
 pub fn ItemHeader.new(value: ValueShape, parameters: Fields<ValueShape> = []) -> ItemHeader {
-  require allows_a_value(value), each_allows_a_value(parameters)
+  require allows_a_value(value), can_be_parameters(parameters)
 
   ItemHeader { shape: ItemShape { value, parameters } }
 }
@@ -241,6 +247,8 @@ pub fn DictionaryHeader.new(
   fields: Fields<MemberShape>,
   free_keys: MemberShape? = none,
 ) -> DictionaryHeader {
+  require shapes.can_be_members(fields)
+
   DictionaryHeader { shape: shapes.DictionaryShape { fields, free_keys } }
 }
 

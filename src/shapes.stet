@@ -37,7 +37,12 @@ pub type Choice { pub readonly alternatives: List<ValueShape> }
 Choice is Equal
 
 // Declares one key of a dictionary, or one parameter.
-pub data Field<Shape: Copy + Owned> { key: Name, shape: Shape, is_required: Bool }
+pub data Field<Shape: Copy + Owned> {
+  key: Name,
+  shape: Shape,
+  is_required: Bool,
+  default: Value? = none,
+} where default is none or not is_required
 
 // A key that was declared twice could have two shapes, of which only one would be checked.
 pub type Fields<Shape: Copy + Owned> = List<Field<Shape>>
@@ -55,8 +60,9 @@ pub fn allows_a_value(shape: ValueShape) -> Bool {
   }
 }
 
-pub fn each_allows_a_value(fields: [Field<ValueShape>]) -> Bool {
-  fields.all(field => allows_a_value(field.shape))
+// Each parameter has to allow a value, and none may have a default.
+pub fn can_be_parameters(fields: [Field<ValueShape>]) -> Bool {
+  fields.all(field => allows_a_value(field.shape) and field.default is none)
 }
 
 // The one type that a shape allows, or none if it allows several.
@@ -102,10 +108,10 @@ pub fn choice_of(take alternatives: List<ValueShape>) -> ValueShape {
 }
 
 pub data ItemShape { value: ValueShape, parameters: Fields<ValueShape> }
-  where allows_a_value(value), each_allows_a_value(parameters)
+  where allows_a_value(value), can_be_parameters(parameters)
 
 pub data InnerListShape { item: ItemShape, parameters: Fields<ValueShape> }
-  where each_allows_a_value(parameters)
+  where can_be_parameters(parameters)
 
 pub type MemberShape =
   | item(ItemShape)
@@ -115,6 +121,19 @@ pub type MemberShape =
 
 // A key that isn't among the `fields` has the shape of the `free_keys`, or else is unknown.
 pub data DictionaryShape { fields: Fields<MemberShape>, free_keys: MemberShape? }
+  where can_be_members(fields)
+
+// A default that doesn't fit would be handed to the reader as if it had been checked.
+pub fn can_be_members(fields: [Field<MemberShape>]) -> Bool {
+  not fields.any(field => field.default is some(value) and not allows_default(field.shape, value))
+}
+
+// Whether the member is always an item, and the value could be written as it with no parameters.
+pub fn allows_default(shape: MemberShape, value: Value) -> Bool {
+  :item(item) = shape else return false
+  item.value.check(value) catch _ { return false }
+  item.parameters.all(parameter => not parameter.is_required)
+}
 
 // The shapes that a member of either kind has when nothing is declared about it.
 pub const any_item = ItemShape { value: :anything, parameters: [] }

@@ -3,9 +3,9 @@
 import sim
 import tasks
 import headervalues {
-  InnerListShape, ItemHeader, ItemShape, MemberShape, Token, ValueShape, any_member, any_value,
-  choice, date, decimal, flag, inner_list, integer, item, item_or_inner_list, optional, token,
-  tokens,
+  DictionaryHeader, Field, InnerListShape, ItemHeader, ItemShape, MemberShape, Token, Value,
+  ValueShape, any_member, any_value, choice, date, decimal, defaulted, flag, inner_list, integer,
+  item, item_or_inner_list, optional, required, string, token, tokens,
 }
 
 test "a range that's empty is a panic, even if it's written as a case" {
@@ -95,4 +95,53 @@ test "a member's two shapes have to be one item and one inner list" {
     expect tasks.isolated(() => item_or_inner_list(shapes[i], shapes[j])) fails report
       and report.reason == :panic
   }
+}
+
+test "a default that couldn't be written as its member, or whose member may be a list, is a panic" {
+  sim.allow_panics(2)
+  (shape, default) = each<(MemberShape, Value)>(
+    (item(integer(0, 7)), :integer(8)),
+    (item(decimal()), :integer(1)),
+    (item(tokens(["a", "b"])), :token("c")),
+    (item(choice([string(), date()])), :token("a")),
+    (item(token(), [optional("p", flag()), required("q", flag())]), :token("a")),
+    (inner_list(token()), :token("a")),
+    (item_or_inner_list(item(token()), inner_list(token())), :token("a")),
+    (any_member(), :token("a")),
+  )
+
+  expect tasks.isolated(() => defaulted("k", shape, default)) fails report
+    and report.reason == :panic
+
+  by_hand = Field { key: "k", shape, is_required: false, default }
+  expect tasks.isolated(() => DictionaryHeader([by_hand])) fails stop and stop.reason == :panic
+}
+
+test "a default may be at the end of its range, and its member may have optional parameters" {
+  (shape, default) = each<(MemberShape, Value)>(
+    (item(integer(0, 7)), :integer(7)),
+    (item(any_value()), :date(0)),
+    (item(token(), [optional("p", flag())]), :token("a")),
+  )
+
+  expect defaulted("k", shape, default).default == default
+}
+
+fn with_flag_default<Shape: Copy + Owned>(take field: Field<Shape>) -> Field<Shape> {
+  Field { ..field, default: :flag(true) }
+}
+
+test "a default that's put by hand on a required member or on a parameter is a panic" {
+  sim.allow_panics(1)
+  parameter = with_flag_default(optional("p", flag()))
+  place = each(0..5)
+  expect tasks.isolated(() => {
+    match place {
+      0 => _ = with_flag_default(required("k", item(flag())))
+      1 => _ = ItemHeader(token(), [parameter])
+      2 => _ = item(token(), [parameter])
+      3 => _ = inner_list(token(), [parameter])
+      else => _ = inner_list(token(), [], [parameter])
+    }
+  }) fails report and report.reason == :panic
 }
