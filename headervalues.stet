@@ -7,6 +7,7 @@ pub module
 must not panic
 
 import ./src/checker
+import ./src/defaults
 import ./src/discretion
 import ./src/errors
 import ./src/fitting
@@ -255,17 +256,24 @@ pub fn DictionaryHeader.new(
 // Reads a header's value, which is the text after its name and colon.
 pub fn DictionaryHeader.read(self, line: Str) -> Dictionary fails ReadError { @read_lines([line]) }
 
-// Reads the values of all the lines with the header's name, in the order that they arrived.
+// Reads the values of all the lines with the header's name, in the order that they arrived. A key
+// that none of them has gets its default, if it has one.
 pub fn DictionaryHeader.read_lines(self, lines: [Str]) -> Dictionary fails ReadError {
   claim never panics
   claim terminates
   claim if fails error { error.points_into(lines) }
   claim if fails error { discretion.for_dictionary(error.problem, @shape) }
   claim if succeeds { fitting.dictionary_fits(result, @shape) }
-  claim if succeeds { meaning.dictionary_header(lines, @shape) == result }
+  claim if succeeds {
+    meaning.dictionary_header(lines, @shape) returns sent
+      and meaning.is_filled_in(result, sent, @shape.fields)
+  }
+
   claim if fails error { meaning.dictionary_header(lines, @shape) fails error }
 
-  reader.read_dictionary_header(lines, @shape)
+  var dictionary = reader.read_dictionary_header(lines, @shape)
+  defaults.fill(edit dictionary, @shape.fields)
+  dictionary
 }
 
 // Returns the canonical text, unknown members included, or fails if the dictionary doesn't have

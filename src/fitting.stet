@@ -106,3 +106,19 @@ pub spec fn dictionary_fits(dictionary: Dictionary, shape: DictionaryShape) -> B
   has_required(dictionary, shape.fields)
     and every entry in dictionary.entries { dictionary_entry_fits(entry, shape) }
 }
+
+// Whether each key that has a default is there, with any value.
+pub spec fn has_defaulted(dictionary: Dictionary, fields: [Field<MemberShape>]) -> Bool {
+  every field in fields {
+    field.default is none
+      or any entry in dictionary.entries { entry.key == field.key and entry.is_declared }
+  }
+}
+
+// Whether the entry says nothing that its key's default doesn't, so it has no parameters.
+pub spec fn is_default(entry: Entry<Member>, fields: [Field<MemberShape>]) -> Bool {
+  entry.is_declared
+    and entry.value is :item(item)
+    and item.parameters.entries.is_empty()
+    and any field in fields { field.key == entry.key and field.default == item.value }
+}

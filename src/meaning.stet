@@ -46,6 +46,7 @@ pub spec fn list_header(lines: [Str], from: Int, shape: MemberShape) -> [Member]
   first + list_header(lines, from + 1, shape)
 }
 
+// The dictionary that was sent, before its defaults are filled in.
 pub spec fn dictionary_header(lines: [Str], shape: DictionaryShape) -> Dictionary fails ReadError {
   arrivals = dictionary_lines(lines, 0, shape)
   found = keyed.from_entries(arrivals)
@@ -55,6 +56,19 @@ pub spec fn dictionary_header(lines: [Str], shape: DictionaryShape) -> Dictionar
   }
 
   found
+}
+
+// Whether `whole` holds what was sent, the default of each key that wasn't, and nothing else.
+pub spec fn is_filled_in(
+  whole: Dictionary,
+  sent: Dictionary,
+  fields: [Field<MemberShape>],
+) -> Bool {
+  fitting.has_defaulted(whole, fields)
+    and (every entry in sent.entries { whole.entries.has(entry) })
+    and every entry in whole.entries {
+      sent.entries.has(entry) or fitting.is_default(entry, fields)
+    }
 }
 
 // The members on the lines from the index `from` on, in the order that they were sent and with
