@@ -263,7 +263,7 @@ pub fn DictionaryHeader.read_lines(self, lines: [Str]) -> Dictionary fails ReadE
   claim terminates
   claim if fails error { error.points_into(lines) }
   claim if fails error { discretion.for_dictionary(error.problem, @shape) }
-  claim if succeeds { fitting.dictionary_fits(result, @shape) }
+  claim if succeeds { fitting.is_complete(result, @shape) }
   claim if succeeds {
     meaning.dictionary_header(lines, @shape) returns sent
       and meaning.is_filled_in(result, sent, @shape.fields)
@@ -276,14 +276,18 @@ pub fn DictionaryHeader.read_lines(self, lines: [Str]) -> Dictionary fails ReadE
   dictionary
 }
 
-// Returns the canonical text, unknown members included, or fails if the dictionary doesn't have
-// this shape. An empty one has an empty text, and then the header is best left out.
+// Returns the canonical text, or fails if the dictionary doesn't have this shape or lacks a key
+// that has a default. Unknown members are included, and members that equal their defaults aren't.
+// If no member is left, the text is empty, and then the header is best left out.
 pub fn DictionaryHeader.write(self, dictionary: Dictionary) -> Text fails WriteError {
-  claim succeeds == fitting.dictionary_fits(dictionary, @shape)
-  claim if succeeds { result == spelling.of_dictionary(dictionary.entries, 0) }
+  claim succeeds == fitting.is_complete(dictionary, @shape)
+  claim if succeeds {
+    result == spelling.of_dictionary(spelling.written(dictionary.entries, @shape.fields), 0)
+  }
+
   claim if succeeds { spelling.is_printable(result) }
   claim terminates
 
   checker.check_dictionary(dictionary, @shape)
-  writer.dictionary_text(dictionary)
+  writer.dictionary_text(dictionary, @shape.fields)
 }

@@ -9,13 +9,17 @@ import ./shapes { DictionaryShape, Fields, InnerListShape, ItemShape, MemberShap
 import ./values { Value }
 
 pub fn check_dictionary(dictionary: Dictionary, shape: DictionaryShape) fails WriteError {
-  claim succeeds == fitting.dictionary_fits(dictionary, shape)
+  claim succeeds == fitting.is_complete(dictionary, shape)
 
   for entry in dictionary.entries {
     check_dictionary_entry(entry, shape) catch error { fail under(entry.key, error) }
   }
 
-  shapes.check_required(shape.fields, dictionary) catch problem { fail here(problem) }
+  // A dictionary that lacks a key with a default would be read back as one that has it.
+  for field in shape.fields {
+    is_needed = field.is_required or field.default is not none
+    if is_needed and dictionary.get(field.key) is none { fail here(:missing(field.key)) }
+  }
 }
 
 fn check_dictionary_entry(entry: Entry<Member>, shape: DictionaryShape) fails WriteError {

@@ -107,6 +107,11 @@ pub spec fn dictionary_fits(dictionary: Dictionary, shape: DictionaryShape) -> B
     and every entry in dictionary.entries { dictionary_entry_fits(entry, shape) }
 }
 
+// What's sent only has to fit. What's handed to a caller or taken from one has to be complete.
+pub spec fn is_complete(dictionary: Dictionary, shape: DictionaryShape) -> Bool {
+  dictionary_fits(dictionary, shape) and has_defaulted(dictionary, shape.fields)
+}
+
 // Whether each key that has a default is there, with any value.
 pub spec fn has_defaulted(dictionary: Dictionary, fields: [Field<MemberShape>]) -> Bool {
   every field in fields {

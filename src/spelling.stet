@@ -2,8 +2,10 @@
 // claims that where one comes next, it returns the part that's spelled.
 
 import codec
+import ./fitting
 import ./keyed { Entry }
 import ./members { InnerList, Item, Member }
+import ./shapes { Field, MemberShape }
 import ./values { Value }
 
 pub spec fn is_printable(text: [u8]) -> Bool {
@@ -155,6 +157,11 @@ pub spec fn of_dictionary(entries: [Entry<Member>], from: Int) -> [u8] {
 
   if not 0 <= from < entries.size { return [] }
   comma_before(from) + of_dictionary_entry(entries[from]) + of_dictionary(entries, from + 1)
+}
+
+// The entries that a dictionary's canonical text spells out.
+pub spec fn written(entries: [Entry<Member>], fields: [Field<MemberShape>]) -> [Entry<Member>] {
+  entries.filter(entry => not fitting.is_default(entry, fields))
 }
 
 // ## Finding a spelling in a line

@@ -1,20 +1,25 @@
 // Writes values in their canonical spelling.
 
 import codec
+import ./defaults
 import ./keyed { Entry }
 import ./members { Dictionary, InnerList, Item, Member, Parameters }
+import ./shapes { Fields, MemberShape }
 import ./spelling
 import ./values { Fractional, Printable, Value }
 
-pub fn dictionary_text(dictionary: Dictionary) -> Text {
-  claim result == spelling.of_dictionary(dictionary.entries, 0)
+pub fn dictionary_text(dictionary: Dictionary, fields: Fields<MemberShape>) -> Text {
+  claim result == spelling.of_dictionary(spelling.written(dictionary.entries, fields), 0)
 
+  // Whole entries are compared, so a member that has parameters is never left out.
+  left_out = defaults.entries(fields)
   var out = ""
   for index, entry in dictionary.entries {
-    invariant out.bytes + spelling.of_dictionary(dictionary.entries, index)
-      == spelling.of_dictionary(dictionary.entries, 0)
+    invariant out
+      == spelling.of_dictionary(spelling.written(dictionary.entries[..index], fields), 0)
 
-    if index > 0 { out.add(", ") }
+    if left_out.has(entry) { continue }
+    if not out.is_empty() { out.add(", ") }
     add_dictionary_entry(edit out, entry)
   }
 

@@ -1,5 +1,6 @@
 import headervalues {
-  DictionaryHeader, Item, Member, Value, defaulted, flag, integer, item, required,
+  Dictionary, DictionaryHeader, Item, Member, Value, WriteError, any_value, choice, decimal,
+  defaulted, flag, integer, item, optional, required, string, token,
 }
 
 const priority = DictionaryHeader([
@@ -46,4 +47,68 @@ test "a bad member is refused, and doesn't fall back on its default" {
 
 test "a required key still has to be sent" {
   expect quota.read("burst=2") fails error and "{error}" == "line 1, column 8: limit is required"
+}
+
+// ## Writing
+
+test "a member that equals its default is left out" {
+  (lines, text) = each<(List<Text>, Str)>(
+    ([], ""),
+    ([""], ""),
+    (["u=3"], ""),
+    (["i=?0, u=03"], ""),
+    (["u=1"], "u=1"),
+    (["i"], "i"),
+    (["u=3, i, x=5"], "i, x=5"),
+    (["u=1", "i"], "i, u=1"),
+    (["u=1", "u=3"], ""),
+  )
+
+  expect priority.write(priority.read_lines(lines)) == text
+}
+
+test "a value equals its default however it was spelled, but not if it has another type" {
+  shape = DictionaryHeader([
+    defaulted("q", item(decimal(0, 1)), :decimal(1.0)),
+    defaulted("mode", item(choice([token(), string()])), :token("auto")),
+    defaulted("n", item(any_value()), :integer(1)),
+  ])
+
+  expect shape.write(shape.read("q=1, mode=auto")) == ""
+  expect shape.write(shape.read(`q=1.000, mode="auto"`)) == `mode="auto"`
+  for line in ["n=1.0", "n=@1"] { expect shape.write(shape.read(line)) == line }
+}
+
+test "a default leaves out its own key, and no required or free one" {
+  expect quota.write(quota.read("limit=0, burst=0, other=0, shared")) == "limit=0, other=0"
+  expect quota.write(quota.read("limit=1, shared=?0")) == "limit=1, shared=?0"
+}
+
+test "a member with its default value is written if it has parameters, declared or unknown" {
+  shape = DictionaryHeader([defaulted("u", item(integer(), [optional("p", flag())]), :integer(3))])
+  line = each<Str>("u=3;p", "u=3;p=?0", "u=3;x=1")
+  expect shape.write(shape.read(line)) == line
+}
+
+test "a key that has a default can be set to it, but not removed" {
+  var header = priority.read("u=1")
+  header.set("u", bare(:integer(3)))
+  expect priority.write(header) == ""
+  header.remove("u")
+  expect priority.write(header) fails error and "{error}" == "u is required"
+}
+
+test "of the keys that were never set, the one that was declared first is reported" {
+  expect priority.write(Dictionary.new()) fails WriteError { path: "", problem: :missing("u") }
+
+  (a, b) = (required("a", item(flag())), defaulted("b", item(flag()), :flag(true)))
+  fields = each([a, b], [b, a])
+  expect DictionaryHeader([fields[0], fields[1]]).write(Dictionary.new()) fails error
+    and error.problem == :missing(fields[0].key)
+}
+
+test "a member that another shape kept aside isn't taken for the default that it equals" {
+  var header = DictionaryHeader([]).read("u=3")
+  header.set("i", bare(:flag(false)))
+  expect priority.write(header) fails WriteError { path: "u", problem: :not_unknown }
 }
