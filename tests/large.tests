@@ -1,7 +1,7 @@
 // The package sets no limit on a header's size, so a large one mustn't take quadratic time.
 
 import headervalues {
-  Dictionary, DictionaryHeader, Keyed, ListHeader, Member, any_member, flag, item,
+  Dictionary, DictionaryHeader, Keyed, ListHeader, Member, any_member, defaulted, flag, item,
 }
 import ./helpers { rate_limit }
 
@@ -46,6 +46,15 @@ test "a flood of free keys is read, listed, sifted and written" {
   header.retain_unknown(_ => false)
   wanted = Dictionary.of(header.declared().filter(pair => not pair.0.ends_with("7")))
   expect shape.write(wanted) == sent.filter(key => not key.ends_with("7")).sorted().join(", ")
+}
+
+test "defaults are filled in among a flood of keys, and left out again" {
+  fields = List.filled_by(10, n => defaulted("k{n}-", item(flag()), :flag(true)))
+  shape = DictionaryHeader(fields, free_keys: item(flag()))
+  sent = List.filled_by(flood, n => "k{n}")
+  header = shape.read(sent.join(","))
+  expect header.declared().size == flood + 10
+  expect shape.write(header) == sent.sorted().join(", ")
 }
 
 // Where a sender can put as many keys as it likes.

@@ -5,7 +5,7 @@
 import sim
 import headervalues {
   DictionaryHeader, ItemHeader, ListHeader, Member, Parameters, Problem, ReadError, any_member,
-  any_value, decimal, inner_list, integer, item, optional, token,
+  any_value, decimal, defaulted, inner_list, integer, item, optional, token,
 }
 
 const weight = optional("q", decimal(0, 1))
@@ -210,6 +210,29 @@ test "so is a dictionary, with every unknown member and parameter kept aside" (s
     expect (header.get(key) is not none) == (sent.has(key) and not unknown.has(key))
     if header.get(key) is some(member) { expect_sides(member, is_declared: true) }
   }
+}
+
+test "defaults stand in for just the keys that weren't sent, and aren't written" (size: u8) {
+  shape = DictionaryHeader([
+    defaulted("n", item(integer(-500, 500), [weight]), :integer(0)),
+    optional("l", inner_list(token(), [weight], [weight])),
+  ])
+
+  var sender = Sender {}
+  var sent = sender.dictionary(size % 12)
+
+  // The sender would seldom hit on the default by itself.
+  if chance(2) {
+    sender.separator(sent.size)
+    sender.add("n=")
+    value = sender.integer(0)
+    sent["n"] = "={value}{sender.parameters(true)}"
+  }
+
+  header = shape.read_lines(sender.lines)
+  if not sent.has("n") { sent["n"] = "=0" }
+  expect dictionary.write(header) == spellings(sent).join(", ")
+  expect shape.write(header) == spellings(sent).filter(member => member != "n=0").join(", ")
 }
 
 // What can't stand in place of a value, with the offset in it that's at fault.
