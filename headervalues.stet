@@ -238,7 +238,8 @@ pub fn ListHeader.write(self, list: [Member]) -> Text fails WriteError {
 
 // ## A header that's a dictionary
 
-pub type DictionaryHeader { shape: shapes.DictionaryShape }
+pub type DictionaryHeader { shape: shapes.DictionaryShape, defaults: List<Entry<Member>> }
+  claim defaults.are_listed(@defaults, @shape.fields)
 
 internal spec fn DictionaryHeader.declared(self) -> shapes.DictionaryShape { @shape }
 
@@ -250,7 +251,10 @@ pub fn DictionaryHeader.new(
 ) -> DictionaryHeader {
   require shapes.can_be_members(fields)
 
-  DictionaryHeader { shape: shapes.DictionaryShape { fields, free_keys } }
+  DictionaryHeader {
+    shape: shapes.DictionaryShape { fields, free_keys },
+    defaults: defaults.entries(fields),
+  }
 }
 
 // Reads a header's value, which is the text after its name and colon.
@@ -272,7 +276,7 @@ pub fn DictionaryHeader.read_lines(self, lines: [Str]) -> Dictionary fails ReadE
   claim if fails error { meaning.dictionary_header(lines, @shape) fails error }
 
   var dictionary = reader.read_dictionary_header(lines, @shape)
-  defaults.fill(edit dictionary, @shape.fields)
+  defaults.fill(edit dictionary, @defaults)
   dictionary
 }
 
@@ -289,5 +293,5 @@ pub fn DictionaryHeader.write(self, dictionary: Dictionary) -> Text fails WriteE
   claim terminates
 
   checker.check_dictionary(dictionary, @shape)
-  writer.dictionary_text(dictionary, @shape.fields)
+  writer.dictionary_text(dictionary, left_out: @defaults)
 }

@@ -1,11 +1,21 @@
 // The members that a dictionary holds when nothing was sent for them.
 
+import ./fitting
 import ./keyed { Entry }
 import ./members { Dictionary, Item, Member }
-import ./shapes { Fields, MemberShape }
+import ./shapes { Field, Fields, MemberShape }
+
+// Whether the entries are the fields' defaults, with none missing.
+pub spec fn are_listed(defaults: [Entry<Member>], fields: [Field<MemberShape>]) -> Bool {
+  (every default in defaults { fitting.is_default(default, fields) }) and every field in fields {
+    field.default is none or any default in defaults { default.key == field.key }
+  }
+}
 
 // Returns each default as the entry that sending it would make.
 pub fn entries(fields: Fields<MemberShape>) -> List<Entry<Member>> {
+  claim are_listed(result, fields)
+
   var found = List<Entry<Member>>()
   for field in fields {
     if field.default is some(value) {
@@ -17,10 +27,8 @@ pub fn entries(fields: Fields<MemberShape>) -> List<Entry<Member>> {
 }
 
 // Adds the default of each key that wasn't sent.
-pub fn fill(edit dictionary: Dictionary, fields: Fields<MemberShape>) {
-  for field in fields {
-    if field.default is some(value) and dictionary.get(field.key) is none {
-      dictionary.set(field.key, :item(Item { value }))
-    }
+pub fn fill(edit dictionary: Dictionary, defaults: [Entry<Member>]) {
+  for default in defaults {
+    if dictionary.get(default.key) is none { dictionary.set(default.key, default.value) }
   }
 }

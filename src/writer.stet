@@ -1,22 +1,21 @@
 // Writes values in their canonical spelling.
 
 import codec
-import ./defaults
 import ./keyed { Entry }
 import ./members { Dictionary, InnerList, Item, Member, Parameters }
-import ./shapes { Fields, MemberShape }
 import ./spelling
 import ./values { Fractional, Printable, Value }
 
-pub fn dictionary_text(dictionary: Dictionary, fields: Fields<MemberShape>) -> Text {
-  claim result == spelling.of_dictionary(spelling.written(dictionary.entries, fields), 0)
+// Whole entries are compared with those that are left out, parameters included.
+pub fn dictionary_text(dictionary: Dictionary, left_out: [Entry<Member>]) -> Text {
+  claim result
+    == spelling.of_dictionary(dictionary.entries.filter(entry => not left_out.has(entry)), 0)
 
-  // Whole entries are compared, so a member that has parameters is never left out.
-  left_out = defaults.entries(fields)
   var out = ""
   for index, entry in dictionary.entries {
-    invariant out
-      == spelling.of_dictionary(spelling.written(dictionary.entries[..index], fields), 0)
+    spec done = dictionary.entries[..index].filter(earlier => not left_out.has(earlier))
+
+    invariant out == spelling.of_dictionary(done, 0)
 
     if left_out.has(entry) { continue }
     if not out.is_empty() { out.add(", ") }
