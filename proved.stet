@@ -3,11 +3,13 @@
 
 import ./headervalues {
   Dictionary, DictionaryHeader, Fields, InnerListShape, Item, ItemHeader, ItemShape, ListHeader,
-  Member, Name, Parameters, Printable, ReadError, Token, Value, ValueShape,
+  Member, MemberShape, Name, Parameters, Printable, ReadError, Token, Value, ValueShape,
 }
 import ./src/fitting
 import ./src/joining { is_joined, is_same_error, is_split_inside_member }
+import ./src/keyed
 import ./src/meaning
+import ./src/reader
 import ./src/shapes
 import ./src/spelling
 
@@ -23,6 +25,43 @@ pub proof fn list_reads_back(header: ListHeader, list: List<Member>) {
 
 pub proof fn dictionary_reads_back(header: DictionaryHeader, dictionary: Dictionary) {
   claim if header.write(dictionary) returns text { header.read(text) == dictionary }
+
+  // The text spells a smaller dictionary, and there's only one way to fill that in.
+  shape = header.declared()
+  written = spelling.written(dictionary.entries, shape.fields)
+  prove keyed.keys_ascend(written)
+  sent = keyed.from_entries(written)
+  if header.write(dictionary) returns text {
+    prove fitting.dictionary_fits(sent, shape)
+    prove meaning.is_filled_in(dictionary, sent, shape.fields)
+    if header.read(text) returns found { filled_in_one_way(found, dictionary, sent, shape.fields) }
+  }
+}
+
+pub proof fn filled_in_one_way(
+  a: Dictionary,
+  b: Dictionary,
+  sent: Dictionary,
+  fields: Fields<MemberShape>,
+) {
+  require meaning.is_filled_in(a, sent, fields), meaning.is_filled_in(b, sent, fields)
+  claim a == b
+
+  fills_in_no_more(a, b, sent, fields)
+  fills_in_no_more(b, a, sent, fields)
+  same_members_sorted(a.entries, b.entries, (first, second) => first.key < second.key)
+}
+
+proof fn fills_in_no_more(
+  a: Dictionary,
+  b: Dictionary,
+  sent: Dictionary,
+  fields: Fields<MemberShape>,
+) {
+  require meaning.is_filled_in(a, sent, fields), meaning.is_filled_in(b, sent, fields)
+  claim every entry in a.entries {
+    any other in b.entries { identical(other, entry) }
+  }
 }
 
 // Whatever is read can be written.
@@ -86,7 +125,13 @@ pub proof fn split_dictionary_means_the_same(
     header.read(joined) fails moved and is_same_error(moved, error, lines, separator)
   }
 
-  joining.dictionary(lines, separator, joined, header.declared())
+  shape = header.declared()
+  joining.dictionary(lines, separator, joined, shape)
+  if header.read_lines(lines) returns apart
+      and header.read(joined) returns together
+      and reader.read_dictionary_header(lines, shape) returns sent {
+    filled_in_one_way(apart, together, sent, shape.fields)
+  }
 }
 
 // A key that was sent is never lost. It's found by `get` if it's declared and by `unknown` if it
@@ -131,6 +176,32 @@ proof fn parameters_are_marked(line: Str, at: Int, fields: Fields<ValueShape>) {
   if at < line.size
       and meaning.parameter(line, line.bytes.skip(at + 1, meaning.space), fields) returns (_, end) {
     parameters_are_marked(line, end, fields)
+  }
+}
+
+// A default never replaces what was sent. The last member that came under a key, on any line, is
+// the one that's read, with its parameters.
+pub proof fn no_member_is_replaced(header: DictionaryHeader, lines: [Str]) {
+  spec arrivals = meaning.dictionary_lines(lines, 0, header.declared())
+
+  claim if header.read_lines(lines) returns dictionary {
+    every index, sent in arrivals {
+      if keyed.is_last_of_key(arrivals, index) { dictionary.entries.has(sent) }
+    }
+  }
+}
+
+// `get` finds each key that has a default, and it holds that default unless a line has the key.
+pub proof fn defaults_are_filled_in(header: DictionaryHeader, lines: [Str], index: Int) {
+  spec shape = header.declared()
+  spec field = shape.fields[index]
+
+  require 0 <= index < shape.fields.size
+
+  claim if field.default is some(value) and header.read_lines(lines) returns dictionary {
+    was_sent = any sent in meaning.dictionary_lines(lines, 0, shape) { sent.key == field.key }
+    dictionary.get(field.key) is some(:item(item))
+      and (was_sent or (item.value == value and item.parameters.entries.is_empty()))
   }
 }
 

@@ -69,6 +69,12 @@ pub fn read_dictionary_header(lines: [Str], shape: DictionaryShape) -> Dictionar
     }
   }
 
+  claim if succeeds and meaning.dictionary_lines(lines, 0, shape) returns arrivals {
+    (every entry in result.entries { arrivals.has(entry) }) and every index, sent in arrivals {
+      if keyed.is_last_of_key(arrivals, index) { result.entries.has(sent) }
+    }
+  }
+
   claim every sent: Dictionary {
     if fitting.dictionary_fits(sent, shape)
         and lines.size == 1

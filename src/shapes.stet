@@ -4,6 +4,7 @@ import ./errors { Problem }
 import ./fitting { has_required, value_fits }
 import ./keyed { Keyed }
 import ./meaning
+import ./members { Item }
 import ./values {
   Fractional, Integer, Kind, Name, Thousandths, Token, Value, max_fractional, max_integer,
 }
@@ -130,6 +131,8 @@ pub fn can_be_members(fields: [Field<MemberShape>]) -> Bool {
 
 // Whether the member is always an item, and the value could be written as it with no parameters.
 pub fn allows_default(shape: MemberShape, value: Value) -> Bool {
+  claim result == (shape is :item(_) and fitting.member_fits(:item(Item { value }), shape))
+
   :item(item) = shape else return false
   item.value.check(value) catch _ { return false }
   item.parameters.all(parameter => not parameter.is_required)

@@ -159,6 +159,15 @@ pub spec fn of_dictionary(entries: [Entry<Member>], from: Int) -> [u8] {
   comma_before(from) + of_dictionary_entry(entries[from]) + of_dictionary(entries, from + 1)
 }
 
+pub proof fn one_more_entry(entries: [Entry<Member>], last: Entry<Member>, from: Int) {
+  require 0 <= from <= entries.size
+  decreases entries.size - from
+  claim of_dictionary(entries + [last], from)
+    == of_dictionary(entries, from) + comma_before(entries.size) + of_dictionary_entry(last)
+
+  if from < entries.size { one_more_entry(entries, last, from + 1) }
+}
+
 // The entries that a dictionary's canonical text spells out.
 pub spec fn written(entries: [Entry<Member>], fields: [Field<MemberShape>]) -> [Entry<Member>] {
   entries.filter(entry => not fitting.is_default(entry, fields))

@@ -18,6 +18,8 @@ pub fn dictionary_text(dictionary: Dictionary, left_out: [Entry<Member>]) -> Tex
     invariant out == spelling.of_dictionary(done, 0)
 
     if left_out.has(entry) { continue }
+    prove out.is_empty() == (done.size == 0)
+    proof spelling.one_more_entry(done, entry, 0)
     if not out.is_empty() { out.add(", ") }
     add_dictionary_entry(edit out, entry)
   }
