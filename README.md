@@ -35,6 +35,35 @@ demo/main.stet is a whole program, which reads that header from standard input:
     stet build demo/main.stet -o tmp/demo
     echo 'limit=100;window=60, regions=(north south);strict' | tmp/demo
 
+## Defaults: Priority
+In this header, `u` is 3 and `i` is off unless the sender says otherwise.
+
+```stet
+import local/headervalues { DictionaryHeader, Item, defaulted, flag, integer, item }
+
+const priority = DictionaryHeader([
+  defaulted("u", item(integer(0, 7)), :integer(3)),
+  defaulted("i", item(flag()), :flag(false)),
+])
+
+test "read a priority" {
+  expect priority.read("i").get("u")?.value()?.as_integer() == 3
+  expect priority.read("u=3") == priority.read_lines([])
+}
+
+test "build a priority to send" {
+  // Start from the defaults, since `write` needs every key that has one.
+  var header = priority.read("")
+  expect priority.write(header) == ""  // There's no need to send this one.
+
+  header.set("u", :item(Item { value: :integer(1) }))
+  expect priority.write(header) == "u=1"
+}
+```
+
+If your shape has a required key, `read("")` is refused. Build that dictionary with
+`Dictionary.of(pairs)`, and give it each key that's required or has a default.
+
 ## A worked example: Permissions-Policy
 The sender chooses this header's keys. Each member is `*`, `self`, or an inner list of `self` and
 quoted origins, which may name where reports go.
@@ -87,8 +116,8 @@ test "build a policy" {
 
 A member is `item(value, parameters)`, `inner_list(value, parameters, item_parameters)`,
 `item_or_inner_list(item(…), inner_list(…))` or `any_member()`. Parameters and fields are lists of
-`required(key, shape)` and `optional(key, shape)`, and parameters can be left out. A value is one of
-these:
+`required(key, shape)` and `optional(key, shape)`, and parameters can be left out. A dictionary's
+field can also be `defaulted(key, item(…), default)`. A value is one of these:
 
 | Shape | Text | `Value` |
 |-|-|-|
@@ -111,18 +140,23 @@ these:
   otherwise by the item's. Each has its own parameters.
 - **Free keys** are all the keys that `fields` doesn't name. They count as declared, so such a
   dictionary has no unknown members, and `write` refuses one that another shape kept aside.
+- **A default** is a `Value`. Reading fills it in if none of the lines has its key, and it's then a
+  declared member like any other. `write` leaves out a member that equals its default, but not one
+  with parameters, such as `u=3;x=1`. It refuses a dictionary that lacks the key, as "u is required".
 - **A mistake in a shape** is a panic where you declare it, and in a `const` it stops the build.
   These are mistakes: a repeated key; an empty range; no tokens, a repeated token or one that can't
-  be spelled; a choice that's empty, includes `any_value()` or has two alternatives of one type; and
-  an `item_or_inner_list` that isn't given one of each.
+  be spelled; a choice that's empty, includes `any_value()` or has two alternatives of one type; an
+  `item_or_inner_list` that isn't given one of each; a default for anything but an `item(…)`; and a
+  default that `write` would refuse, such as `:integer(1)` for a decimal, or any for an item with a
+  required parameter.
 
 ## Reading and writing
 Each header has `read(line)`, `read_lines(lines)` and `write(value)`.
 
 - Reading fails with a `ReadError`, which has the `line`, the `column` and the `problem`. One bad
   member refuses the whole header. The message never repeats what was sent, so it's safe to log.
-- A list or a dictionary is empty if it has no lines, or one blank line. A blank line among others
-  is refused, as `a, , b` is.
+- A list or a dictionary is empty if it has no lines, or one blank line, apart from its defaults. A
+  blank line among others is refused, as `a, , b` is.
 - A `Member` has `value()` if it's an item, `items()` if it's an inner list, and `parameters()`.
   Match on a `Value`, or use `as_integer()`, `as_decimal()`, `as_token()`, `as_string()`,
   `as_flag()`, `as_date()`, `as_byte_sequence()` or `as_display_string()`. Values, items and members
@@ -158,19 +192,23 @@ define their terms, with std's definitions of base64 and UTF-8.
 
 - Any text, canonical or not, is read as the grammar in src/meaning.stet says. It's accepted exactly
   if the grammar accepts it, with the grammar's value, and otherwise it's refused with the grammar's
-  problem, line and column. An item is refused unless it has exactly one line.
+  problem, line and column. A dictionary then gains its defaults, and nothing else. An item is
+  refused unless it has exactly one line.
 - A list or a dictionary that's split between members means the same as its lines joined by a comma
   and any spaces or tabs. If it's refused, so is the joined line, for the same problem at the same
   byte. That includes blank lines. It leaves out a header with a line before its last that's refused
   for leaving a quoted string, a display string or an inner list open.
 - No member or parameter that was sent is lost, unless a later one has the same key, and then the
   last wins whole. `get` finds it if it's declared, `unknown` lists it if it isn't, and never both.
+- A default never replaces a member that was sent, on any line. In each dictionary that's read, `get`
+  finds every key that has a default, and one that wasn't sent holds its default.
+- `write` leaves out exactly the members that have their default value and no parameters.
 - `write` returns the canonical text, and `read` with the same shape turns that back into an equal
   value, unknown members and parameters included. Whatever is read can be written.
 - What's read has the declared types, each number and date is in its range, each token is among any
-  that are listed, a choice's value fits one of its alternatives, and each required key is there. A
-  key counts as declared exactly if the shape names it or has free keys, and a free key's member has
-  their shape. `write` fails exactly when that isn't so.
+  that are listed, a choice's value fits one of its alternatives, and each key that's required or
+  has a default is there. A key counts as declared exactly if the shape names it or has free keys,
+  and a free key's member has their shape. `write` fails exactly when that isn't so.
 - `choice` allows exactly the values that the shapes you give it do, however they're nested.
 - Reordering a value's tokens or alternatives changes neither which values fit it, what a text is
   read as, nor where it's refused. That's proved of one value, and only tested of whole headers.

@@ -1,8 +1,27 @@
-// README.md's worked example.
+// README.md's worked examples.
 
 import headervalues {
-  Dictionary, DictionaryHeader, InnerList, Name, choice, inner_list, item, item_or_inner_list,
-  optional, string, token, tokens,
+  Dictionary, DictionaryHeader, InnerList, Item, Name, choice, defaulted, flag, inner_list, integer,
+  item, item_or_inner_list, optional, string, token, tokens,
+}
+
+const priority = DictionaryHeader([
+  defaulted("u", item(integer(0, 7)), :integer(3)),
+  defaulted("i", item(flag()), :flag(false)),
+])
+
+test "read a priority" {
+  expect priority.read("i").get("u")?.value()?.as_integer() == 3
+  expect priority.read("u=3") == priority.read_lines([])
+}
+
+test "build a priority to send" {
+  // Start from the defaults, since `write` needs every key that has one.
+  var header = priority.read("")
+  expect priority.write(header) == ""  // There's no need to send this one.
+
+  header.set("u", :item(Item { value: :integer(1) }))
+  expect priority.write(header) == "u=1"
 }
 
 const allowlist = item_or_inner_list(
