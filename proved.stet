@@ -9,7 +9,6 @@ import ./src/fitting
 import ./src/joining { is_joined, is_same_error, is_split_inside_member }
 import ./src/keyed
 import ./src/meaning
-import ./src/reader
 import ./src/shapes
 import ./src/spelling
 
@@ -33,7 +32,6 @@ pub proof fn dictionary_reads_back(header: DictionaryHeader, dictionary: Diction
   sent = keyed.from_entries(written)
   if header.write(dictionary) returns text {
     prove fitting.dictionary_fits(sent, shape)
-    prove meaning.is_filled_in(dictionary, sent, shape.fields)
     if header.read(text) returns found { filled_in_one_way(found, dictionary, sent, shape.fields) }
   }
 }
@@ -49,6 +47,8 @@ pub proof fn filled_in_one_way(
 
   fills_in_no_more(a, b, sent, fields)
   fills_in_no_more(b, a, sent, fields)
+
+  // They have the same entries, and both are in order of key.
   same_members_sorted(a.entries, b.entries, (first, second) => first.key < second.key)
 }
 
@@ -125,13 +125,7 @@ pub proof fn split_dictionary_means_the_same(
     header.read(joined) fails moved and is_same_error(moved, error, lines, separator)
   }
 
-  shape = header.declared()
-  joining.dictionary(lines, separator, joined, shape)
-  if header.read_lines(lines) returns apart
-      and header.read(joined) returns together
-      and reader.read_dictionary_header(lines, shape) returns sent {
-    filled_in_one_way(apart, together, sent, shape.fields)
-  }
+  joining.dictionary(lines, separator, joined, header.declared())
 }
 
 // A key that was sent is never lost. It's found by `get` if it's declared and by `unknown` if it
