@@ -277,6 +277,11 @@ pub fn DictionaryHeader.read_lines(self, lines: [Str]) -> Dictionary fails ReadE
 
   var dictionary = reader.read_dictionary_header(lines, @shape)
   defaults.fill(edit dictionary, @defaults)
+
+  // Each default fits its member. Without these steps, the proof needs a long search.
+  prove every default in @defaults { fitting.dictionary_entry_fits(default, @shape) }
+  prove every entry in dictionary.entries { fitting.dictionary_entry_fits(entry, @shape) }
+
   dictionary
 }
 

@@ -28,15 +28,20 @@ pub fn entries(fields: Fields<MemberShape>) -> List<Entry<Member>> {
 
 // Adds the default of each key that wasn't sent.
 pub fn fill(edit dictionary: Dictionary, defaults: [Entry<Member>]) {
-  proved require every default in defaults {
+  // This isn't a `proved require`, since each project that imports the package would then have to
+  // prove it, and couldn't.
+  spec are_declared = every default in defaults {
     default.is_declared
-      and every entry in dictionary.entries { entry.key != default.key or entry.is_declared }
+      and every entry in (old dictionary).entries { entry.key != default.key or entry.is_declared }
   }
 
   claim every default in defaults { dictionary.get(default.key) is not none }
-  claim every entry in (old dictionary).entries { dictionary.entries.has(entry) }
-  claim every entry in dictionary.entries {
-    (old dictionary).entries.has(entry) or defaults.has(entry)
+  claim if are_declared {
+    every entry in (old dictionary).entries { dictionary.entries.has(entry) }
+  }
+
+  claim if are_declared {
+    every entry in dictionary.entries { (old dictionary).entries.has(entry) or defaults.has(entry) }
   }
 
   for default in defaults {
