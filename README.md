@@ -186,9 +186,8 @@ Each header has `read(line)`, `read_lines(lines)` and `write(value)`.
   so keep your server's limit on headers.
 
 ## What's proved
-These hold for every shape and every input. proved.stet and headervalues.stet have the claims, and
-src/meaning.stet, value_meaning.stet, fitting.stet, spelling.stet, joining.stet and discretion.stet
-define their terms, with std's definitions of base64 and UTF-8.
+These hold for every shape and every input. They start from the shape that a header holds. That it's
+the shape you declared, with your ranges, required keys, defaults and free keys, is only tested.
 
 - Any text, canonical or not, is read as the grammar in src/meaning.stet says. It's accepted exactly
   if the grammar accepts it, with the grammar's value, and otherwise it's refused with the grammar's
@@ -196,26 +195,30 @@ define their terms, with std's definitions of base64 and UTF-8.
   refused unless it has exactly one line.
 - A list or a dictionary that's split between members means the same as its lines joined by a comma
   and any spaces or tabs. If it's refused, so is the joined line, for the same problem at the same
-  byte. That includes blank lines. It leaves out a header with a line before its last that's refused
-  for leaving a quoted string, a display string or an inner list open.
+  byte. That holds with blank lines too. It doesn't hold for a split inside a quoted string, a
+  display string or an inner list, which is refused even if the joined line would be accepted.
 - No member or parameter that was sent is lost, unless a later one has the same key, and then the
   last wins whole. `get` finds it if it's declared, `unknown` lists it if it isn't, and never both.
-- A default never replaces a member that was sent, on any line. In each dictionary that's read, `get`
-  finds every key that has a default, and one that wasn't sent holds its default.
+- A default never replaces a member that was sent, on any line. In each dictionary that's read,
+  `get` finds every key that has a default, and one that wasn't sent holds its default.
 - `write` leaves out exactly the members that have their default value and no parameters.
 - `write` returns the canonical text, and `read` with the same shape turns that back into an equal
   value, unknown members and parameters included. Whatever is read can be written.
-- What's read has the declared types, each number and date is in its range, each token is among any
-  that are listed, a choice's value fits one of its alternatives, and each key that's required or
-  has a default is there. A key counts as declared exactly if the shape names it or has free keys,
-  and a free key's member has their shape. `write` fails exactly when that isn't so.
-- `choice` allows exactly the values that the shapes you give it do, however they're nested.
+- What's read fits the shape, and `write` refuses exactly what doesn't. To fit means that:
+  - each value has a declared type, even under a free key;
+  - each number and date is in its range, and each token is among any that are listed;
+  - each key that's required or has a default is there;
+  - a key is among the unknown ones exactly if the shape doesn't name it and it isn't a free key.
+- A value fits a `choice` exactly if it fits one of the alternatives, however they're nested. That's
+  about values, and not texts: `decimal(0, 10)` reads `7` as `7.0`, but a choice of that and
+  `integer(0, 5)` refuses `7`, as an integer that's out of range.
 - Reordering a value's tokens or alternatives changes neither which values fit it, what a text is
   read as, nor where it's refused. That's proved of one value, and only tested of whole headers.
 - A quoted string and a bare token are never equal, and never spelled alike.
-- Whatever you declared, a value that's spelled out is read as a quoted string, a flag, a date, a
-  byte sequence or a display string exactly if it starts with `"`, `?`, `@`, `:` or `%`, in that
-  order. So a date is never taken for an integer, nor a display string for a quoted one.
+- Whatever you declared, five types are told from all others by their first character: `"` for a
+  quoted string, `?` for a flag (unless it's a key alone), `@` for a date, `:` for a byte sequence
+  and `%` for a display string. So a date is never taken for an integer, nor a display string for a
+  quoted one.
 - What's written is printable ASCII, so it can't start another header.
 - A `ReadError`'s message repeats nothing that was sent. It depends only on the position and the
   problem, and any key or shape in the problem is one that you named, so never a free key.
@@ -224,6 +227,9 @@ define their terms, with std's definitions of base64 and UTF-8.
   `declared` lists exactly the declared keys, with their values, in order of key.
 - Reading and writing always end, and never panic, unless memory runs out. A `ReadError` points into
   the lines it was given.
+
+proved.stet, headervalues.stet and src/keyed.stet have the main claims. Their terms are defined in
+src/, and by std for base64 and UTF-8.
 
 `stet prove deps` proves these again in your project. But Stet can't yet carry "never panic" into
 your own code that reads a header, so give that `must only panic explicitly`, and not
@@ -239,8 +245,8 @@ These are only tested:
   The positions of other errors have fixed cases.
 - The words of each message, and a `WriteError`'s path and problem. The path is made of keys from
   the value that you gave to `write`.
-- The other functions that declare a shape, a member's `value`, `items` and `parameters`, the `as_`
-  methods, and how a value, an item or a member prints.
+- A member's `value`, `items` and `parameters`, the `as_` methods, and how a value, an item or a
+  member prints.
 - That reading, writing, `declared`, `of` and `retain_unknown` don't take quadratic time on a large
   header.
 
