@@ -36,3 +36,38 @@ Each of these is deliberate or documented, but could hurt a user.
    caller has to do the same to each member's parameters.
 5. **Writing reorders a signed header.** `sig=("a");keyid="k";created=1` is written as
    `sig=("a");created=1;keyid="k"`. README.md warns of it, but `write` can't.
+
+## 2027-01-06, at 9026e7e
+**No bug found.** This review looked where the one above didn't.
+
+### What I tried
+Apart from the demo, all of it was from separate projects that import the package.
+
+- 20,000 generated shapes, since declaring one isn't proved, with 600,000 reads, builds and edits
+  against a model that I wrote in Python after reading the code. It compared each error's words,
+  position or path, the accessors, and how values and members print. Nothing differed. Nor did it
+  for 200 shapes in a `const`, 1,000 in a development build and 1,000 in a JavaScript build.
+- 385 mistaken shapes made at run time, and four written as bare cases or `Field`s. Each was a panic
+  where it was declared. The five `of` checks, such as `Token.of`, were right on 27,140 inputs.
+- 200,000 keys in five orders meant to slow a sort, keys that share their first 2,000 bytes, and
+  shapes of 3,000 tokens, parameters or defaults. None took over 0.3 s, or 1 s in JavaScript. Memory
+  didn't grow over 3 million reads of a header cut short at each byte.
+- Priority in a Stet HTTP server, with split, blank and non-UTF-8 lines. Then 4,000 requests from 16
+  callers at once, each of which got its own answer.
+- Editing through `get`, `parameters()` or `entries`. It doesn't compile, so no such edit is lost.
+- The demo, with no input, CR LF, bad UTF-8, and a string or a parameter that looks like a member.
+
+### For the owner to decide
+Each of these is documented, here or by Stet, but could hurt a user.
+
+6. **README.md doesn't say how to get a header's lines from Stet's server, and both ways can hide a
+   bad line.** `headers_to_forward` leaves out a line that isn't UTF-8, so `u=1, x="é"` in Latin-1
+   is read as no header, and `u` is 3. `Request.header` joins Priority's lines, so `x="a`, `u=1` and
+   `b"` become one string, and `u` is 3 again, where `read_lines` would refuse them. The package is
+   right about what it's given. Should README.md show a server?
+7. **The recipe for dropping many free keys loses unknown members, if the shape has no free keys.**
+   Declare `u` and `r`, read `u=1;x=1, r=(a;y b), z`, and drop `r` by
+   `Dictionary.of(header.declared().filter(…))`. It's written as `u=1;x=1`, with no error for `z`.
+8. **Calling `set` on each free key is quadratic,** as README.md warns. It took 0.6 s for 10,000
+   keys (59 KB), and 20 s for 50,000 (339 KB). That loop is the obvious way to drop each member's
+   unknown parameters, as point 4 calls for.
