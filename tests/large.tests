@@ -1,7 +1,8 @@
 // The package sets no limit on a header's size, so a large one mustn't take quadratic time.
 
 import headervalues {
-  Dictionary, DictionaryHeader, Keyed, ListHeader, Member, any_member, defaulted, flag, item,
+  Dictionary, DictionaryHeader, Item, Keyed, ListHeader, Member, any_member, defaulted, flag,
+  integer, item,
 }
 import ./helpers { rate_limit }
 
@@ -55,6 +56,19 @@ test "defaults are filled in among a flood of keys, and left out again" {
   header = shape.read(sent.join(","))
   expect header.declared().size == flood + 10
   expect shape.write(header) == sent.sorted().join(", ")
+}
+
+const counters = DictionaryHeader([], free_keys: item(integer()))
+
+// Reads `k0=1;x, k1=1;x, …`, or the same with another member.
+fn many_counters(member: Str) -> Dictionary {
+  counters.read(List.filled_by(200_000, n => "k{n}={member}").join(", "))
+}
+
+test "each of many free keys is replaced in turn" {
+  var header = many_counters("1;x")
+  for (key, _) in header.declared() { header.set(key, :item(Item { value: :integer(2) })) }
+  expect header == many_counters("2")
 }
 
 // Where a sender can put as many keys as it likes.
