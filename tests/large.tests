@@ -92,6 +92,31 @@ test "any share of a flood of unknown keys can be dropped, wherever they were se
   expect left == wanted
 }
 
+test "each of a flood of keys can be replaced in turn, wherever they were sent" {
+  sent = List.filled_by(flood, n => "k{n}")
+  match each(Place.all) {
+    :members => expect_replaced(DictionaryHeader([]).read(sent.join(",")), only_member("2"))
+    :item_parameters => expect_replaced(only_member("a;{sent.join(";")}").parameters(), :integer(2))
+    :inner_list_parameters => {
+      expect_replaced(only_member("();{sent.join(";")}").parameters(), :integer(2))
+    }
+    :inner_item_parameters => {
+      member = only_member("(a;{sent.join(";")})")
+      expect_replaced((try member.items())[0].parameters, :integer(2))
+    }
+  }
+}
+
+// The keys are unknown the first time around, and declared the second.
+fn expect_replaced<T: Copy + Owned + Equal>(take keyed: Keyed<T>, value: T) {
+  sent = keyed.unknown()
+  for (key, _) in sent { keyed.set(key, value) }
+  expect keyed.declared() == sent.map(((key, _)) => (key, value))
+
+  for (key, original) in reverse sent { keyed.set(key, original) }
+  expect keyed.declared() == sent and sent.size == flood
+}
+
 fn only_member(line: Str) -> Member { ListHeader(any_member()).read(line)[0] }
 
 fn keys_left<T: Copy + Owned>(take keyed: Keyed<T>, ending: Str) -> List<Text> {
