@@ -170,9 +170,11 @@ Each header has `read(line)`, `read_lines(lines)` and `write(value)`.
   parameters are written too. Unlike a `ReadError`, it names the key at fault, even a free one.
 - To choose which unknown keys are passed on, call `retain_unknown(key => key == "trace")`, or
   `retain_unknown(_ => false)` for none. A member that stays keeps its own unknown parameters. Don't
-  `remove` them one by one: each `set` or `remove` looks at every key, and the sender chooses how
-  many there are. For the same reason, drop or change many free keys in one go, as in
+  `remove` them one by one: each `remove` looks at every key, and the sender chooses how many there
+  are. For the same reason, drop many free keys in one go, as in
   `Dictionary.of(header.declared().filter(pair => pair.0 != "md5"))`.
+- A `set` of a key that's already there takes only a binary search, so you can replace every key in
+  turn. A `set` of a new key moves the keys after it, so build a large dictionary with `of`.
 - Canonical text has its keys sorted, `, ` between members, one space between inner items, no
   needless zeros, and no `=?1`. A byte sequence is padded, with its spare bits zero. A display
   string escapes exactly `%`, `"` and the bytes that aren't printable ASCII.
@@ -247,8 +249,8 @@ These are only tested:
   the value that you gave to `write`.
 - A member's `value`, `items` and `parameters`, the `as_` methods, and how a value, an item or a
   member prints.
-- That reading, writing, `declared`, `of` and `retain_unknown` don't take quadratic time on a large
-  header.
+- That reading, writing, `declared`, `of`, `retain_unknown` and replacing each key in turn don't
+  take quadratic time on a large header.
 
 These are checked at run time: that a shape has none of the mistakes above, and that a key or a
 value that you make can be spelled.

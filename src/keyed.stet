@@ -168,13 +168,19 @@ pub fn Keyed.unknown(self) -> List<(Name, T)> {
   @entries.filter(entry => not entry.is_declared).map(entry => (entry.key, entry.value))
 }
 
-// Adds or replaces the value of a declared key.
+// Adds or replaces the value of a declared key. Replacing one takes only a binary search, but
+// adding one moves all the entries after it.
 pub fn Keyed.set(edit self, key: Name, take value: T) {
   claim @get(key) is some(found) and identical(found, old value)
   claim identical(@others(key), (old self).others(key))
 
-  @remove(key)
-  @entries.insert(@place_for(key), Entry { key, value, is_declared: true })
+  place = @place_for(key)
+  entry = Entry { key, value, is_declared: true }
+  if place < @entries.size and @entries[place].key == key {
+    @entries[place] = entry
+  } else {
+    @entries.insert(place, entry)
+  }
 }
 
 // Removes a key if it's there, whether it's declared or unknown. It looks at every entry, so use
