@@ -1,5 +1,6 @@
 import headervalues {
-  Dictionary, DictionaryHeader, Keyed, flag, inner_list, integer, item, optional, token,
+  DictionaryHeader, ItemHeader, Keyed, Name, any_member, any_value, flag, inner_list, integer, item,
+  optional, token,
 }
 
 const shape = DictionaryHeader([
@@ -22,4 +23,39 @@ test "dropping declared keys leaves the unknown ones" {
 
   retain_declared(edit header, _ => false)
   expect shape.write(header) == "z"
+}
+
+// With only four keys, the same one is often declared, sent and dropped.
+type Word = a | aa | b | c
+
+fn members_text(sent: [(Word, u8)]) -> Text {
+  sent.map(((word, n)) => "{word.name}=({n};a);b").join(", ")
+}
+
+fn item_text(sent: [(Word, u8)]) -> Text {
+  "t" + sent.map(((word, n)) => ";{word.name}={n}").join("")
+}
+
+test "dropped members might as well not have been sent" (
+  named: Set<Word>,
+  has_free_keys: Bool,
+  sent: List<(Word, u8)>,
+  dropped: Set<Word>,
+) {
+  fields = named.map(word => optional(Name(word.name), any_member()))
+  dictionary = DictionaryHeader(fields, free_keys: if has_free_keys { any_member() } else { none })
+  left = sent.filter(((word, _)) => not (dropped.has(word) and (has_free_keys or named.has(word))))
+
+  var header = dictionary.read(members_text(sent))
+  retain_declared(edit header, key => not dropped.any(word => word.name == key))
+  expect header == dictionary.read(members_text(left))
+}
+
+test "so might dropped parameters" (named: Set<Word>, sent: List<(Word, u8)>, dropped: Set<Word>) {
+  single = ItemHeader(token(), named.map(word => optional(Name(word.name), any_value())))
+  left = sent.filter(((word, _)) => not (dropped.has(word) and named.has(word)))
+
+  var header = single.read(item_text(sent))
+  retain_declared(edit header.parameters, key => not dropped.any(word => word.name == key))
+  expect header == single.read(item_text(left))
 }
