@@ -22,7 +22,7 @@
 7. The message of an error in reading never repeats what was sent, not even a free key, so I can log
    it.
 8. However many keys a sender puts in a header, free ones included, I can read it, list its keys,
-   replace them all, drop the unknown ones and write it without quadratic work.
+   replace them all, drop any of them in one go and write it without quadratic work.
 9. A mistake in a shape stops me where I declare it, and is never blamed on a sender. These are
    mistakes: an empty range, even inside a choice; no tokens, a repeated token, or one that can't be
    spelled; a choice that's empty, includes any value, or has two alternatives of one type; a
@@ -32,6 +32,7 @@
     where an error is.
 11. A default never replaces a value that was sent, whichever line it came on.
 12. Each dictionary that I read holds every key that has a default.
+13. Replacing or dropping declared keys never loses or changes any other key, declared or unknown.
 
 ## Other rules
 - The syntax is that of Structured Fields, with its limits: an integer has at most 15 digits, a

@@ -169,10 +169,12 @@ Each header has `read(line)`, `read_lines(lines)` and `write(value)`.
 - Writing fails with a `WriteError` if the value doesn't have the shape. Unknown members and
   parameters are written too. Unlike a `ReadError`, it names the key at fault, even a free one.
 - To choose which unknown keys are passed on, call `retain_unknown(key => key == "trace")`, or
-  `retain_unknown(_ => false)` for none. A member that stays keeps its own unknown parameters. Don't
-  `remove` them one by one: each `remove` looks at every key, and the sender chooses how many there
-  are. For the same reason, drop many free keys in one go, as in
-  `Dictionary.of(header.declared().filter(pair => pair.0 != "md5"))`.
+  `retain_unknown(_ => false)` for none. A member that stays keeps its own unknown parameters.
+- To drop any number of declared keys, free ones included, call
+  `retain_declared(key => key != "md5")`. Every other key stays as it was, declared or unknown. If
+  you drop one that's required or has a default, `write` refuses what's left.
+- Don't `remove` a sender's keys one by one. Each `remove` looks at every key, and the sender chooses
+  how many there are.
 - A `set` of a key that's already there takes only a binary search, so you can replace every key in
   turn. A `set` of a new key moves the keys after it, so build a large dictionary with `of`.
 - Canonical text has its keys sorted, `, ` between members, one space between inner items, no
@@ -225,8 +227,9 @@ the shape you declared, with your ranges, required keys, defaults and free keys,
 - A `ReadError`'s message repeats nothing that was sent. It depends only on the position and the
   problem, and any key or shape in the problem is one that you named, so never a free key.
 - `of` keeps the last value of each key. `set` and `remove` change their own key and no other.
-  `retain_unknown` removes the unknown keys that you don't want, and changes nothing else.
-  `declared` lists exactly the declared keys, with their values, in order of key.
+  `retain_declared` removes the declared keys that you don't want, `retain_unknown` removes the
+  unknown ones that you don't want, and neither changes anything else. `declared` lists exactly the
+  declared keys, with their values, in order of key.
 - Reading and writing always end, and never panic, unless memory runs out. A `ReadError` points into
   the lines it was given.
 
@@ -249,8 +252,8 @@ These are only tested:
   the value that you gave to `write`.
 - A member's `value`, `items` and `parameters`, the `as_` methods, and how a value, an item or a
   member prints.
-- That reading, writing, `declared`, `of`, `retain_unknown` and replacing each key in turn don't
-  take quadratic time on a large header.
+- That reading, writing, `declared`, `of`, `retain_declared`, `retain_unknown` and replacing each
+  key in turn don't take quadratic time on a large header.
 
 These are checked at run time: that a shape has none of the mistakes above, and that a key or a
 value that you make can be spelled.

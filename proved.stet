@@ -303,8 +303,8 @@ proof fn has_example(shape: ValueShape) {
 }
 
 // A generic function is proved for the types that it's called with. These calls have the claims of
-// `of`, `set`, `remove` and `retain_unknown` proved for the two that the package hands out, and
-// for any choice of keys to keep.
+// `of`, `set`, `remove`, `retain_declared` and `retain_unknown` proved for the two that the package
+// hands out, and for any choice of keys to keep.
 
 pub fn edited_parameters(pairs: [(Name, Value)], key: Name, value: Value) -> Parameters {
   var parameters = Parameters.of(pairs)
@@ -318,12 +318,22 @@ pub fn edited_dictionary(pairs: [(Name, Member)], key: Name, member: Member) -> 
   dictionary
 }
 
-pub fn retained_parameters(take parameters: Parameters, wanted: [Str]) -> Parameters {
-  parameters.retain_unknown(key => wanted.has(key))
+pub fn retained_parameters(
+  take parameters: Parameters,
+  declared: [Str],
+  unknown: [Str],
+) -> Parameters {
+  parameters.retain_declared(key => declared.has(key))
+  parameters.retain_unknown(key => unknown.has(key))
   parameters
 }
 
-pub fn retained_dictionary(take dictionary: Dictionary, wanted: [Str]) -> Dictionary {
-  dictionary.retain_unknown(key => wanted.has(key))
+pub fn retained_dictionary(
+  take dictionary: Dictionary,
+  declared: [Str],
+  unknown: [Str],
+) -> Dictionary {
+  dictionary.retain_declared(key => declared.has(key))
+  dictionary.retain_unknown(key => unknown.has(key))
   dictionary
 }

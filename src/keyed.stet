@@ -184,11 +184,26 @@ pub fn Keyed.set(edit self, key: Name, take value: T) {
 }
 
 // Removes a key if it's there, whether it's declared or unknown. It looks at every entry, so use
-// `retain_unknown` for keys whose number is up to the sender.
+// `retain_declared` or `retain_unknown` for keys whose number is up to the sender.
 pub fn Keyed.remove(edit self, key: Str) {
   claim identical(@entries, (old self).others(key))
 
   @entries.retain(entry => entry.key != key)
+}
+
+// Keeps the declared keys that are wanted and removes the other declared ones, in one pass. The
+// unknown keys all stay.
+pub fn Keyed.retain_declared(edit self, is_wanted: pure fn(Str) -> Bool) {
+  claim every entry in (old self).entries {
+    (not entry.is_declared or is_wanted(entry.key))
+      == any kept in @entries { identical(kept, entry) }
+  }
+
+  claim every kept in @entries {
+    any entry in (old self).entries { identical(kept, entry) }
+  }
+
+  @entries.retain(entry => not entry.is_declared or is_wanted(entry.key))
 }
 
 // Keeps the unknown keys that are wanted and removes the other unknown ones, in one pass. It

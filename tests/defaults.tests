@@ -98,6 +98,16 @@ test "a key that has a default can be set to it, but not removed" {
   expect priority.write(header) fails error and "{error}" == "u is required"
 }
 
+test "a key that's required or has a default can't be dropped among others either" {
+  var header = priority.read("u=1, z")
+  header.retain_declared(key => key != "u")
+  expect priority.write(header) fails error and "{error}" == "u is required"
+
+  var limits = quota.read("limit=1, other=2")
+  limits.retain_declared(key => key != "limit")
+  expect quota.write(limits) fails error and "{error}" == "limit is required"
+}
+
 test "of the keys that were never set, the one that was declared first is reported" {
   expect priority.write(Dictionary.new()) fails WriteError { path: "", problem: :missing("u") }
 

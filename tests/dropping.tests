@@ -1,5 +1,5 @@
 import headervalues {
-  DictionaryHeader, ItemHeader, Keyed, Name, any_member, any_value, flag, inner_list, integer, item,
+  DictionaryHeader, ItemHeader, Name, any_member, any_value, flag, inner_list, integer, item,
   optional, token,
 }
 
@@ -8,20 +8,15 @@ const shape = DictionaryHeader([
   optional("r", inner_list(token(), [optional("strict", flag())])),
 ])
 
-// The way that README.md gives to drop many keys in one go.
-fn retain_declared<T: Copy + Owned>(edit keyed: Keyed<T>, is_wanted: pure fn(Str) -> Bool) {
-  keyed = Keyed.of(keyed.declared().filter(pair => is_wanted(pair.0)))
-}
-
 // ## Dropping declared keys
 
 test "dropping declared keys leaves the unknown ones" {
   var header = shape.read("u=1;x=1, r=(a;y b), z")
-  retain_declared(edit header, key => key != "r")
+  header.retain_declared(key => key != "r")
   expect shape.write(header) == "u=1;x=1, z"
   expect header.get("z") is none and header.unknown().map(pair => "{pair.0}") == ["z"]
 
-  retain_declared(edit header, _ => false)
+  header.retain_declared(_ => false)
   expect shape.write(header) == "z"
 }
 
@@ -47,7 +42,7 @@ test "dropped members might as well not have been sent" (
   left = sent.filter(((word, _)) => not (dropped.has(word) and (has_free_keys or named.has(word))))
 
   var header = dictionary.read(members_text(sent))
-  retain_declared(edit header, key => not dropped.any(word => word.name == key))
+  header.retain_declared(key => not dropped.any(word => word.name == key))
   expect header == dictionary.read(members_text(left))
 }
 
@@ -56,6 +51,6 @@ test "so might dropped parameters" (named: Set<Word>, sent: List<(Word, u8)>, dr
   left = sent.filter(((word, _)) => not (dropped.has(word) and named.has(word)))
 
   var header = single.read(item_text(sent))
-  retain_declared(edit header.parameters, key => not dropped.any(word => word.name == key))
+  header.parameters.retain_declared(key => not dropped.any(word => word.name == key))
   expect header == single.read(item_text(left))
 }

@@ -1,8 +1,8 @@
 // The package sets no limit on a header's size, so a large one mustn't take quadratic time.
 
 import headervalues {
-  Dictionary, DictionaryHeader, Item, Keyed, ListHeader, Member, any_member, defaulted, flag,
-  integer, item,
+  Dictionary, DictionaryHeader, Item, Keyed, ListHeader, Member, Name, Parameters, Value,
+  any_member, defaulted, flag, integer, item,
 }
 import ./helpers { rate_limit }
 
@@ -69,6 +69,20 @@ test "each of many free keys is replaced in turn" {
   var header = many_counters("1;x")
   for (key, _) in header.declared() { header.set(key, :item(Item { value: :integer(2) })) }
   expect header == many_counters("2")
+}
+
+test "every second one of many free keys is dropped in one go" {
+  dropped = Set.of(List.filled_by(100_000, n => "k{2 * n + 1}"))
+  var header = many_counters("1;x")
+  header.retain_declared(key => not dropped.has(key))
+  expect header == counters.read(List.filled_by(100_000, n => "k{2 * n}=1;x").join(", "))
+}
+
+test "so are most of a flood of declared parameters" {
+  sent = List.filled_by(flood, n => (Name("k{n}"), Value.integer(n)))
+  var parameters = Parameters.of(sent)
+  parameters.retain_declared(key => key.ends_with("7"))
+  expect parameters == Parameters.of(sent.filter(pair => pair.0.ends_with("7")))
 }
 
 // Where a sender can put as many keys as it likes.
