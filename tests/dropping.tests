@@ -1,6 +1,6 @@
 import headervalues {
-  DictionaryHeader, ItemHeader, Name, any_member, any_value, flag, inner_list, integer, item,
-  optional, token,
+  Dictionary, DictionaryHeader, defaulted, ItemHeader, Name, any_member, any_value, flag,
+  inner_list, integer, item, optional, token,
 }
 
 const shape = DictionaryHeader([
@@ -53,4 +53,33 @@ test "so might dropped parameters" (named: Set<Word>, sent: List<(Word, u8)>, dr
   var header = single.read(item_text(sent))
   header.parameters.retain_declared(key => not dropped.any(word => word.name == key))
   expect header == single.read(item_text(left))
+}
+
+// ## Dropping everything unknown
+
+const priority = DictionaryHeader([
+  defaulted("u", item(integer(0, 7)), :integer(3)),
+  defaulted("i", item(flag()), :flag(false)),
+])
+
+// The way that README.md gives to pass on no unknown key.
+fn drop_all_unknown(edit header: Dictionary) { header.retain_unknown(_ => false) }
+
+test "a default isn't passed on for the sake of an unknown parameter" {
+  var header = priority.read("u=3;x=1, z")
+  drop_all_unknown(edit header)
+  expect priority.write(header) == "" and header == priority.read("")
+}
+
+test "a dictionary loses what's unknown at every depth, and keeps what's declared" {
+  var header = shape.read("u=1;x=1, r=(a;y b);strict;w=2, z")
+  drop_all_unknown(edit header)
+  expect shape.write(header) == "r=(a b);strict, u=1"
+}
+
+test "free keys stay, without their unknown parameters" {
+  free = DictionaryHeader([], free_keys: any_member())
+  var header = free.read("a=1;x, b=(c;y);z")
+  drop_all_unknown(edit header)
+  expect free.write(header) == "a=1, b=(c)"
 }
