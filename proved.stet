@@ -8,6 +8,7 @@ import ./headervalues {
 import ./src/fitting
 import ./src/joining { is_joined, is_same_error, is_split_inside_member }
 import ./src/keyed
+import ./src/known
 import ./src/meaning
 import ./src/shapes
 import ./src/spelling
@@ -220,6 +221,20 @@ pub proof fn free_keys_are_checked(header: DictionaryHeader, lines: [Str], key: 
       }
     }
   }
+}
+
+// Once everything unknown is dropped from what was read, no unknown key is left at any depth, all
+// else is as it was, and it can be written.
+
+pub fn dictionary_passed_on(header: DictionaryHeader, lines: [Str]) -> Dictionary {
+  claim if succeeds { known.dictionary_is_known(result) }
+  claim if header.read_lines(lines) returns sent {
+    succeeds and known.dictionary_is_kept(result, sent) and header.write(result) succeeds
+  }
+
+  var dictionary = header.read_lines(lines)
+  dictionary.retain_unknown(_ => false)
+  dictionary
 }
 
 // The order of a value's tokens and alternatives changes neither what's accepted, the value that's
