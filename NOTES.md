@@ -22,7 +22,8 @@
 7. The message of an error in reading never repeats what was sent, not even a free key, so I can log
    it.
 8. However many keys a sender puts in a header, free ones included, I can read it, list its keys,
-   replace them all, drop any of them in one go and write it without quadratic work.
+   replace them all, drop any of them in one go, drop everything unknown and write it without
+   quadratic work.
 9. A mistake in a shape stops me where I declare it, and is never blamed on a sender. These are
    mistakes: an empty range, even inside a choice; no tokens, a repeated token, or one that can't be
    spelled; a choice that's empty, includes any value, or has two alternatives of one type; a
@@ -33,6 +34,8 @@
 11. A default never replaces a value that was sent, whichever line it came on.
 12. Each dictionary that I read holds every key that has a default.
 13. Replacing or dropping declared keys never loses or changes any other key, declared or unknown.
+14. Once I've dropped everything unknown from what I read, no unknown key is left at any depth, all
+    else is as it was, and it can be written.
 
 ## Other rules
 - The syntax is that of Structured Fields, with its limits: an integer has at most 15 digits, a

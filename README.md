@@ -168,8 +168,13 @@ Each header has `read(line)`, `read_lines(lines)` and `write(value)`.
   or changed.
 - Writing fails with a `WriteError` if the value doesn't have the shape. Unknown members and
   parameters are written too. Unlike a `ReadError`, it names the key at fault, even a free one.
-- To choose which unknown keys are passed on, call `retain_unknown(key => key == "trace")`, or
-  `retain_unknown(_ => false)` for none. A member that stays keeps its own unknown parameters.
+- **To pass on nothing unchecked,** call the header's `without_unknown(value)`, as in
+  `priority.write(priority.without_unknown(header))`. It returns the value with no unknown member,
+  and no unknown parameter on a member, an inner list or one of its items. All that was declared
+  when it was read stays, free keys included.
+- To choose among the unknown keys of one `Dictionary` or `Parameters`, call
+  `retain_unknown(key => key == "trace")`. It doesn't look inside a member, so one that stays keeps
+  its own unknown parameters.
 - To drop any number of declared keys, free ones included, call
   `retain_declared(key => key != "md5")`. Every other key stays as it was, declared or unknown. If
   you drop one that's required or has a default, `write` refuses what's left.
@@ -230,6 +235,8 @@ the shape you declared, with your ranges, required keys, defaults and free keys,
   `retain_declared` removes the declared keys that you don't want, `retain_unknown` removes the
   unknown ones that you don't want, and neither changes anything else. `declared` lists exactly the
   declared keys, with their values, in order of key.
+- `without_unknown` leaves no unknown key at any depth, and all else as it was. If the value could
+  be written, as whatever is read can, so can what's left.
 - Reading and writing always end, and never panic, unless memory runs out. A `ReadError` points into
   the lines it was given.
 
@@ -252,8 +259,8 @@ These are only tested:
   the value that you gave to `write`.
 - A member's `value`, `items` and `parameters`, the `as_` methods, and how a value, an item or a
   member prints.
-- That reading, writing, `declared`, `of`, `retain_declared`, `retain_unknown` and replacing each
-  key in turn don't take quadratic time on a large header.
+- That reading, writing, `declared`, `of`, `retain_declared`, `retain_unknown`, `without_unknown` and
+  replacing each key in turn don't take quadratic time on a large header.
 
 These are checked at run time: that a shape has none of the mistakes above, and that a key or a
 value that you make can be spelled.

@@ -9,9 +9,11 @@ must not panic
 import ./src/checker
 import ./src/defaults
 import ./src/discretion
+import ./src/dropping
 import ./src/errors
 import ./src/fitting
 import ./src/keyed
+import ./src/known
 import ./src/meaning
 import ./src/members
 import ./src/reader
@@ -283,6 +285,17 @@ pub fn DictionaryHeader.read_lines(self, lines: [Str]) -> Dictionary fails ReadE
   prove every entry in dictionary.entries { fitting.dictionary_entry_fits(entry, @shape) }
 
   dictionary
+}
+
+// Returns the dictionary with no unknown member, and no unknown parameter at any depth. All that
+// was declared when it was read stays, free keys included.
+pub fn DictionaryHeader.without_unknown(self, dictionary: Dictionary) -> Dictionary {
+  claim known.dictionary_is_known(result) and known.dictionary_is_kept(result, dictionary)
+  claim if fitting.is_complete(dictionary, @shape) { fitting.is_complete(result, @shape) }
+
+  left = dropping.from_dictionary(dictionary)
+  proof known.dictionary_still_fits(left, dictionary, @shape)
+  left
 }
 
 // Returns the canonical text, or fails if the dictionary doesn't have this shape or lacks a key

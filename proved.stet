@@ -226,15 +226,13 @@ pub proof fn free_keys_are_checked(header: DictionaryHeader, lines: [Str], key: 
 // Once everything unknown is dropped from what was read, no unknown key is left at any depth, all
 // else is as it was, and it can be written.
 
-pub fn dictionary_passed_on(header: DictionaryHeader, lines: [Str]) -> Dictionary {
-  claim if succeeds { known.dictionary_is_known(result) }
+pub proof fn dictionary_is_passed_on(header: DictionaryHeader, lines: [Str]) {
   claim if header.read_lines(lines) returns sent {
-    succeeds and known.dictionary_is_kept(result, sent) and header.write(result) succeeds
+    left = header.without_unknown(sent)
+    known.dictionary_is_known(left)
+      and known.dictionary_is_kept(left, sent)
+      and header.write(left) succeeds
   }
-
-  var dictionary = header.read_lines(lines)
-  dictionary.retain_unknown(_ => false)
-  dictionary
 }
 
 // The order of a value's tokens and alternatives changes neither what's accepted, the value that's

@@ -1,6 +1,8 @@
 // What it means to have dropped everything unknown, and nothing else.
 
+import ./fitting
 import ./members { Dictionary, Item, Member, Parameters }
+import ./shapes { DictionaryShape, MemberShape }
 
 // ## No unknown key is left, at any depth
 
@@ -44,5 +46,26 @@ pub spec fn dictionary_is_kept(after: Dictionary, before: Dictionary) -> Bool {
   declared = before.entries.filter(entry => entry.is_declared)
   after.entries.size == declared.size and every i, entry in after.entries {
     entry.key == declared[i].key and member_is_kept(entry.value, declared[i].value)
+  }
+}
+
+// ## What had a shape still has it
+
+proof fn member_still_fits(after: Member, before: Member) {
+  require member_is_kept(after, before)
+  claim every shape: MemberShape {
+    if fitting.member_fits(before, shape) { fitting.member_fits(after, shape) }
+  }
+}
+
+pub proof fn dictionary_still_fits(after: Dictionary, before: Dictionary, shape: DictionaryShape) {
+  require dictionary_is_known(after), dictionary_is_kept(after, before)
+  claim if fitting.is_complete(before, shape) { fitting.is_complete(after, shape) }
+
+  declared = before.entries.filter(entry => entry.is_declared)
+  if fitting.is_complete(before, shape) {
+    prove every i, entry in after.entries { fitting.dictionary_entry_fits(entry, shape) } by {
+      member_still_fits(entry.value, declared[i].value)
+    }
   }
 }

@@ -1,6 +1,6 @@
 import headervalues {
-  Dictionary, DictionaryHeader, defaulted, ItemHeader, Name, any_member, any_value, flag,
-  inner_list, integer, item, optional, token,
+  DictionaryHeader, defaulted, ItemHeader, Name, any_member, any_value, flag, inner_list, integer,
+  item, optional, token,
 }
 
 const shape = DictionaryHeader([
@@ -62,24 +62,18 @@ const priority = DictionaryHeader([
   defaulted("i", item(flag()), :flag(false)),
 ])
 
-// The way that README.md gives to pass on no unknown key.
-fn drop_all_unknown(edit header: Dictionary) { header.retain_unknown(_ => false) }
-
 test "a default isn't passed on for the sake of an unknown parameter" {
-  var header = priority.read("u=3;x=1, z")
-  drop_all_unknown(edit header)
+  header = priority.without_unknown(priority.read("u=3;x=1, z"))
   expect priority.write(header) == "" and header == priority.read("")
 }
 
 test "a dictionary loses what's unknown at every depth, and keeps what's declared" {
-  var header = shape.read("u=1;x=1, r=(a;y b);strict;w=2, z")
-  drop_all_unknown(edit header)
+  header = shape.without_unknown(shape.read("u=1;x=1, r=(a;y b);strict;w=2, z"))
   expect shape.write(header) == "r=(a b);strict, u=1"
 }
 
 test "free keys stay, without their unknown parameters" {
   free = DictionaryHeader([], free_keys: any_member())
-  var header = free.read("a=1;x, b=(c;y);z")
-  drop_all_unknown(edit header)
+  header = free.without_unknown(free.read("a=1;x, b=(c;y);z"))
   expect free.write(header) == "a=1, b=(c)"
 }

@@ -78,6 +78,10 @@ test "every second one of many free keys is dropped in one go" {
   expect header == counters.read(List.filled_by(100_000, n => "k{2 * n}=1;x").join(", "))
 }
 
+test "so is the unknown parameter of each" {
+  expect counters.without_unknown(many_counters("1;x")) == many_counters("1")
+}
+
 test "so are most of a flood of declared parameters" {
   sent = List.filled_by(flood, n => (Name("k{n}"), Value.integer(n)))
   var parameters = Parameters.of(sent)

@@ -1,0 +1,40 @@
+// Drops everything unknown, at any depth, in one pass.
+
+import ./keyed { Entry }
+import ./known
+import ./members { Dictionary, InnerList, Item, Member, Parameters }
+
+pub fn from_dictionary(dictionary: Dictionary) -> Dictionary {
+  claim known.dictionary_is_known(result) and known.dictionary_is_kept(result, dictionary)
+
+  declared = dictionary.entries.filter(entry => entry.is_declared)
+  keyed.from_entries(declared.map(entry => Entry {
+    key: entry.key,
+    value: from_member(entry.value),
+    is_declared: true,
+  }))
+}
+
+fn from_member(member: Member) -> Member {
+  claim known.member_is_known(result) and known.member_is_kept(result, member)
+
+  match member {
+    :item(item) => :item(from_item(item))
+    :inner_list(list) => :inner_list(InnerList {
+      items: list.items.map(item => from_item(item)),
+      parameters: from_parameters(list.parameters),
+    })
+  }
+}
+
+fn from_item(item: Item) -> Item {
+  claim known.item_is_known(result) and known.item_is_kept(result, item)
+
+  Item { value: item.value, parameters: from_parameters(item.parameters) }
+}
+
+fn from_parameters(parameters: Parameters) -> Parameters {
+  claim known.parameters_are_kept(result, parameters)
+
+  keyed.from_entries(parameters.entries.filter(entry => entry.is_declared))
+}
