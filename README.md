@@ -151,7 +151,7 @@ field can also be `defaulted(key, item(…), default)`. A value is one of these:
   required parameter.
 
 ## Reading and writing
-Each header has `read(line)`, `read_lines(lines)` and `write(value)`.
+Each header has `read(line)`, `read_lines(lines)`, `without_unknown(value)` and `write(value)`.
 
 - Reading fails with a `ReadError`, which has the `line`, the `column` and the `problem`. One bad
   member refuses the whole header. The message never repeats what was sent, so it's safe to log.

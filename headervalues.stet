@@ -190,6 +190,14 @@ pub fn ItemHeader.read_lines(self, lines: [Str]) -> Item fails ReadError {
   reader.read_item_header(lines, @shape)
 }
 
+// Returns the item with no unknown parameter. All that was declared when it was read stays.
+pub fn ItemHeader.without_unknown(self, value: Item) -> Item {
+  claim known.item_is_known(result) and known.item_is_kept(result, value)
+  claim if fitting.item_fits(value, @shape) { fitting.item_fits(result, @shape) }
+
+  dropping.from_item(value)
+}
+
 // Returns the canonical text, or fails if the item doesn't have this shape.
 pub fn ItemHeader.write(self, value: Item) -> Text fails WriteError {
   claim succeeds == fitting.item_fits(value, @shape)
@@ -224,6 +232,17 @@ pub fn ListHeader.read_lines(self, lines: [Str]) -> List<Member> fails ReadError
   claim if fails error { meaning.list_header(lines, 0, @shape) fails error }
 
   reader.read_list_header(lines, @shape)
+}
+
+// Returns the list with no unknown parameter at any depth. All that was declared when it was read
+// stays.
+pub fn ListHeader.without_unknown(self, list: [Member]) -> List<Member> {
+  claim known.list_is_known(result) and known.list_is_kept(result, list)
+  claim if fitting.list_fits(list, @shape) { fitting.list_fits(result, @shape) }
+
+  left = dropping.from_list(list)
+  proof known.list_still_fits(left, list, @shape)
+  left
 }
 
 // Returns the canonical text, or fails if a member doesn't have this shape. An empty list has an

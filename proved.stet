@@ -226,6 +226,20 @@ pub proof fn free_keys_are_checked(header: DictionaryHeader, lines: [Str], key: 
 // Once everything unknown is dropped from what was read, no unknown key is left at any depth, all
 // else is as it was, and it can be written.
 
+pub proof fn item_is_passed_on(header: ItemHeader, lines: [Str]) {
+  claim if header.read_lines(lines) returns sent {
+    left = header.without_unknown(sent)
+    known.item_is_known(left) and known.item_is_kept(left, sent) and header.write(left) succeeds
+  }
+}
+
+pub proof fn list_is_passed_on(header: ListHeader, lines: [Str]) {
+  claim if header.read_lines(lines) returns sent {
+    left = header.without_unknown(sent)
+    known.list_is_known(left) and known.list_is_kept(left, sent) and header.write(left) succeeds
+  }
+}
+
 pub proof fn dictionary_is_passed_on(header: DictionaryHeader, lines: [Str]) {
   claim if header.read_lines(lines) returns sent {
     left = header.without_unknown(sent)

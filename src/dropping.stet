@@ -15,6 +15,12 @@ pub fn from_dictionary(dictionary: Dictionary) -> Dictionary {
   }))
 }
 
+pub fn from_list(list: [Member]) -> List<Member> {
+  claim known.list_is_known(result) and known.list_is_kept(result, list)
+
+  list.map(member => from_member(member))
+}
+
 fn from_member(member: Member) -> Member {
   claim known.member_is_known(result) and known.member_is_kept(result, member)
 
@@ -27,7 +33,7 @@ fn from_member(member: Member) -> Member {
   }
 }
 
-fn from_item(item: Item) -> Item {
+pub fn from_item(item: Item) -> Item {
   claim known.item_is_known(result) and known.item_is_kept(result, item)
 
   Item { value: item.value, parameters: from_parameters(item.parameters) }

@@ -18,6 +18,10 @@ pub spec fn member_is_known(member: Member) -> Bool {
   }
 }
 
+pub spec fn list_is_known(list: [Member]) -> Bool {
+  every member in list { member_is_known(member) }
+}
+
 pub spec fn dictionary_is_known(dictionary: Dictionary) -> Bool {
   every entry in dictionary.entries { entry.is_declared and member_is_known(entry.value) }
 }
@@ -42,6 +46,10 @@ pub spec fn member_is_kept(after: Member, before: Member) -> Bool {
   }
 }
 
+pub spec fn list_is_kept(after: [Member], before: [Member]) -> Bool {
+  after.size == before.size and every i, member in after { member_is_kept(member, before[i]) }
+}
+
 pub spec fn dictionary_is_kept(after: Dictionary, before: Dictionary) -> Bool {
   declared = before.entries.filter(entry => entry.is_declared)
   after.entries.size == declared.size and every i, entry in after.entries {
@@ -55,6 +63,17 @@ proof fn member_still_fits(after: Member, before: Member) {
   require member_is_kept(after, before)
   claim every shape: MemberShape {
     if fitting.member_fits(before, shape) { fitting.member_fits(after, shape) }
+  }
+}
+
+pub proof fn list_still_fits(after: [Member], before: [Member], shape: MemberShape) {
+  require list_is_kept(after, before)
+  claim if fitting.list_fits(before, shape) { fitting.list_fits(after, shape) }
+
+  if fitting.list_fits(before, shape) {
+    prove every i, member in after { fitting.member_fits(member, shape) } by {
+      member_still_fits(member, before[i])
+    }
   }
 }
 

@@ -1,6 +1,6 @@
 import headervalues {
-  DictionaryHeader, defaulted, ItemHeader, Name, any_member, any_value, flag, inner_list, integer,
-  item, optional, token,
+  DictionaryHeader, defaulted, ItemHeader, ListHeader, decimal, Name, any_member, any_value, flag,
+  inner_list, integer, item, optional, token,
 }
 
 const shape = DictionaryHeader([
@@ -76,4 +76,19 @@ test "free keys stay, without their unknown parameters" {
   free = DictionaryHeader([], free_keys: any_member())
   header = free.without_unknown(free.read("a=1;x, b=(c;y);z"))
   expect free.write(header) == "a=1, b=(c)"
+}
+
+test "a list's members keep just their declared parameters" {
+  list = ListHeader(item(token(), [optional("q", decimal())]))
+  expect list.write(list.without_unknown(list.read("a;q=0.5;x, b;y=1"))) == "a;q=0.5, b"
+}
+
+test "so do an inner list and its items, each by its own shape" {
+  list = ListHeader(inner_list(token(), [optional("x", flag())], [optional("y", flag())]))
+  expect list.write(list.without_unknown(list.read("(a;x;y b);x;y, ();z"))) == "(a;y b);x, ()"
+}
+
+test "so does an item" {
+  limit = ItemHeader(integer(), [optional("window", integer())])
+  expect limit.write(limit.without_unknown(limit.read("100;window=60;x"))) == "100;window=60"
 }

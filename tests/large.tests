@@ -1,8 +1,8 @@
 // The package sets no limit on a header's size, so a large one mustn't take quadratic time.
 
 import headervalues {
-  Dictionary, DictionaryHeader, Item, Keyed, ListHeader, Member, Name, Parameters, Value,
-  any_member, defaulted, flag, integer, item,
+  Dictionary, DictionaryHeader, Item, ItemHeader, Keyed, ListHeader, Member, Name, Parameters,
+  Value, any_member, defaulted, flag, integer, item,
 }
 import ./helpers { rate_limit }
 
@@ -78,10 +78,6 @@ test "every second one of many free keys is dropped in one go" {
   expect header == counters.read(List.filled_by(100_000, n => "k{2 * n}=1;x").join(", "))
 }
 
-test "so is the unknown parameter of each" {
-  expect counters.without_unknown(many_counters("1;x")) == many_counters("1")
-}
-
 test "so are most of a flood of declared parameters" {
   sent = List.filled_by(flood, n => (Name("k{n}"), Value.integer(n)))
   var parameters = Parameters.of(sent)
@@ -140,4 +136,21 @@ fn only_member(line: Str) -> Member { ListHeader(any_member()).read(line)[0] }
 fn keys_left<T: Copy + Owned>(take keyed: Keyed<T>, ending: Str) -> List<Text> {
   keyed.retain_unknown(key => key.ends_with(ending))
   keyed.unknown().map(pair => "{pair.0}")
+}
+
+test "everything unknown is dropped from many free keys" {
+  expect counters.without_unknown(many_counters("1;x")) == many_counters("1")
+}
+
+test "everything unknown is dropped from a flood of members, items or parameters" {
+  keys = List.filled_by(flood, n => "k{n}")
+  expect rate_limit.without_unknown(rate_limit.read("limit=1,{keys.join(",")}"))
+    == rate_limit.read("limit=1")
+
+  single = ItemHeader(integer())
+  expect single.without_unknown(single.read("1;{keys.join(";")}")) == single.read("1")
+
+  list = ListHeader(any_member())
+  sent = "a;x, ".repeat(flood) + "(" + "a;x ".repeat(flood) + ");" + keys.join(";")
+  expect list.without_unknown(list.read(sent)) == list.read(sent.cut(')').0.replace(";x", "") + ")")
 }
