@@ -51,3 +51,39 @@ test "a bad Priority is refused, and isn't taken for the default" with scenarios
     expect answer_to(["Priority: u=1", "Priority:"]) == "400"
   })
 }
+
+// Lines that are good, bad, or only good when they're joined, under this name and others.
+const samples: List<(Text, Text)> = [
+  ("Priority", "u=1"),
+  ("PRIORITY", "u=5, i"),
+  ("priority", ""),
+  ("Priority", "u=9"),
+  ("Priority", `x="é"`),
+  ("Priority", `x="a`),
+  ("Priority", `b"`),
+  ("Priority-Hint", "u=7"),
+  ("Priority-Hint", "é"),
+]
+
+fn expect_as_read(sent: [(Text, Text)]) {
+  lines = sent.filter(((name, _)) => name.lower_ascii() == "priority").map(((_, line)) => line)
+  expected = if priority.read_lines(lines) returns header and header.get("u") is some(u) {
+    "u is {u}"
+  } else {
+    "400"
+  }
+
+  head: List<Text> = sent.map(((name, line)) => "{name}: {line}")
+  expect (head, answer_to(head)) == (head, expected)
+}
+
+test "any three lines get the answer that the package gives for those that are Priority's"
+    with scenarios {
+  scenarios.run(main, () => {
+    for first in samples {
+      for second in samples {
+        for third in samples { expect_as_read([first, second, third]) }
+      }
+    }
+  })
+}
