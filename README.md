@@ -64,6 +64,56 @@ test "build a priority to send" {
 If your shape has a required key, `read("")` is refused. Build that dictionary with
 `Dictionary.of(pairs)`, and give it each key that's required or has a default.
 
+## In a server
+This is a whole program, which answers 400 to a bad Priority. The package needs no server itself.
+
+```stet
+import error
+import local/headervalues { DictionaryHeader, defaulted, flag, integer, item }
+import settings
+import server/auth
+import server/http
+import server/verbs { Verbs }
+
+const priority = DictionaryHeader([
+  defaulted("u", item(integer(0, 7)), :integer(3)),
+  defaulted("i", item(flag()), :flag(false)),
+])
+
+fn show_urgency(_: http.Anyone, request: http.Request) -> http.Response {
+  // `headers_to_forward` would leave out a line that isn't UTF-8, so refuse that first.
+  if request.header_bytes("priority") is some(bytes) and not bytes.is_ascii() {
+    fail error.bad_request("Priority isn't ASCII")
+  }
+
+  lines = request.headers_to_forward(["priority"]).map(((_, line)) => line)
+  header = priority.read_lines(lines) catch _ { fail error.bad_request("Priority is malformed") }
+  urgency = header.get("u")?.value() else panic("u has a default")
+  http.text(200, "u is {urgency}")
+}
+
+fn main() {
+  port = settings.port("PORT") else 8080
+  http.serve("127.0.0.1", port, http.Config {}, auth.no_sign_in, http.json_errors, router => {
+    router.read("GET /", show_urgency)
+  })
+}
+```
+
+It asks for the header twice, because each simpler way goes wrong:
+
+- `headers_to_forward` alone keeps the lines apart, but silently leaves out one that isn't UTF-8.
+  So `u=1, x="é"` in Latin-1 would be read as no header, and `u` would be 3. `header_bytes` leaves
+  out nothing, and a good header is all ASCII.
+- `header` or `header_bytes` alone joins the lines. So the three lines `x="a`, `u=1` and `b"` would
+  be read as one string, and `u` would be 3 again.
+- `headers_with_prefix` also looks at other headers, and would refuse a good request for a
+  `Priority-Hint` that isn't UTF-8.
+
+If a list or a dictionary of your own may come on several lines, put its name in
+`http.Config { repeatable_headers: […] }`, or `header_bytes` will refuse the second line. The server
+already knows that of Priority.
+
 ## A worked example: Permissions-Policy
 The sender chooses this header's keys. Each member is `*`, `self`, or an inner list of `self` and
 quoted origins, which may name where reports go.
@@ -259,6 +309,7 @@ These are only tested:
   the value that you gave to `write`.
 - A member's `value`, `items` and `parameters`, the `as_` methods, and how a value, an item or a
   member prints.
+- The server above, on every three lines from a set of good and bad ones.
 - That reading, writing, `declared`, `of`, `retain_declared`, `retain_unknown`, `without_unknown` and
   replacing each key in turn don't take quadratic time on a large header.
 

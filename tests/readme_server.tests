@@ -2,6 +2,7 @@
 
 import error
 import headervalues { DictionaryHeader, defaulted, flag, integer, item }
+import settings
 import server/auth
 import server/http
 import server/scenarios { Reply, close, write_bytes }
@@ -13,6 +14,11 @@ const priority = DictionaryHeader([
 ])
 
 fn show_urgency(_: http.Anyone, request: http.Request) -> http.Response {
+  // `headers_to_forward` would leave out a line that isn't UTF-8, so refuse that first.
+  if request.header_bytes("priority") is some(bytes) and not bytes.is_ascii() {
+    fail error.bad_request("Priority isn't ASCII")
+  }
+
   lines = request.headers_to_forward(["priority"]).map(((_, line)) => line)
   header = priority.read_lines(lines) catch _ { fail error.bad_request("Priority is malformed") }
   urgency = header.get("u")?.value() else panic("u has a default")
@@ -20,7 +26,8 @@ fn show_urgency(_: http.Anyone, request: http.Request) -> http.Response {
 }
 
 fn main() {
-  http.serve("127.0.0.1", 8090, http.Config {}, auth.no_sign_in, http.json_errors, router => {
+  port = settings.port("PORT") else 8080
+  http.serve("127.0.0.1", port, http.Config {}, auth.no_sign_in, http.json_errors, router => {
     router.read("GET /", show_urgency)
   })
 }
