@@ -24,6 +24,18 @@ test "build a priority to send" {
   expect priority.write(header) == "u=1"
 }
 
+// README.md has only the one shape.
+const response_priority = priority
+
+test "change a client's priority in a response" {
+  var header = response_priority.read("")
+  header.set("u", :item(Item { value: :integer(3) }))
+  expect response_priority.write(header) == "u=3"
+
+  header.set("i", :item(Item { value: :flag(false) }))
+  expect response_priority.write(header) == "i=?0, u=3"
+}
+
 const allowlist = item_or_inner_list(
   item(tokens(["*", "self"])),
   inner_list(choice([tokens(["self"]), string()]), [optional("report-to", token())]),
