@@ -67,3 +67,24 @@ test "build a policy" {
   expect permissions_policy.write(deny_all(["usb", "camera"])) == "camera=(), usb=()"
   expect deny_all(["Web USB"]) fails InvalidFeature { .. }
 }
+
+// ## Beyond the examples
+
+test "a response's Priority says just what the server set, so the client keeps the rest" {
+  var header = response_priority.read(""), said = List<Text>()
+  expect header.declared().is_empty()
+
+  if each(false, true) {
+    is_on = each(false, true)
+    header.set("i", :item(Item { value: :flag(is_on) }))
+    said.push(if is_on { "i" } else { "i=?0" })
+  }
+
+  if each(false, true) {
+    urgency = each(0..=7)
+    header.set("u", :item(Item { value: :integer(urgency) }))
+    said.push("u={urgency}")
+  }
+
+  expect response_priority.write(header) == said.join(", ")
+}
