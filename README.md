@@ -36,7 +36,8 @@ demo/main.stet is a whole program, which reads that header from standard input:
     echo 'limit=100;window=60, regions=(north south);strict' | tmp/demo
 
 ## Defaults: Priority
-In this header, `u` is 3 and `i` is off unless the sender says otherwise.
+In a request, `u` is 3 and `i` is off unless the client says otherwise. **This shape is only for
+requests.**
 
 ```stet
 import local/headervalues { DictionaryHeader, Item, defaulted, flag, integer, item }
@@ -63,6 +64,27 @@ test "build a priority to send" {
 
 If your shape has a required key, `read("")` is refused. Build that dictionary with
 `Dictionary.of(pairs)`, and give it each key that's required or has a default.
+
+In a response, a key that's left out means "keep the client's value". The shape above would write
+`u=3` as an empty text, and so change nothing. Declare a response's with no defaults:
+
+```stet
+import local/headervalues { DictionaryHeader, Item, flag, integer, item, optional }
+
+const response_priority = DictionaryHeader([
+  optional("u", item(integer(0, 7))),
+  optional("i", item(flag())),
+])
+
+test "change a client's priority in a response" {
+  var header = response_priority.read("")
+  header.set("u", :item(Item { value: :integer(3) }))
+  expect response_priority.write(header) == "u=3"
+
+  header.set("i", :item(Item { value: :flag(false) }))
+  expect response_priority.write(header) == "i=?0, u=3"
+}
+```
 
 ## In a server
 This is a whole program, which answers 400 to a bad Priority. The package needs no server itself.

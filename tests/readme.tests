@@ -24,8 +24,8 @@ test "build a priority to send" {
   expect priority.write(header) == "u=1"
 }
 
-// README.md has only the one shape.
-const response_priority = priority
+const response_priority =
+  DictionaryHeader([optional("u", item(integer(0, 7))), optional("i", item(flag()))])
 
 test "change a client's priority in a response" {
   var header = response_priority.read("")
