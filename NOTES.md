@@ -1,9 +1,7 @@
 # Notes
 
 ## Open questions about the spec
-- Should a member with its default value be left out even if it has parameters, as in `u=3;x=1`? The
-  ticket on defaults leaves out "a member whose value equals its default", but that would lose the
-  parameters, against rules 1 and 5. So such a member is written whole.
+None.
 
 ## Rules that must always hold
 1. What I write reads back as an equal value, is spelled in one way, and is printable ASCII, for all
