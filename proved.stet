@@ -46,6 +46,7 @@ pub proof fn filled_in_one_way(
   require meaning.is_filled_in(a, sent, fields), meaning.is_filled_in(b, sent, fields)
   claim a == b
 
+  // Neither has an entry that the other lacks.
   fills_in_no_more(a, b, sent, fields)
   fills_in_no_more(b, a, sent, fields)
 
