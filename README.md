@@ -250,8 +250,8 @@ Each header has `read(line)`, `read_lines(lines)`, `without_unknown(value)` and 
 - To drop any number of declared keys, free ones included, call
   `retain_declared(key => key != "md5")`. Every other key stays as it was, declared or unknown. If
   you drop one that's required or has a default, `write` refuses what's left.
-- Don't `remove` a sender's keys one by one. Each `remove` looks at every key, and the sender chooses
-  how many there are.
+- Don't `remove` a sender's keys one by one. Each `remove` looks at every key, and the sender
+  chooses how many there are.
 - A `set` of a key that's already there takes only a binary search, so you can replace every key in
   turn. A `set` of a new key moves the keys after it, so build a large dictionary with `of`.
 - Canonical text has its keys sorted, `, ` between members, one space between inner items, no
@@ -332,8 +332,8 @@ These are only tested:
 - A member's `value`, `items` and `parameters`, the `as_` methods, and how a value, an item or a
   member prints.
 - The server above, on every three lines from a set of good and bad ones.
-- That reading, writing, `declared`, `of`, `retain_declared`, `retain_unknown`, `without_unknown` and
-  replacing each key in turn don't take quadratic time on a large header.
+- That reading, writing, `declared`, `of`, `retain_declared`, `retain_unknown`, `without_unknown`
+  and replacing each key in turn don't take quadratic time on a large header.
 
 These are checked at run time: that a shape has none of the mistakes above, and that a key or a
 value that you make can be spelled.
