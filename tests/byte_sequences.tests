@@ -1,7 +1,5 @@
-import headervalues {
-  Item, ItemHeader, ListHeader, any_member, byte_sequence, item, optional, string, token,
-}
-import ./helpers { at_column }
+import headervalues { Item, ItemHeader, ListHeader, byte_sequence, item, optional, string, token }
+import ./helpers { any_list, at_column }
 
 const policies = ListHeader(item(string(), [optional("pk", byte_sequence())]))
 
@@ -44,6 +42,5 @@ test "a malformed byte sequence is reported at its first byte" {
     ":aG\r\nk=:",
   )
 
-  expect ListHeader(any_member()).read("x, {bad}") fails error
-    and error == at_column(4, :invalid_byte_sequence)
+  expect any_list.read("x, {bad}") fails error and error == at_column(4, :invalid_byte_sequence)
 }

@@ -1,8 +1,8 @@
 import headervalues {
-  DictionaryHeader, Item, ItemHeader, ListHeader, ValueShape, WriteError, choice, decimal, flag,
+  DictionaryHeader, ItemHeader, ListHeader, ValueShape, WriteError, choice, decimal, flag,
   inner_list, integer, item, optional, string, token, tokens,
 }
-import ./helpers { at_column }
+import ./helpers { at_column, member_of }
 
 const reasons = tokens(["miss", "stale"])
 const cache_status = ListHeader(item(choice([token(), string()]), [optional("fwd", reasons)]))
@@ -37,7 +37,7 @@ const weights = ListHeader(item(weight))
 
 test "otherwise it's read as a decimal, but isn't written as one" {
   expect weights.write(weights.read("1, auto")) == "1.0, auto"
-  expect weights.write([:item(Item { value: :integer(1) })]) fails error
+  expect weights.write([member_of(:integer(1))]) fails error
     and error == WriteError { path: "[0]", problem: :wrong_type(weight) }
 }
 
@@ -53,7 +53,7 @@ test "a value that's out of range is told only its own alternative" {
 }
 
 test "so is one that's being written" {
-  expect weights.write([:item(Item { value: :decimal(2) })]) fails error
+  expect weights.write([member_of(:decimal(2))]) fails error
     and error == WriteError { path: "[0]", problem: :out_of_range(decimal(0, 1)) }
 }
 

@@ -1,5 +1,5 @@
-import headervalues { Item, ItemHeader, ListHeader, Value, any_member, date, decimal, integer }
-import ./helpers { at_column }
+import headervalues { Item, ItemHeader, Value, date, decimal, integer }
+import ./helpers { any_list, at_column }
 
 const range = date(0, 2_000_000_000)
 const expiry = ItemHeader(range)
@@ -27,6 +27,5 @@ test "a date isn't a number" {
 
 test "a malformed date is reported at its first byte" {
   bad = each("@", "@1.5", "@1234567890123456", "@-", "@1.", "@1.0", "@+1", "@ 1", "@@1")
-  expect ListHeader(any_member()).read("x, {bad}") fails error
-    and error == at_column(4, :invalid_date)
+  expect any_list.read("x, {bad}") fails error and error == at_column(4, :invalid_date)
 }

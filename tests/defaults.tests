@@ -1,12 +1,8 @@
 import headervalues {
-  Dictionary, DictionaryHeader, Item, Member, Value, WriteError, any_value, choice, decimal,
-  defaulted, flag, integer, item, optional, required, string, token,
+  Dictionary, DictionaryHeader, WriteError, any_value, choice, decimal, defaulted, flag, integer,
+  item, optional, required, string, token,
 }
-
-const priority = DictionaryHeader([
-  defaulted("u", item(integer(0, 7)), :integer(3)),
-  defaulted("i", item(flag()), :flag(false)),
-])
+import ./helpers { any_dictionary, member_of, priority }
 
 const quota = DictionaryHeader(
   [
@@ -17,27 +13,26 @@ const quota = DictionaryHeader(
   free_keys: item(integer()),
 )
 
-fn bare(value: Value) -> Member { :item(Item { value }) }
-
 // ## Reading
 
 test "a default that's filled in is like one that was sent" {
   lines = each<List<Text>>([], [""], [" \t"], ["u=3"], ["i=?0, u=03"])
   header = priority.read_lines(lines)
   expect header == priority.read("i=?0, u=3")
-  expect header.declared() == [("i", bare(:flag(false))), ("u", bare(:integer(3)))]
+  expect header.declared() == [("i", member_of(:flag(false))), ("u", member_of(:integer(3)))]
 }
 
 test "only the keys that weren't sent are filled in" {
-  expect priority.read("u=1").declared() == [("i", bare(:flag(false))), ("u", bare(:integer(1)))]
-  expect priority.read("i").get("u") == bare(:integer(3))
-  expect priority.read("u=3, i, x=5").unknown() == [("x", bare(:integer(5)))]
+  expect priority.read("u=1").declared()
+    == [("i", member_of(:flag(false))), ("u", member_of(:integer(1)))]
+  expect priority.read("i").get("u") == member_of(:integer(3))
+  expect priority.read("u=3, i, x=5").unknown() == [("x", member_of(:integer(5)))]
 }
 
 test "a default doesn't replace what came on another line" {
   lines = each<List<Text>>(["u=1", "i"], ["i", "u=1"], ["u=1", "i", "x"], ["u=3, i", "u=1"])
   expect priority.read_lines(lines).declared()
-    == [("i", bare(:flag(true))), ("u", bare(:integer(1)))]
+    == [("i", member_of(:flag(true))), ("u", member_of(:integer(1)))]
 }
 
 test "a bad member is refused, and doesn't fall back on its default" {
@@ -92,7 +87,7 @@ test "a member with its default value is written if it has parameters, declared 
 
 test "a key that has a default can be set to it, but not removed" {
   var header = priority.read("u=1")
-  header.set("u", bare(:integer(3)))
+  header.set("u", member_of(:integer(3)))
   expect priority.write(header) == ""
   header.remove("u")
   expect priority.write(header) fails error and "{error}" == "u is required"
@@ -118,7 +113,7 @@ test "of the keys that were never set, the one that was declared first is report
 }
 
 test "a member that another shape kept aside isn't taken for the default that it equals" {
-  var header = DictionaryHeader([]).read("u=3")
-  header.set("i", bare(:flag(false)))
+  var header = any_dictionary.read("u=3")
+  header.set("i", member_of(:flag(false)))
   expect priority.write(header) fails WriteError { path: "u", problem: :not_unknown }
 }

@@ -1,9 +1,8 @@
-import headervalues { Item, ItemHeader, ListHeader, any_member, display_string, string }
-import ./helpers { at_column }
+import headervalues { Item, ItemHeader, display_string, string }
+import ./helpers { any_list, at_column }
 
 const title = ItemHeader(display_string())
 const quoted = ItemHeader(string())
-const list = ListHeader(any_member())
 
 test "a display string escapes exactly percent signs, quotes and what isn't printable ASCII" {
   text = `5% "ü"\` + "\n"
@@ -35,9 +34,9 @@ test "a malformed display string is reported at its first byte" {
     "%",
     "%a",
   )
-  expect list.read("x, {bad}") fails error and error == at_column(4, :invalid_display_string)
+  expect any_list.read("x, {bad}") fails error and error == at_column(4, :invalid_display_string)
 }
 
 test "so is one that's left open" {
-  expect list.read(`x, %"open`) fails error and error == at_column(4, :unclosed_display_string)
+  expect any_list.read(`x, %"open`) fails error and error == at_column(4, :unclosed_display_string)
 }

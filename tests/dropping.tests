@@ -1,9 +1,10 @@
 import headervalues {
-  DictionaryHeader, defaulted, ItemHeader, ListHeader, decimal, Name, any_member, any_value, flag,
-  inner_list, integer, item, optional, token,
+  DictionaryHeader, ItemHeader, ListHeader, Name, any_member, any_value, decimal, flag, inner_list,
+  integer, item, optional, token,
 }
+import ./helpers { priority }
 
-const shape = DictionaryHeader([
+const routing = DictionaryHeader([
   optional("u", item(integer(0, 7))),
   optional("r", inner_list(token(), [optional("strict", flag())])),
 ])
@@ -11,13 +12,13 @@ const shape = DictionaryHeader([
 // ## Dropping declared keys
 
 test "dropping declared keys leaves the unknown ones" {
-  var header = shape.read("u=1;x=1, r=(a;y b), z")
+  var header = routing.read("u=1;x=1, r=(a;y b), z")
   header.retain_declared(key => key != "r")
-  expect shape.write(header) == "u=1;x=1, z"
+  expect routing.write(header) == "u=1;x=1, z"
   expect header.get("z") is none and header.unknown().map(pair => "{pair.0}") == ["z"]
 
   header.retain_declared(_ => false)
-  expect shape.write(header) == "z"
+  expect routing.write(header) == "z"
 }
 
 // With only four keys, the same one is often declared, sent and dropped.
@@ -57,19 +58,14 @@ test "so might dropped parameters" (named: Set<Word>, sent: List<(Word, u8)>, dr
 
 // ## Dropping everything unknown
 
-const priority = DictionaryHeader([
-  defaulted("u", item(integer(0, 7)), :integer(3)),
-  defaulted("i", item(flag()), :flag(false)),
-])
-
 test "a default isn't passed on for the sake of an unknown parameter" {
   header = priority.without_unknown(priority.read("u=3;x=1, z"))
   expect priority.write(header) == "" and header == priority.read("")
 }
 
 test "a dictionary loses what's unknown at every depth, and keeps what's declared" {
-  header = shape.without_unknown(shape.read("u=1;x=1, r=(a;y b);strict;w=2, z"))
-  expect shape.write(header) == "r=(a b);strict, u=1"
+  header = routing.without_unknown(routing.read("u=1;x=1, r=(a;y b);strict;w=2, z"))
+  expect routing.write(header) == "r=(a b);strict, u=1"
 }
 
 test "free keys stay, without their unknown parameters" {

@@ -1,15 +1,7 @@
 import headervalues {
-  Dictionary, DictionaryHeader, Item, Member, Name, WriteError, byte_sequence, choice, inner_list,
-  integer, item, item_or_inner_list, optional, required, string, token, tokens,
+  Dictionary, DictionaryHeader, Name, WriteError, byte_sequence, integer, item, required,
 }
-import ./helpers { at_column }
-
-const allowlist = item_or_inner_list(
-  item(tokens(["*", "self"])),
-  inner_list(choice([tokens(["self"]), string()]), [optional("report-to", token())]),
-)
-
-const permissions_policy = DictionaryHeader([], free_keys: allowlist)
+import ./helpers { at_column, member_of, permissions_policy }
 
 test "every key of a Permissions-Policy is declared" {
   geolocation = `geolocation=(self "https://a.example");report-to=main`
@@ -36,17 +28,16 @@ test "a free key's member is checked" {
 
 const limit = required("limit", item(integer(0, 1000)))
 const digests = DictionaryHeader([limit], free_keys: item(byte_sequence()))
-
-fn bytes_of(text: Str) -> Member { :item(Item { value: :byte_sequence(copy text.bytes) }) }
+const digest = member_of(:byte_sequence(['h', 'i']))
 
 test "a free key is got, set and removed, and isn't dropped as unknown" {
   var header = digests.read("sha-512=:YQ:;v=2, limit=5")
-  header.set("sha-256", bytes_of("hi"))
+  header.set("sha-256", digest)
   header.retain_unknown(_ => false)
-  expect header.get("sha-256") == bytes_of("hi")
+  expect header.get("sha-256") == digest
   expect digests.write(header) == "limit=5, sha-256=:aGk=:, sha-512=:YQ==:;v=2"
 
-  header.set("md5", :item(Item { value: :integer(1) }))
+  header.set("md5", member_of(:integer(1)))
   expect digests.write(header) fails error and "{error}" == "md5: expected a byte sequence"
   header.remove("md5")
   header.remove("sha-512")
@@ -56,7 +47,7 @@ test "a free key is got, set and removed, and isn't dropped as unknown" {
 test "a named key is judged by its own shape alone" {
   expect digests.read("limit=:aGk=:") fails error
     and error == at_column(7, :wrong_type(integer(0, 1000)))
-  expect digests.write(Dictionary.of([("limit", bytes_of("hi"))])) fails error
+  expect digests.write(Dictionary.of([("limit", digest)])) fails error
     and error == WriteError { path: "limit", problem: :wrong_type(integer(0, 1000)) }
 }
 
@@ -83,8 +74,9 @@ test "a shape without free keys doesn't write one" {
   }
 }
 
-test "a dictionary is built from keys that are learned at run time" (sent: List<(u8, Text)>) {
+test "a dictionary is built from keys that are learned at run time" (sent: List<(u8, List<u8>)>) {
   shape = DictionaryHeader([], free_keys: item(byte_sequence()))
-  header = Dictionary.of(sent.map(((n, text)) => (Name("sha-{n}"), bytes_of(text))))
+  header =
+    Dictionary.of(sent.map(((n, bytes)) => (Name("sha-{n}"), member_of(:byte_sequence(bytes)))))
   expect shape.read(shape.write(header)) == header
 }

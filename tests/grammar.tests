@@ -1,7 +1,7 @@
 // Compares the readers with the grammar itself. Each rule below tries every way to cut its text, so
 // it's slow, and has nothing in common with the package's code.
 
-import headervalues { DictionaryHeader, ItemHeader, ListHeader, any_member, any_value }
+import ./helpers { any_dictionary, any_item, any_list }
 
 fn is_digits(text: [u8], at_most: Int) -> Bool {
   1 <= text.size <= at_most and text.all(c => c.is_digit())
@@ -127,32 +127,28 @@ fn is_series(text: [u8], is_keyed: Bool) -> Bool {
   })
 }
 
-const item = ItemHeader(any_value())
-const list = ListHeader(any_member())
-const dictionary = DictionaryHeader([])
-
 // Each reader accepts the line exactly if the grammar does, and what it read survives a round trip.
 fn expect_agreement(line: Str) {
   trimmed = line.bytes.trim_chars(blanks)
   if is_item(trimmed) {
-    value = item.read(line)
-    expect item.read(item.write(value)) == value
+    value = any_item.read(line)
+    expect any_item.read(any_item.write(value)) == value
   } else {
-    expect item.read(line) fails error and 1 <= error.column <= line.size + 1
+    expect any_item.read(line) fails error and 1 <= error.column <= line.size + 1
   }
 
   if trimmed.is_empty() or is_series(trimmed, is_keyed: false) {
-    value = list.read(line)
-    expect list.read(list.write(value)) == value
+    value = any_list.read(line)
+    expect any_list.read(any_list.write(value)) == value
   } else {
-    expect list.read(line) fails error and 1 <= error.column <= line.size + 1
+    expect any_list.read(line) fails error and 1 <= error.column <= line.size + 1
   }
 
   if trimmed.is_empty() or is_series(trimmed, is_keyed: true) {
-    value = dictionary.read(line)
-    expect dictionary.read(dictionary.write(value)) == value
+    value = any_dictionary.read(line)
+    expect any_dictionary.read(any_dictionary.write(value)) == value
   } else {
-    expect dictionary.read(line) fails error and 1 <= error.column <= line.size + 1
+    expect any_dictionary.read(line) fails error and 1 <= error.column <= line.size + 1
   }
 }
 

@@ -1,10 +1,10 @@
 // The package sets no limit on a header's size, so a large one mustn't take quadratic time.
 
 import headervalues {
-  Dictionary, DictionaryHeader, Item, ItemHeader, Keyed, ListHeader, Member, Name, Parameters,
-  Value, any_member, defaulted, flag, integer, item,
+  Dictionary, DictionaryHeader, ItemHeader, Keyed, Member, Name, Parameters, Value, defaulted, flag,
+  integer, item,
 }
-import ./helpers { rate_limit }
+import ./helpers { any_dictionary, any_list, member_of, rate_limit }
 
 const count = 50_000
 
@@ -12,23 +12,20 @@ test "a dictionary with many keys, in the worst order and each twice" {
   var members = List<Text>()
   for n in reverse 0..2 * count { members.push("k{(n % count).zero_pad(5)}={n}") }
 
-  shape = DictionaryHeader([])
-  header = shape.read_lines(members)
+  header = any_dictionary.read_lines(members)
   expect header.unknown().size == count
-  expect shape.write(header) == members[count..].reversed().join(", ")
+  expect any_dictionary.write(header) == members[count..].reversed().join(", ")
 }
 
 test "a long string, a long inner list and many parameters" {
   parameters = List.filled_by(count, n => ";p{n.zero_pad(5)}").join("")
   line = `"` + `\"`.repeat(count) + `", (` + "a ".repeat(count) + "a)" + parameters
-  shape = ListHeader(any_member())
-  expect shape.write(shape.read(line)) == line
+  expect any_list.write(any_list.read(line)) == line
 }
 
 test "a long byte sequence and a long display string" {
   line = ":" + "aGkh".repeat(10 * count) + `:, %"` + "a%c3%a9".repeat(10 * count) + `"`
-  shape = ListHeader(any_member())
-  expect shape.write(shape.read(line)) == line
+  expect any_list.write(any_list.read(line)) == line
 }
 
 // Quadratic work on short keys is cheap enough that `count` of them would still pass.
@@ -67,7 +64,7 @@ fn many_counters(member: Str) -> Dictionary {
 
 test "each of many free keys is replaced in turn" {
   var header = many_counters("1;x")
-  for (key, _) in header.declared() { header.set(key, :item(Item { value: :integer(2) })) }
+  for (key, _) in header.declared() { header.set(key, member_of(:integer(2))) }
   expect header == many_counters("2")
 }
 
@@ -94,7 +91,7 @@ test "any share of a flood of unknown keys can be dropped, wherever they were se
   sent = List.filled_by(flood, n => "k{n}")
   wanted = sent.filter(key => key.ends_with(ending)).sorted()
   left = match each(Place.all) {
-    :members => keys_left(DictionaryHeader([]).read(sent.join(",")), ending)
+    :members => keys_left(any_dictionary.read(sent.join(",")), ending)
     :item_parameters => keys_left(only_member("a;{sent.join(";")}").parameters(), ending)
     :inner_list_parameters => keys_left(only_member("();{sent.join(";")}").parameters(), ending)
     :inner_item_parameters => {
@@ -109,7 +106,7 @@ test "any share of a flood of unknown keys can be dropped, wherever they were se
 test "each of a flood of keys can be replaced in turn, wherever they were sent" {
   sent = List.filled_by(flood, n => "k{n}")
   match each(Place.all) {
-    :members => expect_replaced(DictionaryHeader([]).read(sent.join(",")), only_member("2"))
+    :members => expect_replaced(any_dictionary.read(sent.join(",")), only_member("2"))
     :item_parameters => expect_replaced(only_member("a;{sent.join(";")}").parameters(), :integer(2))
     :inner_list_parameters => {
       expect_replaced(only_member("();{sent.join(";")}").parameters(), :integer(2))
@@ -131,7 +128,7 @@ fn expect_replaced<T: Copy + Owned + Equal>(take keyed: Keyed<T>, value: T) {
   expect keyed.declared() == sent and sent.size == flood
 }
 
-fn only_member(line: Str) -> Member { ListHeader(any_member()).read(line)[0] }
+fn only_member(line: Str) -> Member { any_list.read(line)[0] }
 
 fn keys_left<T: Copy + Owned>(take keyed: Keyed<T>, ending: Str) -> List<Text> {
   keyed.retain_unknown(key => key.ends_with(ending))
@@ -150,7 +147,7 @@ test "everything unknown is dropped from a flood of members, items or parameters
   single = ItemHeader(integer())
   expect single.without_unknown(single.read("1;{keys.join(";")}")) == single.read("1")
 
-  list = ListHeader(any_member())
   sent = "a;x, ".repeat(flood) + "(" + "a;x ".repeat(flood) + ");" + keys.join(";")
-  expect list.without_unknown(list.read(sent)) == list.read(sent.cut(')').0.replace(";x", "") + ")")
+  expect any_list.without_unknown(any_list.read(sent))
+    == any_list.read(sent.cut(')').0.replace(";x", "") + ")")
 }

@@ -1,9 +1,5 @@
-import headervalues {
-  DictionaryHeader, ItemHeader, ListHeader, ReadError, any_member, inner_list, integer,
-}
-import ./helpers { at_column, rate_limit }
-
-const list = ListHeader(any_member())
+import headervalues { ItemHeader, ListHeader, ReadError, inner_list, integer }
+import ./helpers { any_dictionary, any_list, at_column, rate_limit }
 
 // Puts each member on a new line or on the one before it, as its Bool says.
 fn split(members: [(Text, Bool)]) -> List<Text> {
@@ -33,8 +29,8 @@ test "a list means the same however it's split between members" (picks: List<(u8
   members =
     picks.map(((pick, starts_line)) => (list_members[Int(pick) % list_members.size], starts_line))
   lines = split(members)
-  joined = list.read(lines.join(", "))
-  expect joined.size == members.size and list.read_lines(lines) == joined
+  joined = any_list.read(lines.join(", "))
+  expect joined.size == members.size and any_list.read_lines(lines) == joined
 }
 
 test "so does a dictionary, even if its keys repeat" (picks: List<(u8, Bool)>) {
@@ -72,9 +68,9 @@ test "a bad member is refused alike on its own line and in the joined one" {
 
 test "a comma in a display string doesn't split it, on its own line or the joined one" {
   lines: List<Str> = [`%"a, b", (@1 :YQ:)`, "::"]
-  members = list.read_lines(lines)
-  expect members.size == 3 and members == list.read(lines.join(", "))
-  expect list.write(members) == `%"a, b", (@1 :YQ==:), ::`
+  members = any_list.read_lines(lines)
+  expect members.size == 3 and members == any_list.read(lines.join(", "))
+  expect any_list.write(members) == `%"a, b", (@1 :YQ==:), ::`
 }
 
 test "a required member can be on any line" {
@@ -88,9 +84,9 @@ test "a required member can be on any line" {
 
 test "one blank line alone has no members, and nor does a header that's absent" {
   blank = each("", "  ", "\t")
-  expect list.read_lines([blank]).is_empty()
-  expect DictionaryHeader([]).read_lines([blank]).entries.is_empty()
-  expect list.read_lines([]).is_empty() and DictionaryHeader([]).read_lines([]).entries.is_empty()
+  expect any_list.read_lines([blank]).is_empty()
+  expect any_dictionary.read_lines([blank]).entries.is_empty()
+  expect any_list.read_lines([]).is_empty() and any_dictionary.read_lines([]).entries.is_empty()
   expect rate_limit.read_lines([]) fails ReadError {
     line: 1,
     column: 1,
@@ -106,7 +102,7 @@ test "a blank line among others is refused, just past its last byte" {
     (["a", " \t "], "line 2, column 4: expected a value"),
   )
 
-  expect list.read_lines(lines) fails error and "{error}" == words
+  expect any_list.read_lines(lines) fails error and "{error}" == words
 }
 
 test "a blank line has the joined line's problem, unless an earlier one comes first" {
@@ -119,25 +115,25 @@ test "a blank line has the joined line's problem, unless an earlier one comes fi
 }
 
 test "a member can't be split, so an open quote can't swallow the next line" {
-  expect list.read_lines([`a, "b`, `c"`]) fails ReadError {
+  expect any_list.read_lines([`a, "b`, `c"`]) fails ReadError {
     line: 1,
     column: 4,
     problem: :unclosed_string,
   }
 
-  expect list.read_lines([`a, %"b`, `c"`]) fails ReadError {
+  expect any_list.read_lines([`a, %"b`, `c"`]) fails ReadError {
     line: 1,
     column: 4,
     problem: :unclosed_display_string,
   }
 
-  expect list.read_lines(["(a", "b)"]) fails ReadError {
+  expect any_list.read_lines(["(a", "b)"]) fails ReadError {
     line: 1,
     column: 1,
     problem: :unclosed_inner_list,
   }
 
-  expect list.read_lines(["a", ";b"]) fails ReadError {
+  expect any_list.read_lines(["a", ";b"]) fails ReadError {
     line: 2,
     column: 1,
     problem: :expected_value,

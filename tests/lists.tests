@@ -1,10 +1,9 @@
 import headervalues {
-  InnerList, Item, ListHeader, Member, Parameters, Problem, Value, any_member, decimal, flag,
-  inner_list, item, optional, required, token,
+  InnerList, Item, ListHeader, Member, Parameters, Problem, Value, decimal, flag, inner_list, item,
+  optional, required, token,
 }
-import ./helpers { at_column }
+import ./helpers { any_list, at_column }
 
-const anything = ListHeader(any_member())
 const languages = ListHeader(item(token(), [optional("q", decimal(0, 1))]))
 
 const routes =
@@ -34,12 +33,12 @@ test "an inner list has parameters, and so do its items" {
 }
 
 test "an inner list gives all of its items, even if it has none" (values: List<Value>) {
-  member = anything.read("({values.map(value => "{value}").join(" ")})")[0]
+  member = any_list.read("({values.map(value => "{value}").join(" ")})")[0]
   expect member.items() is some(items) and items.map(found => found.value) == values
 }
 
 test "a list of any members can mix types, and punctuation in a string is just text" {
-  expect spellings(anything.read(`a,"a",( ),("), (" 1);x,?1`))
+  expect spellings(any_list.read(`a,"a",( ),("), (" 1);x,?1`))
     == ["a", `"a"`, "()", `("), (" 1);x`, "?1"]
 }
 
@@ -59,7 +58,7 @@ test "a malformed list is refused where it goes wrong" {
     ("((a))", 2, :expected_value),
   )
 
-  expect anything.read(line) fails error and error == at_column(column, problem)
+  expect any_list.read(line) fails error and error == at_column(column, problem)
 }
 
 test "a member of another shape is refused" {

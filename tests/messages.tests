@@ -1,10 +1,10 @@
 // The words of each error, as a user would get them.
 
 import headervalues {
-  Dictionary, DictionaryHeader, Item, ItemHeader, ValueShape, any_value, byte_sequence, date,
-  decimal, display_string, flag, integer, string, token,
+  Dictionary, ItemHeader, ValueShape, any_value, byte_sequence, date, decimal, display_string, flag,
+  integer, string, token,
 }
-import ./helpers { rate_limit }
+import ./helpers { any_dictionary, member_of, rate_limit }
 
 const digit_limits =
   "an integer has at most 15 digits, and a decimal 12 before its point and 3 after"
@@ -44,10 +44,10 @@ test "so does an item that's followed by more" {
 }
 
 test "and so does a key that's on the wrong side in writing" {
-  misspelled = Dictionary.of([("limt", :item(Item { value: :integer(1) }))])
+  misspelled = Dictionary.of([("limt", member_of(:integer(1)))])
   expect rate_limit.write(misspelled) fails error
     and "{error}" == "limt: the shape doesn't declare this key"
-  expect rate_limit.write(DictionaryHeader([]).read("limit=1")) fails error
+  expect rate_limit.write(any_dictionary.read("limit=1")) fails error
     and "{error}" == "limit: the shape declares this key, but it's among the unknown ones"
 }
 

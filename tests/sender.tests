@@ -2,11 +2,12 @@
 // tests start from the other end. A careless sender picks values and spells them in any way that's
 // allowed, so it knows what each header means, and where each part is, without reading anything.
 
-import sim
 import headervalues {
-  DictionaryHeader, ItemHeader, ListHeader, Member, Parameters, Problem, ReadError, any_member,
-  any_value, decimal, defaulted, inner_list, integer, item, optional, token,
+  DictionaryHeader, Member, Parameters, Problem, ReadError, any_value, decimal, defaulted,
+  inner_list, integer, item, optional, token,
 }
+import sim
+import ./helpers { any_item, any_list }
 
 const weight = optional("q", decimal(0, 1))
 
@@ -187,14 +188,13 @@ test "an item is read as what was sent, however it's spelled" (_seed: u32) {
   sender.add(blanks())
   canonical = sender.item(:anything)
   sender.add(blanks())
-  expect "{ItemHeader(any_value()).read_lines(sender.lines)}" == canonical
+  expect "{any_item.read_lines(sender.lines)}" == canonical
 }
 
 test "so is a list" (size: u8) {
   var sender = Sender {}
   canonical = sender.list(size % 8)
-  list = ListHeader(any_member())
-  expect list.write(list.read_lines(sender.lines)) == canonical
+  expect any_list.write(any_list.read_lines(sender.lines)) == canonical
 }
 
 test "so is a dictionary, with every unknown member and parameter kept aside" (size: u8) {

@@ -1,22 +1,18 @@
 import headervalues {
-  Dictionary, DictionaryHeader, InnerList, Item, ItemHeader, ListHeader, Member, Name, Parameters,
-  Problem, Value, WriteError, any_member, decimal, flag, integer, item, token,
+  Dictionary, InnerList, Item, ItemHeader, ListHeader, Member, Name, Parameters, Problem,
+  WriteError, decimal, flag, integer, item, token,
 }
-import ./helpers { rate_limit }
-
-fn item_of(value: Value, parameters: [(Name, Value)] = []) -> Item {
-  Item { value, parameters: Parameters.of(parameters) }
-}
+import ./helpers { any_dictionary, any_list, member_of, rate_limit }
 
 test "a header that's built by hand is written in canonical spelling" {
   regions = InnerList {
-    items: [item_of(:token("north")), item_of(:token("south"))],
+    items: [Item { value: :token("north") }, Item { value: :token("south") }],
     parameters: Parameters.of([("strict", :flag(true))]),
   }
 
   var header = Dictionary.new()
   header.set("regions", :inner_list(regions))
-  header.set("limit", :item(item_of(:integer(100), [("window", :integer(60))])))
+  header.set("limit", member_of(:integer(100), [("window", :integer(60))]))
   text = rate_limit.write(header)
   expect text == "limit=100;window=60, regions=(north south);strict"
   expect rate_limit.read(text) == header
@@ -32,7 +28,7 @@ test "what was read is written back, with its unknown members" {
 
 test "a member can be changed, and the unknown ones are passed on" {
   var header = rate_limit.read("limit=900, trace=abc")
-  header.set("limit", :item(item_of(:integer(50))))
+  header.set("limit", member_of(:integer(50)))
   expect rate_limit.write(header) == "limit=50, trace=abc"
   header.remove("trace")
   expect rate_limit.write(header) == "limit=50"
@@ -47,28 +43,27 @@ test "only the unknown members that are wanted are passed on, each with its para
 }
 
 test "lists and items are written too" {
-  list = ListHeader(any_member())
-  expect list.write(list.read(`b,"b" ,( 1  2.0 );x=?1,?1`)) == `b, "b", (1 2.0);x, ?1`
-  expect list.write([]) == "" and DictionaryHeader([]).write(Dictionary.new()) == ""
-  expect ItemHeader(flag()).write(item_of(:flag(true))) == "?1"
+  expect any_list.write(any_list.read(`b,"b" ,( 1  2.0 );x=?1,?1`)) == `b, "b", (1 2.0);x, ?1`
+  expect any_list.write([]) == "" and any_dictionary.write(Dictionary.new()) == ""
+  expect ItemHeader(flag()).write(Item { value: :flag(true) }) == "?1"
 }
 
 test "a member that wouldn't read back isn't written" {
-  quoted = InnerList { items: [item_of(:token("a")), item_of(:string("b"))] }
+  quoted = InnerList { items: [Item { value: :token("a") }, Item { value: :string("b") }] }
   marked = InnerList { items: [], parameters: Parameters.of([("strict", :integer(1))]) }
   (key, member, path, problem) = each<(Name, Member, Text, Problem)>(
-    ("limit", :item(item_of(:integer(1001))), "limit", :out_of_range(integer(0, 1000))),
-    ("limit", :item(item_of(:decimal(1))), "limit", :wrong_type(integer(0, 1000))),
+    ("limit", member_of(:integer(1001)), "limit", :out_of_range(integer(0, 1000))),
+    ("limit", member_of(:decimal(1)), "limit", :wrong_type(integer(0, 1000))),
     ("limit", :inner_list(quoted), "limit", :wrong_type(integer(0, 1000))),
     (
       "limit",
-      :item(item_of(:integer(1), [("window", :integer(0))])),
+      member_of(:integer(1), [("window", :integer(0))]),
       "limit;window",
       :out_of_range(integer(1, 3600)),
     ),
-    ("limit", :item(item_of(:integer(1), [("widow", :integer(1))])), "limit;widow", :undeclared),
-    ("limt", :item(item_of(:integer(1))), "limt", :undeclared),
-    ("regions", :item(item_of(:token("a"))), "regions", :expected_inner_list),
+    ("limit", member_of(:integer(1), [("widow", :integer(1))]), "limit;widow", :undeclared),
+    ("limt", member_of(:integer(1)), "limt", :undeclared),
+    ("regions", member_of(:token("a")), "regions", :expected_inner_list),
     ("regions", :inner_list(quoted), "regions[1]", :wrong_type(token())),
     ("regions", :inner_list(marked), "regions;strict", :wrong_type(flag())),
   )
@@ -79,16 +74,16 @@ test "a member that wouldn't read back isn't written" {
 }
 
 test "a value that was never checked can't be written under a declared key" {
-  unchecked = DictionaryHeader([]).read("limit=5")
+  unchecked = any_dictionary.read("limit=5")
   expect rate_limit.write(unchecked) fails WriteError { path: "limit", problem: :not_unknown }
 }
 
 test "an error in writing says which part doesn't fit" {
   expect rate_limit.write(Dictionary.new()) fails error and "{error}" == "limit is required"
 
-  weights: List<Member> = [:item(item_of(:decimal(1))), :item(item_of(:integer(1)))]
+  weights: List<Member> = [member_of(:decimal(1)), member_of(:integer(1))]
   expect ListHeader(item(decimal())).write(weights) fails error
     and "{error}" == "[1]: expected a decimal"
-  expect ItemHeader(token()).write(item_of(:string("a"))) fails error
+  expect ItemHeader(token()).write(Item { value: :string("a") }) fails error
     and "{error}" == "expected a bare token"
 }
