@@ -2,7 +2,10 @@
 type Word = a | aa | b | c
 type Step = set(Word, u8) | remove(Word)
 
-test "it agrees with a Map" (arrivals: List<(Word, u8, Bool)>, steps: List<Step>) {
+test "a Keyed agrees with a Map, whatever is set and removed" (
+  arrivals: List<(Word, u8, Bool)>,
+  steps: List<Step>,
+) {
   var entries = List<Entry<u8>>(), model = Map<Text, (u8, Bool)>()
   for (word, value, is_declared) in arrivals {
     entries.push(Entry { key: word.name, value, is_declared })

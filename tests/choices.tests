@@ -35,7 +35,7 @@ test "an integer is judged as one if the choice has an integer, in either order"
 const weight = choice([decimal(0, 1), tokens(["auto"])])
 const weights = ListHeader(item(weight))
 
-test "otherwise it's read as a decimal, but isn't written as one" {
+test "in a choice with no integer, an integer is read as a decimal but isn't written as one" {
   expect weights.write(weights.read("1, auto")) == "1.0, auto"
   expect weights.write([member_of(:integer(1))]) fails error
     and error == WriteError { path: "[0]", problem: :wrong_type(weight) }
@@ -52,7 +52,7 @@ test "a value that's out of range is told only its own alternative" {
   expect weights.read(line) fails error and "{error}" == "line 1, column 1: {words}"
 }
 
-test "so is one that's being written" {
+test "in writing, a value that's out of range is told only its own alternative" {
   expect weights.write([member_of(:decimal(2))]) fails error
     and error == WriteError { path: "[0]", problem: :out_of_range(decimal(0, 1)) }
 }

@@ -93,7 +93,7 @@ test "a key that has a default can be set to it, but not removed" {
   expect priority.write(header) fails error and "{error}" == "u is required"
 }
 
-test "a key that's required or has a default can't be dropped among others either" {
+test "a dictionary isn't written once `retain_declared` drops a required or defaulted key" {
   var header = priority.read("u=1, z")
   header.retain_declared(key => key != "u")
   expect priority.write(header) fails error and "{error}" == "u is required"

@@ -67,7 +67,7 @@ test "a member of a type that I don't use is kept aside, and the header is still
   expect header.unknown().map(((key, member)) => "{key} {member}") == ["sig {sent}"]
 }
 
-test "unknown values of the newer types are passed on in canonical spelling" {
+test "unknown byte sequences, dates and display strings are passed on in canonical spelling" {
   header = rate_limit.read(`sig=:aGk:, limit=100;until=@01688169599, note=%"caf%c3%a9 %61"`)
   limit = header.get("limit") else panic("it's required")
   expect limit.value() == :integer(100)

@@ -11,7 +11,7 @@ test "a display string escapes exactly percent signs, quotes and what isn't prin
   expect title.read(spelling).value.as_display_string() == text
 }
 
-test "any text of my own can be written, and read back" (text: Text) {
+test "any text can be written as a display string, and read back" (text: Text) {
   spelling = title.write(Item { value: :display_string(text) })
   expect title.read(spelling).value.as_display_string() == text
 }
@@ -37,6 +37,6 @@ test "a malformed display string is reported at its first byte" {
   expect any_list.read("x, {bad}") fails error and error == at_column(4, :invalid_display_string)
 }
 
-test "so is one that's left open" {
+test "a display string that's left open is reported at its first byte" {
   expect any_list.read(`x, %"open`) fails error and error == at_column(4, :unclosed_display_string)
 }

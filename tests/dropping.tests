@@ -47,7 +47,11 @@ test "dropped members might as well not have been sent" (
   expect header == dictionary.read(members_text(left))
 }
 
-test "so might dropped parameters" (named: Set<Word>, sent: List<(Word, u8)>, dropped: Set<Word>) {
+test "dropped parameters might as well not have been sent" (
+  named: Set<Word>,
+  sent: List<(Word, u8)>,
+  dropped: Set<Word>,
+) {
   single = ItemHeader(token(), named.map(word => optional(Name(word.name), any_value())))
   left = sent.filter(((word, _)) => not (dropped.has(word) and named.has(word)))
 
@@ -79,12 +83,12 @@ test "a list's members keep just their declared parameters" {
   expect list.write(list.without_unknown(list.read("a;q=0.5;x, b;y=1"))) == "a;q=0.5, b"
 }
 
-test "so do an inner list and its items, each by its own shape" {
+test "an inner list and its items keep just the parameters that their own shapes declare" {
   list = ListHeader(inner_list(token(), [optional("x", flag())], [optional("y", flag())]))
   expect list.write(list.without_unknown(list.read("(a;x;y b);x;y, ();z"))) == "(a;y b);x, ()"
 }
 
-test "so does an item" {
+test "an item keeps just its declared parameters" {
   limit = ItemHeader(integer(), [optional("window", integer())])
   expect limit.write(limit.without_unknown(limit.read("100;window=60;x"))) == "100;window=60"
 }

@@ -20,7 +20,7 @@ test "a member's own kind says which of its parameters are declared" {
 const either = item_or_inner_list(single, several)
 const dictionary = DictionaryHeader([optional("k", either)])
 
-test "its errors are those of its own kind alone" {
+test "a member that may be an item or an inner list gets the errors of its own kind alone" {
   (line, column, problem) = each<(Str, Int, Problem)>(
     ("k=a", 3, :wrong_type(flag())),
     ("k=", 3, :expected_value),
@@ -33,13 +33,13 @@ test "its errors are those of its own kind alone" {
   expect dictionary.read(line) fails error and error == at_column(column, problem)
 }
 
-test "a key alone is an item" {
+test "a key alone is an item, where its member may also be an inner list" {
   header = dictionary.read("k;i=1")
   expect header.get("k")?.value() == :flag(true)
   expect header.get("k")?.parameters().get("i") == :integer(1)
 }
 
-test "writing judges a member by its own kind too" {
+test "a member that may be an item or an inner list is written by the shape of its own kind" {
   of_list = Parameters.of([("l", :flag(true))])
   of_item = Parameters.of([("i", :integer(1))])
   (member, path, problem) = each<(Member, Text, Problem)>(

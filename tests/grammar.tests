@@ -172,16 +172,16 @@ fn expect_agreement_between(start: Str, pieces: [Str], more: Int, end: Str) {
   }
 }
 
-test "so is a byte sequence with padding anywhere" {
+test "a byte sequence with padding anywhere is accepted exactly if the grammar allows it" {
   expect_agreement_between(":", ["a", "="], 10, ":")
 }
 
-test "so is a display string with any few characters and escapes" {
+test "a display string of any few characters and escapes is judged as the grammar says" {
   pieces: List<Str> = ["a", "%", `"`, `\`, "%c0", "%c3", "%ed", "%f4", "%80", "%a9"]
   expect_agreement_between(`%"`, pieces, 4, `"`)
 }
 
-test "so is a full header with any one character put in, replaced or taken out" {
+test "a header with one character added, replaced or removed is judged as the grammar says" {
   set_time_limit(120s)
   sample = each(
     `k=-123456789012.125;w=?0, r=(n;a "s\"");b, f;g=T/x`,

@@ -1,6 +1,4 @@
-import headervalues {
-  Fields, Item, ItemHeader, Parameters, Problem, ValueShape, flag, integer, optional, required,
-}
+import headervalues { Item, ItemHeader, Parameters, Problem, flag, integer, optional, required }
 import ./helpers { at_column }
 
 const quota =
@@ -48,9 +46,4 @@ test "a bad parameter is refused where it goes wrong" {
   )
 
   expect quota.read(line) fails error and error == at_column(column, problem)
-}
-
-test "a shape can't declare a key twice" {
-  expect Fields<ValueShape>.of([required("a", integer()), optional("a", flag())]) is none
-  expect Fields<ValueShape>.of([required("a", integer()), optional("b", flag())]) is not none
 }

@@ -75,7 +75,7 @@ test "every second one of many free keys is dropped in one go" {
   expect header == counters.read(List.filled_by(100_000, n => "k{2 * n}=1;x").join(", "))
 }
 
-test "so are most of a flood of declared parameters" {
+test "most of a flood of declared parameters are dropped in one go" {
   sent = List.filled_by(flood, n => (Name("k{n}"), Value.integer(n)))
   var parameters = Parameters.of(sent)
   parameters.retain_declared(key => key.ends_with("7"))

@@ -33,7 +33,9 @@ test "a list means the same however it's split between members" (picks: List<(u8
   expect joined.size == members.size and any_list.read_lines(lines) == joined
 }
 
-test "so does a dictionary, even if its keys repeat" (picks: List<(u8, Bool)>) {
+test "a dictionary means the same however it's split between members, even if its keys repeat" (
+  picks: List<(u8, Bool)>,
+) {
   members = picks.map(
     ((pick, starts_line)) => (dictionary_members[Int(pick) % dictionary_members.size], starts_line)
   )

@@ -38,12 +38,12 @@ test "each problem in reading has its own message" {
   expect rate_limit.read(line) fails error and "{error}" == "line 1, column {column}: {words}"
 }
 
-test "so does an item that's followed by more" {
+test "an item that's followed by more has its own message" {
   expect ItemHeader(token()).read_lines(["a", "b"]) fails error
     and "{error}" == "line 2, column 1: expected the end of the header"
 }
 
-test "and so does a key that's on the wrong side in writing" {
+test "a key that's wrongly declared or wrongly unknown in writing has its own message" {
   misspelled = Dictionary.of([("limt", member_of(:integer(1)))])
   expect rate_limit.write(misspelled) fails error
     and "{error}" == "limt: the shape doesn't declare this key"

@@ -191,13 +191,13 @@ test "an item is read as what was sent, however it's spelled" (_seed: u32) {
   expect "{any_item.read_lines(sender.lines)}" == canonical
 }
 
-test "so is a list" (size: u8) {
+test "a list is read as what was sent, however it's spelled" (size: u8) {
   var sender = Sender {}
   canonical = sender.list(size % 8)
   expect any_list.write(any_list.read_lines(sender.lines)) == canonical
 }
 
-test "so is a dictionary, with every unknown member and parameter kept aside" (size: u8) {
+test "a dictionary is read as what was sent, with every unknown key kept aside" (size: u8) {
   var sender = Sender {}
   sent = sender.dictionary(size % 40)
   header = dictionary.read_lines(sender.lines)

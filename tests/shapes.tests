@@ -1,11 +1,16 @@
-// A shape that nothing could fit is the declarer's mistake, so it mustn't be blamed on each sender.
+// A mistake in a shape is the declarer's, so it mustn't be blamed on each sender.
 
-import sim
-import tasks
 import headervalues {
-  DictionaryHeader, Field, InnerListShape, ItemHeader, ItemShape, MemberShape, Token, Value,
+  DictionaryHeader, Field, Fields, InnerListShape, ItemHeader, ItemShape, MemberShape, Token, Value,
   ValueShape, any_member, any_value, choice, date, decimal, defaulted, flag, inner_list, integer,
   item, item_or_inner_list, optional, required, string, token, tokens,
+}
+import sim
+import tasks
+
+test "a shape can't declare a key twice" {
+  expect Fields<ValueShape>.of([required("a", integer()), optional("a", flag())]) is none
+  expect Fields<ValueShape>.of([required("a", integer()), optional("b", flag())]) is not none
 }
 
 test "a range that's empty is a panic, even if it's written as a case" {
@@ -40,7 +45,7 @@ fn member_with(shape: ValueShape, place: Place) -> MemberShape {
   }
 }
 
-test "it's a panic wherever it's declared" {
+test "an empty range is a panic wherever it's declared" {
   sim.allow_panics(1)
   shape = each<ValueShape>(:integer(5, 4), :decimal(0.5, 0.499), :date(5, 4))
   place = each(Place.all)

@@ -42,7 +42,7 @@ test "only the unknown members that are wanted are passed on, each with its para
   expect rate_limit.write(header) == "limit=900;x, regions=()"
 }
 
-test "lists and items are written too" {
+test "a list, an item and an empty header are written in canonical spelling" {
   expect any_list.write(any_list.read(`b,"b" ,( 1  2.0 );x=?1,?1`)) == `b, "b", (1 2.0);x, ?1`
   expect any_list.write([]) == "" and any_dictionary.write(Dictionary.new()) == ""
   expect ItemHeader(flag()).write(Item { value: :flag(true) }) == "?1"
