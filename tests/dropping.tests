@@ -1,8 +1,8 @@
 import headervalues {
-  DictionaryHeader, ItemHeader, ListHeader, Name, any_member, any_value, decimal, flag, inner_list,
-  integer, item, optional, token,
+  DictionaryHeader, ItemHeader, ListHeader, Name, any_member, any_value, decimal, defaulted, flag,
+  inner_list, integer, item, optional, token,
 }
-import ./helpers { priority }
+import ./helpers { any_dictionary, permissions_policy, priority }
 
 const routing = DictionaryHeader([
   optional("u", item(integer(0, 7))),
@@ -67,6 +67,17 @@ test "a default isn't passed on for the sake of an unknown parameter" {
   expect priority.write(header) == "" and header == priority.read("")
 }
 
+test "a default is passed on for the sake of a declared parameter" {
+  shape = DictionaryHeader([defaulted("u", item(integer(), [optional("p", flag())]), :integer(3))])
+  expect shape.write(shape.without_unknown(shape.read("u=3;x;p, z"))) == "u=3;p"
+}
+
+test "what another shape kept aside is dropped as unknown, and no default takes its place" {
+  header = priority.without_unknown(any_dictionary.read("u=1, i"))
+  expect header.declared().is_empty() and header.unknown().is_empty()
+  expect priority.write(header) fails error and "{error}" == "u is required"
+}
+
 test "a dictionary loses what's unknown at every depth, and keeps what's declared" {
   header = routing.without_unknown(routing.read("u=1;x=1, r=(a;y b);strict;w=2, z"))
   expect routing.write(header) == "r=(a b);strict, u=1"
@@ -76,6 +87,12 @@ test "free keys stay, without their unknown parameters" {
   free = DictionaryHeader([], free_keys: any_member())
   header = free.without_unknown(free.read("a=1;x, b=(c;y);z"))
   expect free.write(header) == "a=1, b=(c)"
+}
+
+test "a parameter stays only where the shape of its member's own kind declares it" {
+  sent = permissions_policy.read("usb=(self;report-to=a);report-to=b, camera=*;report-to=c")
+  expect permissions_policy.write(permissions_policy.without_unknown(sent))
+    == "camera=*, usb=(self);report-to=b"
 }
 
 test "a list's members keep just their declared parameters" {

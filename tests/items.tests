@@ -47,3 +47,12 @@ test "a bad parameter is refused where it goes wrong" {
 
   expect quota.read(line) fails error and error == at_column(column, problem)
 }
+
+test "an item's optional parameter can be dropped, but it isn't written without a required one" {
+  var item = quota.read("5;window=9;strict;x")
+  item.parameters.retain_declared(key => key != "strict")
+  expect quota.write(item) == "5;window=9;x"
+
+  item.parameters.retain_declared(key => key != "window")
+  expect quota.write(item) fails error and "{error}" == "window is required"
+}

@@ -1,4 +1,6 @@
-import headervalues { ItemHeader, ListHeader, ReadError, inner_list, integer }
+import headervalues {
+  DictionaryHeader, ItemHeader, ListHeader, ReadError, flag, inner_list, integer, item, required,
+}
 import ./helpers { any_dictionary, any_list, at_column, rate_limit }
 
 // Puts each member on a new line or on the one before it, as its Bool says.
@@ -82,6 +84,13 @@ test "a required member can be on any line" {
     column: 3,
     problem: :missing("limit"),
   }
+}
+
+test "the first missing key to be declared is reported, at the very end of the last line" {
+  shape = DictionaryHeader([required("b", item(flag())), required("a", item(flag()))])
+  expect shape.read("x") fails error and "{error}" == "line 1, column 2: b is required"
+  expect shape.read_lines(["b", "xy "]) fails error
+    and "{error}" == "line 2, column 4: a is required"
 }
 
 test "one blank line alone has no members, and nor does a header that's absent" {

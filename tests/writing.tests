@@ -1,8 +1,8 @@
 import headervalues {
-  Dictionary, InnerList, Item, ItemHeader, ListHeader, Member, Name, Parameters, Problem,
-  WriteError, decimal, flag, integer, item, token,
+  Dictionary, DictionaryHeader, InnerList, Item, ItemHeader, ListHeader, Member, Name, Parameters,
+  Problem, ValueShape, WriteError, decimal, flag, inner_list, integer, item, optional, token,
 }
-import ./helpers { any_dictionary, any_list, member_of, rate_limit }
+import ./helpers { any_dictionary, any_list, member_of, priority, rate_limit }
 
 test "a header that's built by hand is written in canonical spelling" {
   regions = InnerList {
@@ -32,6 +32,16 @@ test "a member can be changed, and the unknown ones are passed on" {
   expect rate_limit.write(header) == "limit=50, trace=abc"
   header.remove("trace")
   expect rate_limit.write(header) == "limit=50"
+}
+
+test "an unknown member that's set counts as declared, and so isn't written until it's removed" {
+  var header = priority.read("u=1, z=5")
+  header.set("z", member_of(:integer(6)))
+  expect header.unknown().is_empty()
+  expect priority.write(header) fails error and "{error}" == "z: the shape doesn't declare this key"
+
+  header.remove("z")
+  expect priority.write(header) == "u=1"
 }
 
 test "only the unknown members that are wanted are passed on, each with its parameters" {
@@ -86,4 +96,15 @@ test "an error in writing says which part doesn't fit" {
     and "{error}" == "[1]: expected a decimal"
   expect ItemHeader(token()).write(Item { value: :string("a") }) fails error
     and "{error}" == "expected a bare token"
+}
+
+fn weighted_tokens(weight: ValueShape) -> DictionaryHeader {
+  DictionaryHeader([optional("r", inner_list(token(), item_parameters: [optional("q", weight)]))])
+}
+
+test "an error in writing leads to an inner item's parameter" {
+  (wide, narrow) = (weighted_tokens(decimal()), weighted_tokens(decimal(0, 1)))
+  header = wide.read("r=(a b;q=2)")
+  expect narrow.write(header) fails error
+    and "{error}" == "r[1];q: out of range: expected a decimal from 0.0 to 1.0"
 }
