@@ -259,8 +259,11 @@ pub fn ListHeader.write(self, list: [Member]) -> Text fails WriteError {
 
 // ## A header that's a dictionary
 
-pub type DictionaryHeader { shape: shapes.DictionaryShape, defaults: List<Entry<Member>> }
-  claim defaults.are_listed(@defaults, @shape.fields)
+// A default is declared as a value in its `Field`, which users can see. `default_entries` holds the
+// same defaults again for speed: `write` asks of each member whether it's a default, and would
+// otherwise search all of the fields, and not just the few that have one.
+pub type DictionaryHeader { shape: shapes.DictionaryShape, default_entries: List<Entry<Member>> }
+  claim defaults.are_listed(@default_entries, @shape.fields)
 
 internal spec fn DictionaryHeader.declared(self) -> shapes.DictionaryShape { @shape }
 
@@ -274,7 +277,7 @@ pub fn DictionaryHeader.new(
 
   DictionaryHeader {
     shape: shapes.DictionaryShape { fields, free_keys },
-    defaults: defaults.entries(fields),
+    default_entries: defaults.entries(fields),
   }
 }
 
@@ -297,10 +300,10 @@ pub fn DictionaryHeader.read_lines(self, lines: [Str]) -> Dictionary fails ReadE
   claim if fails error { meaning.dictionary_header(lines, @shape) fails error }
 
   var dictionary = reader.read_dictionary_header(lines, @shape)
-  defaults.fill(edit dictionary, @defaults)
+  defaults.fill(edit dictionary, @default_entries)
 
   // Each default fits its member. Without these steps, the proof needs a long search.
-  prove every default in @defaults { fitting.dictionary_entry_fits(default, @shape) }
+  prove every default in @default_entries { fitting.dictionary_entry_fits(default, @shape) }
   prove every entry in dictionary.entries { fitting.dictionary_entry_fits(entry, @shape) }
 
   dictionary
@@ -330,5 +333,5 @@ pub fn DictionaryHeader.write(self, dictionary: Dictionary) -> Text fails WriteE
   claim terminates
 
   checker.check_dictionary(dictionary, @shape)
-  writer.dictionary_text(dictionary, left_out: @defaults)
+  writer.dictionary_text(dictionary, left_out: @default_entries)
 }

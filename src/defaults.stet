@@ -1,4 +1,5 @@
-// The members that a dictionary holds when nothing was sent for them.
+// The members that a dictionary holds when nothing was sent for them. A DictionaryHeader lists them
+// once, when it's declared, so that reading and writing needn't look for them among its fields.
 
 import ./fitting
 import ./keyed { Entry }
