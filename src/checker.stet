@@ -15,11 +15,7 @@ pub fn check_dictionary(dictionary: Dictionary, shape: DictionaryShape) fails Wr
     check_dictionary_entry(entry, shape) catch error { fail under(entry.key, error) }
   }
 
-  // A dictionary that lacks a key with a default would be read back as one that has it.
-  for field in shape.fields {
-    is_needed = field.is_required or field.default is not none
-    if is_needed and dictionary.get(field.key) is none { fail here(:missing(field.key)) }
-  }
+  shapes.check_complete(shape.fields, dictionary) catch problem { fail here(problem) }
 }
 
 fn check_dictionary_entry(entry: Entry<Member>, shape: DictionaryShape) fails WriteError {

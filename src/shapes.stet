@@ -8,7 +8,7 @@ import ./errors { Problem }
 import ./fitting { has_required, value_fits }
 import ./keyed { Keyed }
 import ./meaning
-import ./members { Item }
+import ./members { Dictionary, Item }
 import ./values {
   Fractional, Integer, Kind, Name, Thousandths, Token, Value, max_fractional, max_integer,
 }

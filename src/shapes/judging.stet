@@ -78,6 +78,7 @@ pub fn MemberShape.for_inner_list(self) -> read InnerListShape fails Problem {
 
 // ## Missing keys
 
+// Fails if a required key isn't there.
 pub fn check_required<Shape: Copy + Owned, T: Copy + Owned>(fields: [Field<Shape>], found: Keyed<T>)
     fails Problem {
   claim succeeds == has_required(found, fields)
@@ -87,7 +88,24 @@ pub fn check_required<Shape: Copy + Owned, T: Copy + Owned>(fields: [Field<Shape
     succeeds
   }
 
+  check_present(fields, found, field => field.is_required)
+}
+
+// Also fails if a key with a default isn't there, since such a dictionary would be read back as one
+// that has it.
+pub fn check_complete(fields: [Field<MemberShape>], found: Dictionary) fails Problem {
+  claim succeeds == (has_required(found, fields) and fitting.has_defaulted(found, fields))
+
+  check_present(fields, found, field => field.is_required or field.default is not none)
+}
+
+// Of the needed keys that are missing, this reports the one that was declared first.
+fn check_present<Shape: Copy + Owned, T: Copy + Owned>(
+  fields: [Field<Shape>],
+  found: Keyed<T>,
+  is_needed: pure fn(Field<Shape>) -> Bool,
+) fails Problem {
   for field in fields {
-    if field.is_required and found.get(field.key) is none { fail :missing(field.key) }
+    if is_needed(field) and found.get(field.key) is none { fail :missing(field.key) }
   }
 }
