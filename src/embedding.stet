@@ -2,10 +2,10 @@
 // There's a lemma for each definition in meaning.stet and value_meaning.stet, and joining.stet
 // builds on them.
 
+import ./errors { Fault }
 import ./meaning
 import ./shapes { DictionaryShape, Field, InnerListShape, ItemShape, MemberShape, ValueShape }
 import ./value_meaning
-import ./value_reader { Fault }
 
 // The line is in `joined` at the offset `shift`, with a comma or nothing after it. `at` is in the
 // line.

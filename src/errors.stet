@@ -62,6 +62,10 @@ Problem is Shown {
   }
 }
 
+// A problem at a byte offset in the line that's being read. The reader and the grammar both fail
+// with one, and it becomes a ReadError once the line's number is known.
+pub data Fault { at: Size, problem: Problem }
+
 // Both numbers count from 1, and the column counts bytes.
 pub data ReadError { line: Int, column: Int, problem: Problem }
 

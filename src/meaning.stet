@@ -3,7 +3,7 @@
 // reader claims to agree with these on every input, so change a rule here first.
 
 import ./discretion
-import ./errors { Problem, ReadError }
+import ./errors { Fault, Problem, ReadError }
 import ./fitting
 import ./keyed { Entry }
 import ./members { Dictionary, InnerList, Item, Member, Parameters }
@@ -12,7 +12,6 @@ import ./shapes {
   any_item,
 }
 import ./value_meaning { is_at }
-import ./value_reader { Fault }
 import ./values { Name, Thousandths, Value }
 
 pub const space = ascii_set(" ")

@@ -1,6 +1,6 @@
 // Reads a header, and checks each part against its shape while its position is still known.
 
-import ./errors { Problem, ReadError }
+import ./errors { Fault, Problem, ReadError }
 import ./fitting
 import ./keyed { Entry }
 import ./meaning
@@ -9,7 +9,7 @@ import ./progress
 import ./shapes { DictionaryShape, Fields, InnerListShape, ItemShape, MemberShape, ValueShape }
 import ./spelling
 import ./value_meaning
-import ./value_reader { Fault, eat, read_key, read_value }
+import ./value_reader { eat, read_key, read_value }
 import ./values { Value }
 
 const blanks = ascii_set(" \t")

@@ -4,7 +4,7 @@
 
 import codec
 import ./discretion
-import ./value_reader { Fault }
+import ./errors { Fault }
 import ./values { Name, Printable, Thousandths, Token, Value }
 
 pub const digit = ascii_set_where(c => c is '0'..='9')

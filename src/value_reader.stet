@@ -2,13 +2,10 @@
 // it read.
 
 import codec
-import ./errors { Problem }
+import ./errors { Fault }
 import ./spelling
 import ./value_meaning
 import ./values { Name, Printable, Thousandths, Token, Value }
-
-// A problem at a byte offset in the line that's being read.
-pub data Fault { at: Size, problem: Problem }
 
 // Moves past `c` if it comes next, and returns whether it did.
 pub fn eat(line: Str, edit at: Size, c: u8) -> Bool {
