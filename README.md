@@ -270,8 +270,8 @@ Each header has `read(line)`, `read_lines(lines)`, `without_unknown(value)` and 
 These hold for every shape and every input. They start from the shape that a header holds. That it's
 the shape you declared, with your ranges, required keys, defaults and free keys, is only tested.
 
-- Any text, canonical or not, is read as the grammar in src/meaning.stet says. It's accepted exactly
-  if the grammar accepts it, with the grammar's value, and otherwise it's refused with the grammar's
+- Any text, canonical or not, is read as the grammar in src/spec/meaning.stet says. It's accepted
+  exactly if the grammar accepts it, with the grammar's value, and otherwise it's refused with the grammar's
   problem, line and column. A dictionary then gains its defaults, and nothing else. An item is
   refused unless it has exactly one line.
 - A list or a dictionary that's split between members means the same as its lines joined by a comma

@@ -8,19 +8,19 @@ must not panic
 
 import ./src/checker
 import ./src/defaults
-import ./src/discretion
 import ./src/dropping
 import ./src/errors
-import ./src/fitting
 import ./src/keyed
-import ./src/known
-import ./src/meaning
 import ./src/members
 import ./src/reader
 import ./src/shapes { allows_a_value, can_be_parameters }
-import ./src/spelling
 import ./src/values { max_fractional, max_integer }
 import ./src/writer
+import ./src/spec/fitting
+import ./src/spec/meaning
+import ./src/spec/safe_to_log
+import ./src/spec/spelling
+import ./src/spec/unknown_dropped
 
 // ## What's read and written
 
@@ -182,7 +182,7 @@ pub fn ItemHeader.read_lines(self, lines: [Str]) -> Item fails ReadError {
   claim never panics
   claim terminates
   claim if fails error { error.points_into(lines) }
-  claim if fails error { discretion.for_item(error.problem, @shape) }
+  claim if fails error { safe_to_log.for_item(error.problem, @shape) }
   claim if succeeds { fitting.item_fits(result, @shape) }
   claim if succeeds { meaning.item_header(lines, @shape) == result }
   claim if fails error { meaning.item_header(lines, @shape) fails error }
@@ -192,7 +192,7 @@ pub fn ItemHeader.read_lines(self, lines: [Str]) -> Item fails ReadError {
 
 // Returns the item with no unknown parameter. All that was declared when it was read stays.
 pub fn ItemHeader.without_unknown(self, value: Item) -> Item {
-  claim known.item_is_known(result) and known.item_is_kept(result, value)
+  claim unknown_dropped.item_is_known(result) and unknown_dropped.item_is_kept(result, value)
   claim if fitting.item_fits(value, @shape) { fitting.item_fits(result, @shape) }
 
   dropping.from_item(value)
@@ -226,7 +226,7 @@ pub fn ListHeader.read_lines(self, lines: [Str]) -> List<Member> fails ReadError
   claim never panics
   claim terminates
   claim if fails error { error.points_into(lines) }
-  claim if fails error { discretion.for_member(error.problem, @shape) }
+  claim if fails error { safe_to_log.for_member(error.problem, @shape) }
   claim if succeeds { fitting.list_fits(result, @shape) }
   claim if succeeds { meaning.list_header(lines, 0, @shape) == result }
   claim if fails error { meaning.list_header(lines, 0, @shape) fails error }
@@ -237,11 +237,11 @@ pub fn ListHeader.read_lines(self, lines: [Str]) -> List<Member> fails ReadError
 // Returns the list with no unknown parameter at any depth. All that was declared when it was read
 // stays.
 pub fn ListHeader.without_unknown(self, list: [Member]) -> List<Member> {
-  claim known.list_is_known(result) and known.list_is_kept(result, list)
+  claim unknown_dropped.list_is_known(result) and unknown_dropped.list_is_kept(result, list)
   claim if fitting.list_fits(list, @shape) { fitting.list_fits(result, @shape) }
 
   left = dropping.from_list(list)
-  proof known.list_still_fits(left, list, @shape)
+  proof unknown_dropped.list_still_fits(left, list, @shape)
   left
 }
 
@@ -290,7 +290,7 @@ pub fn DictionaryHeader.read_lines(self, lines: [Str]) -> Dictionary fails ReadE
   claim never panics
   claim terminates
   claim if fails error { error.points_into(lines) }
-  claim if fails error { discretion.for_dictionary(error.problem, @shape) }
+  claim if fails error { safe_to_log.for_dictionary(error.problem, @shape) }
   claim if succeeds { fitting.is_complete(result, @shape) }
   claim if succeeds {
     meaning.dictionary_header(lines, @shape) returns sent
@@ -312,11 +312,12 @@ pub fn DictionaryHeader.read_lines(self, lines: [Str]) -> Dictionary fails ReadE
 // Returns the dictionary with no unknown member, and no unknown parameter at any depth. All that
 // was declared when it was read stays, free keys included.
 pub fn DictionaryHeader.without_unknown(self, dictionary: Dictionary) -> Dictionary {
-  claim known.dictionary_is_known(result) and known.dictionary_is_kept(result, dictionary)
+  claim unknown_dropped.dictionary_is_known(result)
+    and unknown_dropped.dictionary_is_kept(result, dictionary)
   claim if fitting.is_complete(dictionary, @shape) { fitting.is_complete(result, @shape) }
 
   left = dropping.from_dictionary(dictionary)
-  proof known.dictionary_still_fits(left, dictionary, @shape)
+  proof unknown_dropped.dictionary_still_fits(left, dictionary, @shape)
   left
 }
 

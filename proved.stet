@@ -5,13 +5,13 @@ import ./headervalues {
   Dictionary, DictionaryHeader, Fields, InnerListShape, Item, ItemHeader, ItemShape, ListHeader,
   Member, MemberShape, Name, Parameters, Printable, ReadError, Token, Value, ValueShape,
 }
-import ./src/fitting
-import ./src/joining { is_joined, is_same_error, is_split_inside_member }
 import ./src/keyed
-import ./src/known
-import ./src/meaning
 import ./src/shapes
-import ./src/spelling
+import ./src/spec/fitting
+import ./src/spec/joined_lines { is_joined, is_same_error, is_split_inside_member }
+import ./src/spec/meaning
+import ./src/spec/spelling
+import ./src/spec/unknown_dropped
 
 // Whatever is written reads back as an equal value.
 
@@ -112,7 +112,7 @@ pub proof fn split_list_means_the_same(
     header.read(joined) fails moved and is_same_error(moved, error, lines, separator)
   }
 
-  joining.list(lines, separator, joined, header.declared())
+  joined_lines.list(lines, separator, joined, header.declared())
 }
 
 pub proof fn split_dictionary_means_the_same(
@@ -127,7 +127,7 @@ pub proof fn split_dictionary_means_the_same(
     header.read(joined) fails moved and is_same_error(moved, error, lines, separator)
   }
 
-  joining.dictionary(lines, separator, joined, header.declared())
+  joined_lines.dictionary(lines, separator, joined, header.declared())
 }
 
 // A key that was sent is never lost. It's found by `get` if it's declared and by `unknown` if it
@@ -230,22 +230,26 @@ pub proof fn free_keys_are_checked(header: DictionaryHeader, lines: [Str], key: 
 pub proof fn item_is_passed_on(header: ItemHeader, lines: [Str]) {
   claim if header.read_lines(lines) returns sent {
     left = header.without_unknown(sent)
-    known.item_is_known(left) and known.item_is_kept(left, sent) and header.write(left) succeeds
+    unknown_dropped.item_is_known(left)
+      and unknown_dropped.item_is_kept(left, sent)
+      and header.write(left) succeeds
   }
 }
 
 pub proof fn list_is_passed_on(header: ListHeader, lines: [Str]) {
   claim if header.read_lines(lines) returns sent {
     left = header.without_unknown(sent)
-    known.list_is_known(left) and known.list_is_kept(left, sent) and header.write(left) succeeds
+    unknown_dropped.list_is_known(left)
+      and unknown_dropped.list_is_kept(left, sent)
+      and header.write(left) succeeds
   }
 }
 
 pub proof fn dictionary_is_passed_on(header: DictionaryHeader, lines: [Str]) {
   claim if header.read_lines(lines) returns sent {
     left = header.without_unknown(sent)
-    known.dictionary_is_known(left)
-      and known.dictionary_is_kept(left, sent)
+    unknown_dropped.dictionary_is_known(left)
+      and unknown_dropped.dictionary_is_kept(left, sent)
       and header.write(left) succeeds
   }
 }

@@ -2,11 +2,11 @@
 // shape would refuse, or would read as something else.
 
 import ./errors { Problem, WriteError }
-import ./fitting
 import ./keyed { Entry }
 import ./members { Dictionary, InnerList, Item, Member, Parameters }
 import ./shapes { DictionaryShape, Fields, InnerListShape, ItemShape, MemberShape, ValueShape }
 import ./values { Value }
+import ./spec/fitting
 
 pub fn check_dictionary(dictionary: Dictionary, shape: DictionaryShape) fails WriteError {
   claim succeeds == fitting.is_complete(dictionary, shape)

@@ -1,10 +1,10 @@
 // The members that a dictionary holds when nothing was sent for them. A DictionaryHeader lists them
 // once, when it's declared, so that reading and writing needn't look for them among its fields.
 
-import ./fitting
 import ./keyed { Entry }
 import ./members { Dictionary, Item, Member }
 import ./shapes { Field, Fields, MemberShape }
+import ./spec/fitting
 
 // Whether the entries are the fields' defaults, with none missing.
 pub spec fn are_listed(defaults: [Entry<Member>], fields: [Field<MemberShape>]) -> Bool {

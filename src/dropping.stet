@@ -1,11 +1,12 @@
 // Drops everything unknown, at any depth, in one pass.
 
 import ./keyed { Entry }
-import ./known
 import ./members { Dictionary, InnerList, Item, Member, Parameters }
+import ./spec/unknown_dropped
 
 pub fn from_dictionary(dictionary: Dictionary) -> Dictionary {
-  claim known.dictionary_is_known(result) and known.dictionary_is_kept(result, dictionary)
+  claim unknown_dropped.dictionary_is_known(result)
+    and unknown_dropped.dictionary_is_kept(result, dictionary)
 
   declared = dictionary.entries.filter(entry => entry.is_declared)
   keyed.from_entries(declared.map(entry => Entry {
@@ -16,13 +17,13 @@ pub fn from_dictionary(dictionary: Dictionary) -> Dictionary {
 }
 
 pub fn from_list(list: [Member]) -> List<Member> {
-  claim known.list_is_known(result) and known.list_is_kept(result, list)
+  claim unknown_dropped.list_is_known(result) and unknown_dropped.list_is_kept(result, list)
 
   list.map(member => from_member(member))
 }
 
 fn from_member(member: Member) -> Member {
-  claim known.member_is_known(result) and known.member_is_kept(result, member)
+  claim unknown_dropped.member_is_known(result) and unknown_dropped.member_is_kept(result, member)
 
   match member {
     :item(item) => :item(from_item(item))
@@ -34,13 +35,13 @@ fn from_member(member: Member) -> Member {
 }
 
 pub fn from_item(item: Item) -> Item {
-  claim known.item_is_known(result) and known.item_is_kept(result, item)
+  claim unknown_dropped.item_is_known(result) and unknown_dropped.item_is_kept(result, item)
 
   Item { value: item.value, parameters: from_parameters(item.parameters) }
 }
 
 fn from_parameters(parameters: Parameters) -> Parameters {
-  claim known.parameters_are_kept(result, parameters)
+  claim unknown_dropped.parameters_are_kept(result, parameters)
 
   keyed.from_entries(parameters.entries.filter(entry => entry.is_declared))
 }

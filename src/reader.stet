@@ -1,16 +1,16 @@
 // Reads a header, and checks each part against its shape while its position is still known.
 
 import ./errors { Fault, Problem, ReadError }
-import ./fitting
 import ./keyed { Entry }
-import ./meaning
 import ./members { Dictionary, InnerList, Item, Member, Parameters }
-import ./progress
 import ./shapes { DictionaryShape, Fields, InnerListShape, ItemShape, MemberShape, ValueShape }
-import ./spelling
-import ./value_meaning
 import ./value_reader { eat, read_key, read_value }
 import ./values { Value }
+import ./spec/fitting
+import ./spec/loop_invariants
+import ./spec/meaning
+import ./spec/spelling
+import ./spec/value_meaning
 
 const blanks = ascii_set(" \t")
 
@@ -176,7 +176,7 @@ fn read_list_line(line: Str, is_only_line: Bool, shape: MemberShape) -> List<Mem
 
     invariant every sent: List<Member> {
       if is_only_line and fitting.list_fits(sent, shape) and line == spelling.of_list(sent, 0) {
-        list.is_prefix_of(sent) and progress.in_list(line, at, sent, list.size)
+        list.is_prefix_of(sent) and loop_invariants.in_list(line, at, sent, list.size)
       }
     }
 
@@ -233,7 +233,7 @@ fn read_dictionary_line(
           and fitting.dictionary_fits(sent, shape)
           and line == spelling.of_dictionary(sent.entries, 0) {
         entries.is_prefix_of(sent.entries)
-          and progress.in_dictionary(line, at, sent.entries, entries.size)
+          and loop_invariants.in_dictionary(line, at, sent.entries, entries.size)
       }
     }
 
@@ -360,7 +360,7 @@ fn read_inner_list(line: Str, edit at: Size, shape: InnerListShape) -> InnerList
           and spelling.has_member(line, opening, spelling.of_inner_list(sent)) {
         closing = opening + 1 + spelling.of_items(sent.items, 0).size
         items.is_prefix_of(sent.items)
-          and progress.in_items(line, at, closing, sent.items, items.size)
+          and loop_invariants.in_items(line, at, closing, sent.items, items.size)
       }
     }
 
@@ -425,7 +425,13 @@ fn read_parameters(line: Str, edit at: Size, fields: Fields<ValueShape>) -> Para
       part = spelling.of_parameters(sent.entries, 0)
       if fitting.parameters_fit(sent, fields) and spelling.has_member(line, old at, part) {
         entries.is_prefix_of(sent.entries)
-          and progress.in_parameters(line, at, old at + part.size, sent.entries, entries.size)
+          and loop_invariants.in_parameters(
+            line,
+            at,
+            old at + part.size,
+            sent.entries,
+            entries.size,
+          )
       }
     }
 

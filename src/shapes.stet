@@ -5,13 +5,13 @@
 part shapes/mistakes, shapes/words, shapes/judging
 
 import ./errors { Problem }
-import ./fitting { has_required, value_fits }
 import ./keyed { Keyed }
-import ./meaning
 import ./members { Dictionary, Item }
 import ./values {
   Fractional, Integer, Kind, Name, Thousandths, Token, Value, max_fractional, max_integer,
 }
+import ./spec/fitting { has_required, value_fits }
+import ./spec/meaning
 
 // ## Values
 

@@ -3,9 +3,9 @@
 
 import codec
 import ./errors { Fault }
-import ./spelling
-import ./value_meaning
 import ./values { Name, Printable, Thousandths, Token, Value }
+import ./spec/spelling
+import ./spec/value_meaning
 
 // Moves past `c` if it comes next, and returns whether it did.
 pub fn eat(line: Str, edit at: Size, c: u8) -> Bool {

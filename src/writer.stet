@@ -3,8 +3,8 @@
 import codec
 import ./keyed { Entry }
 import ./members { Dictionary, InnerList, Item, Member, Parameters }
-import ./spelling
 import ./values { Fractional, Printable, Value }
+import ./spec/spelling
 
 // Whole entries are compared with those that are left out, parameters included.
 pub fn dictionary_text(dictionary: Dictionary, left_out: [Entry<Member>]) -> Text {

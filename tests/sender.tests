@@ -1,6 +1,6 @@
-// The proofs compare the reader with src/meaning.stet, which could share a mistake with it. These
-// tests start from the other end. A careless sender picks values and spells them in any way that's
-// allowed, so it knows what each header means, and where each part is, without reading anything.
+// The proofs compare the reader with src/spec/meaning.stet, which could share a mistake with it.
+// These tests start from the other end. A careless sender picks values and spells them in any way
+// that's allowed, so it knows what each header means, and where each part is, without reading it.
 
 import headervalues {
   DictionaryHeader, Member, Parameters, Problem, ReadError, any_value, decimal, defaulted,

@@ -1,13 +1,13 @@
 // What it means for a header to have its declared shape. The claims of the reader and the checker
 // are in these terms, which call none of their code.
 
-import ./keyed { Entry, Keyed }
-import ./members { Dictionary, InnerList, Item, Member, Parameters }
-import ./shapes {
+import ../keyed { Entry, Keyed }
+import ../members { Dictionary, InnerList, Item, Member, Parameters }
+import ../shapes {
   DictionaryShape, Field, InnerListShape, ItemShape, MemberShape, ValueShape, any_inner_list,
   any_item,
 }
-import ./values { Name, Value }
+import ../values { Name, Value }
 
 // A shape that isn't a choice is its own only alternative.
 pub spec fn alternatives(shape: ValueShape) -> [ValueShape] {

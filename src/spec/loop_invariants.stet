@@ -1,10 +1,10 @@
 // How far the reader has got through a series that's in canonical spelling. Each loop's invariant
 // is one of these definitions, and the lemma below it says what the loop will find next.
 
-import ./keyed { Entry }
-import ./members { Item, Member }
+import ../keyed { Entry }
+import ../members { Item, Member }
+import ../values { Value }
 import ./spelling { has_member, has_value }
-import ./values { Value }
 
 // The parameters from the index `done` on are spelled from `at` to `end`.
 pub spec fn in_parameters(

@@ -2,11 +2,11 @@
 // claims that where one comes next, it returns the part that's spelled.
 
 import codec
+import ../keyed { Entry }
+import ../members { InnerList, Item, Member }
+import ../shapes { Field, MemberShape }
+import ../values { Value }
 import ./fitting
-import ./keyed { Entry }
-import ./members { InnerList, Item, Member }
-import ./shapes { Field, MemberShape }
-import ./values { Value }
 
 pub spec fn is_printable(text: [u8]) -> Bool {
   every c in text { ' ' <= c <= '~' }

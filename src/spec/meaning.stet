@@ -2,17 +2,17 @@
 // value_meaning.stet, a part's definition gives the part and the offset at which it ends. The
 // reader claims to agree with these on every input, so change a rule here first.
 
-import ./discretion
-import ./errors { Fault, Problem, ReadError }
-import ./fitting
-import ./keyed { Entry }
-import ./members { Dictionary, InnerList, Item, Member, Parameters }
-import ./shapes {
+import ../errors { Fault, Problem, ReadError }
+import ../keyed { Entry }
+import ../members { Dictionary, InnerList, Item, Member, Parameters }
+import ../shapes {
   DictionaryShape, Field, InnerListShape, ItemShape, MemberShape, ValueShape, any_inner_list,
   any_item,
 }
+import ../values { Name, Thousandths, Value }
+import ./fitting
+import ./safe_to_log
 import ./value_meaning { is_at }
-import ./values { Name, Thousandths, Value }
 
 pub const space = ascii_set(" ")
 pub const blank = ascii_set(" \t")
@@ -20,7 +20,7 @@ pub const blank = ascii_set(" \t")
 // ## Whole headers
 
 pub spec fn item_header(lines: [Str], shape: ItemShape) -> Item fails ReadError {
-  claim if fails error { discretion.for_item(error.problem, shape) }
+  claim if fails error { safe_to_log.for_item(error.problem, shape) }
 
   if lines.size == 0 {
     fail ReadError { line: 1, column: 1, problem: :expected_value }
@@ -38,7 +38,7 @@ pub spec fn item_header(lines: [Str], shape: ItemShape) -> Item fails ReadError 
 pub spec fn list_header(lines: [Str], from: Int, shape: MemberShape) -> [Member] fails ReadError {
   require 0 <= from <= lines.size
   decreases lines.size - from
-  claim if fails error { discretion.for_member(error.problem, shape) }
+  claim if fails error { safe_to_log.for_member(error.problem, shape) }
 
   if from == lines.size { return [] }
   first = list_line(lines[from], lines.size == 1, shape) catch fault { fail error_at(from, fault) }
@@ -76,7 +76,7 @@ pub spec fn dictionary_lines(lines: [Str], from: Int, shape: DictionaryShape) ->
     fails ReadError {
   require 0 <= from <= lines.size
   decreases lines.size - from
-  claim if fails error { discretion.for_dictionary(error.problem, shape) }
+  claim if fails error { safe_to_log.for_dictionary(error.problem, shape) }
 
   if from == lines.size { return [] }
   first = dictionary_line(lines[from], lines.size == 1, shape) catch fault {
@@ -95,7 +95,7 @@ pub spec fn error_at(index: Int, fault: Fault) -> ReadError {
 pub spec fn item_line(line: Str, shape: ItemShape) -> Item fails Fault {
   opaque
 
-  claim if fails fault { discretion.for_item(fault.problem, shape) }
+  claim if fails fault { safe_to_log.for_item(fault.problem, shape) }
 
   (found, found_end) = item(line, line.bytes.skip(0, blank), shape)
   end = line.bytes.skip(found_end, blank)
@@ -107,7 +107,7 @@ pub spec fn item_line(line: Str, shape: ItemShape) -> Item fails Fault {
 pub spec fn list_line(line: Str, is_only_line: Bool, shape: MemberShape) -> [Member] fails Fault {
   opaque
 
-  claim if fails fault { discretion.for_member(fault.problem, shape) }
+  claim if fails fault { safe_to_log.for_member(fault.problem, shape) }
 
   if is_only_line and line.bytes.skip(0, blank) == line.size { return [] }
   members_from(line, 0, shape)
@@ -117,7 +117,7 @@ pub spec fn list_line(line: Str, is_only_line: Bool, shape: MemberShape) -> [Mem
 pub spec fn members_from(line: Str, at: Int, shape: MemberShape) -> [Member] fails Fault {
   require 0 <= at <= line.size
   decreases line.size - at
-  claim if fails fault { discretion.for_member(fault.problem, shape) }
+  claim if fails fault { safe_to_log.for_member(fault.problem, shape) }
 
   (first, first_end) = member(line, line.bytes.skip(at, blank), shape)
   end = line.bytes.skip(first_end, blank)
@@ -133,7 +133,7 @@ pub spec fn dictionary_line(
 ) -> [Entry<Member>] fails Fault {
   opaque
 
-  claim if fails fault { discretion.for_dictionary(fault.problem, shape) }
+  claim if fails fault { safe_to_log.for_dictionary(fault.problem, shape) }
 
   if is_only_line and line.bytes.skip(0, blank) == line.size { return [] }
   entries_from(line, 0, shape)
@@ -145,7 +145,7 @@ pub spec fn entries_from(line: Str, at: Int, shape: DictionaryShape) -> [Entry<M
   require 0 <= at <= line.size
   decreases line.size - at
   claim if succeeds { at + result.size <= line.size }
-  claim if fails fault { discretion.for_dictionary(fault.problem, shape) }
+  claim if fails fault { safe_to_log.for_dictionary(fault.problem, shape) }
 
   (first, first_end) = dictionary_entry(line, line.bytes.skip(at, blank), shape)
   end = line.bytes.skip(first_end, blank)
@@ -162,7 +162,7 @@ pub spec fn dictionary_entry(line: Str, at: Int, shape: DictionaryShape) -> (Ent
 
   require 0 <= at <= line.size
   claim if succeeds { at < result.1 <= line.size }
-  claim if fails fault { discretion.for_dictionary(fault.problem, shape) }
+  claim if fails fault { safe_to_log.for_dictionary(fault.problem, shape) }
 
   (key, key_end) = value_meaning.key(line, at)
   declared = shape_of_key(shape, key)
@@ -181,7 +181,7 @@ pub spec fn member_assignment(line: Str, at: Int, shape: MemberShape) -> (Member
 
   require 0 <= at <= line.size
   claim if succeeds { at <= result.1 <= line.size }
-  claim if fails fault { discretion.for_member(fault.problem, shape) }
+  claim if fails fault { safe_to_log.for_member(fault.problem, shape) }
 
   if is_at(line, at, '=') { return member(line, at + 1, shape) }
   if shape is :inner_list(_) { fail Fault { at, problem: :expected_inner_list } }
@@ -199,7 +199,7 @@ pub spec fn member(line: Str, at: Int, shape: MemberShape) -> (Member, Int) fail
 
   require 0 <= at <= line.size
   claim if succeeds { at < result.1 <= line.size }
-  claim if fails fault { discretion.for_member(fault.problem, shape) }
+  claim if fails fault { safe_to_log.for_member(fault.problem, shape) }
 
   if is_at(line, at, '(') {
     if shape is :item(declared) { fail Fault { at, problem: :wrong_type(declared.value) } }
@@ -233,7 +233,7 @@ pub spec fn inner_list(line: Str, at: Int, shape: InnerListShape) -> (InnerList,
 
   require 0 <= at < line.size
   claim if succeeds { at < result.1 <= line.size }
-  claim if fails fault { discretion.for_inner_list(fault.problem, shape) }
+  claim if fails fault { safe_to_log.for_inner_list(fault.problem, shape) }
 
   (items, items_end) = rest_of_items(line, at, at + 1, shape.item)
   (found, end) = parameters(line, items_end, shape.parameters)
@@ -246,7 +246,7 @@ pub spec fn rest_of_items(line: Str, opening: Int, at: Int, shape: ItemShape) ->
   require 0 <= opening < at <= line.size
   decreases line.size - at
   claim if succeeds { at + result.0.size < result.1 <= line.size }
-  claim if fails fault { discretion.for_item(fault.problem, shape) }
+  claim if fails fault { safe_to_log.for_item(fault.problem, shape) }
 
   start = line.bytes.skip(at, space)
   if start == line.size { fail Fault { at: opening, problem: :unclosed_inner_list } }
@@ -264,7 +264,7 @@ pub spec fn item(line: Str, at: Int, shape: ItemShape) -> (Item, Int) fails Faul
 
   require 0 <= at <= line.size
   claim if succeeds { at < result.1 <= line.size }
-  claim if fails fault { discretion.for_item(fault.problem, shape) }
+  claim if fails fault { safe_to_log.for_item(fault.problem, shape) }
 
   (value, value_end) = typed_value(line, at, shape.value)
   (found, end) = parameters(line, value_end, shape.parameters)
@@ -277,7 +277,7 @@ pub spec fn parameters(line: Str, at: Int, fields: [Field<ValueShape>]) -> (Para
 
   require 0 <= at <= line.size
   claim if succeeds { at <= result.1 <= line.size }
-  claim if fails fault { discretion.for_parameters(fault.problem, fields) }
+  claim if fails fault { safe_to_log.for_parameters(fault.problem, fields) }
 
   (arrivals, end) = parameter_series(line, at, fields)
   found = keyed.from_entries(arrivals)
@@ -297,7 +297,7 @@ pub spec fn parameter_series(
   require 0 <= at <= line.size
   decreases line.size - at
   claim if succeeds { at + result.0.size <= result.1 <= line.size }
-  claim if fails fault { discretion.for_parameters(fault.problem, fields) }
+  claim if fails fault { safe_to_log.for_parameters(fault.problem, fields) }
 
   if not is_at(line, at, ';') { return ([], at) }
   (first, first_end) = parameter(line, line.bytes.skip(at + 1, space), fields)
@@ -311,7 +311,7 @@ pub spec fn parameter(line: Str, at: Int, fields: [Field<ValueShape>]) -> (Entry
 
   require 0 <= at <= line.size
   claim if succeeds { at < result.1 <= line.size }
-  claim if fails fault { discretion.for_parameters(fault.problem, fields) }
+  claim if fails fault { safe_to_log.for_parameters(fault.problem, fields) }
 
   (key, key_end) = value_meaning.key(line, at)
   declared = fields.first_where(field => field.key == key)
@@ -325,7 +325,7 @@ pub spec fn assignment(line: Str, at: Int, shape: ValueShape) -> (Value, Int) fa
 
   require 0 <= at <= line.size
   claim if succeeds { at <= result.1 <= line.size }
-  claim if fails fault { discretion.for_value(fault.problem, shape) }
+  claim if fails fault { safe_to_log.for_value(fault.problem, shape) }
 
   if is_at(line, at, '=') { return typed_value(line, at + 1, shape) }
   if not fitting.value_fits(:flag(true), shape) { fail Fault { at, problem: :wrong_type(shape) } }
@@ -337,7 +337,7 @@ pub spec fn typed_value(line: Str, at: Int, shape: ValueShape) -> (Value, Int) f
 
   require 0 <= at <= line.size
   claim if succeeds { at < result.1 <= line.size }
-  claim if fails fault { discretion.for_value(fault.problem, shape) }
+  claim if fails fault { safe_to_log.for_value(fault.problem, shape) }
 
   (value, end) = value_meaning.value(line, at)
   found = accepted(value, shape) catch problem { fail Fault { at, problem } }
@@ -348,7 +348,7 @@ pub spec fn typed_value(line: Str, at: Int, shape: ValueShape) -> (Value, Int) f
 pub spec fn accepted(value: Value, shape: ValueShape) -> Value fails Problem {
   opaque
 
-  claim if fails problem { discretion.for_value(problem, shape) }
+  claim if fails problem { safe_to_log.for_value(problem, shape) }
 
   if fitting.value_fits(value, shape) { return value }
   alternatives = fitting.alternatives(shape)

@@ -1,9 +1,9 @@
 // What an error may hold. Its message is safe to log if each shape or key in it comes from the
 // reader's own declaration, since nothing in it then comes from the sender.
 
-import ./errors { Problem }
+import ../errors { Problem }
+import ../shapes { DictionaryShape, Field, InnerListShape, ItemShape, MemberShape, ValueShape }
 import ./fitting
-import ./shapes { DictionaryShape, Field, InnerListShape, ItemShape, MemberShape, ValueShape }
 
 // There's no `else`, so that a problem that's added has to be put on one side.
 pub spec fn holds_nothing(problem: Problem) -> Bool {

@@ -3,9 +3,9 @@
 // The reader claims to agree with these, so they mustn't call its code or share its constants.
 
 import codec
-import ./discretion
-import ./errors { Fault }
-import ./values { Name, Printable, Thousandths, Token, Value }
+import ../errors { Fault }
+import ../values { Name, Printable, Thousandths, Token, Value }
+import ./safe_to_log
 
 pub const digit = ascii_set_where(c => c is '0'..='9')
 pub const in_hex = ascii_set_where(c => c is '0'..='9' | 'a'..='f')
@@ -31,7 +31,7 @@ pub spec fn key(line: Str, at: Int) -> (Name, Int) fails Fault {
 
   require 0 <= at <= line.size
   claim if succeeds { at < result.1 <= line.size }
-  claim if fails fault { discretion.holds_nothing(fault.problem) }
+  claim if fails fault { safe_to_log.holds_nothing(fault.problem) }
 
   if at == line.size or line[at] is not 'a'..='z' | '*' {
     fail Fault { at, problem: :expected_key }
@@ -46,7 +46,7 @@ pub spec fn value(line: Str, at: Int) -> (Value, Int) fails Fault {
 
   require 0 <= at <= line.size
   claim if succeeds { at < result.1 <= line.size }
-  claim if fails fault { discretion.holds_nothing(fault.problem) }
+  claim if fails fault { safe_to_log.holds_nothing(fault.problem) }
 
   if at == line.size { fail Fault { at, problem: :expected_value } }
   match line[at] {
@@ -74,7 +74,7 @@ pub spec fn number(line: Str, at: Int) -> (Value, Int) fails Fault {
 
   require 0 <= at <= line.size
   claim if succeeds { at < result.1 <= line.size }
-  claim if fails fault { discretion.holds_nothing(fault.problem) }
+  claim if fails fault { safe_to_log.holds_nothing(fault.problem) }
 
   is_negative = is_at(line, at, '-')
   start = if is_negative { at + 1 } else { at }
@@ -95,7 +95,7 @@ pub spec fn fraction(line: Str, at: Int) -> (Int, Int) fails Fault {
 
   require 0 <= at <= line.size
   claim if succeeds { at < result.1 <= line.size and 0 <= result.0 < 1000 }
-  claim if fails fault { discretion.holds_nothing(fault.problem) }
+  claim if fails fault { safe_to_log.holds_nothing(fault.problem) }
 
   (number, end) = digits(line, at, 3)
   (number * 10.power(3 - (end - at)), end)
@@ -107,7 +107,7 @@ pub spec fn digits(line: Str, at: Int, at_most: Int) -> (Int, Int) fails Fault {
   require 0 <= at <= line.size, at_most <= 15
   claim if succeeds { at < result.1 <= min(line.size, at + at_most) }
   claim if succeeds { 0 <= result.0 < 10.power(result.1 - at) }
-  claim if fails fault { discretion.holds_nothing(fault.problem) }
+  claim if fails fault { safe_to_log.holds_nothing(fault.problem) }
 
   end = line.bytes.skip(at, digit)
   if end == at { fail Fault { at, problem: :expected_digit } }
@@ -132,7 +132,7 @@ pub spec fn rest_of_string(line: Str, opening: Int, at: Int) -> ([u8], Int) fail
     every c in result.0 { ' ' <= c <= '~' }
   }
 
-  claim if fails fault { discretion.holds_nothing(fault.problem) }
+  claim if fails fault { safe_to_log.holds_nothing(fault.problem) }
 
   if is_at(line, at, '"') { return ([], at + 1) }
   place = if is_at(line, at, '\\') { at + 1 } else { at }
@@ -180,7 +180,7 @@ pub spec fn display_string(line: Str, at: Int) -> (Value, Int) fails Fault {
 
   require 0 <= at < line.size
   claim if succeeds { at < result.1 <= line.size }
-  claim if fails fault { fault.at == at and discretion.holds_nothing(fault.problem) }
+  claim if fails fault { fault.at == at and safe_to_log.holds_nothing(fault.problem) }
 
   if not is_at(line, at + 1, '"') { fail Fault { at, problem: :invalid_display_string } }
   (bytes, end) = rest_of_display_string(line, at, at + 2)
@@ -194,7 +194,7 @@ pub spec fn rest_of_display_string(line: Str, opening: Int, at: Int) -> ([u8], I
   decreases line.size - at
   claim if succeeds { at + result.0.size < result.1 <= line.size }
   claim if fails fault {
-    fault.at == opening and discretion.holds_nothing(fault.problem)
+    fault.at == opening and safe_to_log.holds_nothing(fault.problem)
   }
 
   if at == line.size {

@@ -1,10 +1,10 @@
 // What it means to join a header's lines, and why that changes neither its members nor its error.
 // proved.stet states the law.
 
-import ./embedding { is_cut_short, is_moved, is_within }
-import ./errors { ReadError }
+import ../errors { ReadError }
+import ../shapes { DictionaryShape, MemberShape }
+import ./joined_parts { is_cut_short, is_moved, is_within }
 import ./meaning
-import ./shapes { DictionaryShape, MemberShape }
 
 // Whether `joined` is the lines with `separator` between them, which is a comma and any spaces or
 // tabs.
@@ -100,11 +100,11 @@ proof fn members_from(line: Str, joined: Str, shift: Int, at: Int, shape: Member
   }
 
   start = line.bytes.skip(at, meaning.blank)
-  embedding.skip(line, joined, shift, at, meaning.blank)
-  embedding.member(line, joined, shift, start, shape)
+  joined_parts.skip(line, joined, shift, at, meaning.blank)
+  joined_parts.member(line, joined, shift, start, shape)
   if meaning.member(line, start, shape) returns (_, first_end) {
     end = line.bytes.skip(first_end, meaning.blank)
-    embedding.skip(line, joined, shift, first_end, meaning.blank)
+    joined_parts.skip(line, joined, shift, first_end, meaning.blank)
     if end < line.size { members_from(line, joined, shift, end + 1, shape) }
   }
 }
@@ -167,11 +167,11 @@ proof fn entries_from(line: Str, joined: Str, shift: Int, at: Int, shape: Dictio
   }
 
   start = line.bytes.skip(at, meaning.blank)
-  embedding.skip(line, joined, shift, at, meaning.blank)
-  embedding.dictionary_entry(line, joined, shift, start, shape)
+  joined_parts.skip(line, joined, shift, at, meaning.blank)
+  joined_parts.dictionary_entry(line, joined, shift, start, shape)
   if meaning.dictionary_entry(line, start, shape) returns (_, first_end) {
     end = line.bytes.skip(first_end, meaning.blank)
-    embedding.skip(line, joined, shift, first_end, meaning.blank)
+    joined_parts.skip(line, joined, shift, first_end, meaning.blank)
     if end < line.size { entries_from(line, joined, shift, end + 1, shape) }
   }
 }

@@ -1,8 +1,8 @@
 // What it means to have dropped everything unknown, and nothing else.
 
+import ../members { Dictionary, Item, Member, Parameters }
+import ../shapes { DictionaryShape, MemberShape }
 import ./fitting
-import ./members { Dictionary, Item, Member, Parameters }
-import ./shapes { DictionaryShape, MemberShape }
 
 // ## No unknown key is left, at any depth
 

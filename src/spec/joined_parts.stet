@@ -1,10 +1,10 @@
 // A part of a line means the same when that line is one of several that were joined by commas.
-// There's a lemma for each definition in meaning.stet and value_meaning.stet, and joining.stet
-// builds on them.
+// There's a lemma for each definition in meaning.stet and value_meaning.stet, and
+// joined_lines.stet builds on them.
 
-import ./errors { Fault }
+import ../errors { Fault }
+import ../shapes { DictionaryShape, Field, InnerListShape, ItemShape, MemberShape, ValueShape }
 import ./meaning
-import ./shapes { DictionaryShape, Field, InnerListShape, ItemShape, MemberShape, ValueShape }
 import ./value_meaning
 
 // The line is in `joined` at the offset `shift`, with a comma or nothing after it. `at` is in the
