@@ -1,4 +1,7 @@
 // Reads a header, and checks each part against its shape while its position is still known.
+//
+// In the grammar a series is recursive, and here it's a loop. So each loop's invariants say that
+// the `whole` series is what's been read so far plus the `rest`, and fails if that does.
 
 import ./errors { Fault, Problem, ReadError }
 import ./keyed { Entry }
@@ -343,6 +346,9 @@ fn read_inner_list(line: Str, edit at: Size, shape: InnerListShape) -> InnerList
 
   opening = at
   at += 1
+
+  // The invariants only speak of the items. This step carries a fault in those over to the claim,
+  // which is about the whole inner list, once for all of the ways that the loop can fail.
   prove if meaning.rest_of_items(line, opening, at, shape.item) fails fault {
     meaning.inner_list(line, opening, shape) fails fault
   }
@@ -372,6 +378,7 @@ fn read_inner_list(line: Str, edit at: Size, shape: InnerListShape) -> InnerList
     items.push(read_item(line, edit at, shape.item))
   }
 
+  // No item is left, so the grammar has the same ones, and looks for parameters at the same place.
   prove meaning.rest_of_items(line, opening, opening + 1, shape.item) == (items, at)
   InnerList { items, parameters: read_parameters(line, edit at, shape.parameters) }
 }
@@ -408,6 +415,8 @@ fn read_parameters(line: Str, edit at: Size, fields: Fields<ValueShape>) -> Para
     }
   }
 
+  // The invariants only speak of the series as it arrived. This step carries a fault in that over
+  // to the claim, which is about the sorted and checked parameters.
   prove if meaning.parameter_series(line, at, fields) fails fault {
     meaning.parameters(line, at, fields) fails fault
   }
@@ -439,11 +448,17 @@ fn read_parameters(line: Str, edit at: Size, fields: Fields<ValueShape>) -> Para
     entries.push(read_parameter(line, edit at, fields))
   }
 
+  // No parameter is left, so the grammar has the same series, and ends it at the same place.
   prove meaning.parameter_series(line, old at, fields) == (entries, at)
+
+  // The grammar sorts its series with `from_entries` too. Identical arguments give identical
+  // results, which spares the prover from reasoning about the sort.
   spec arrivals = meaning.parameter_series(line, old at, fields).0
   prove identical(arrivals, entries)
   parameters = keyed.from_entries(entries)
   prove identical(parameters, keyed.from_entries(arrivals))
+
+  // The definition is opaque. Unfolding it shows that it looks for the same missing key.
   proof unfold meaning.parameters(line, old at, fields)
   shapes.check_required(fields, parameters) catch problem { fail Fault { at, problem } }
   parameters
