@@ -338,15 +338,27 @@ proof fn has_example(shape: ValueShape) {
 // `of`, `set`, `remove`, `retain_declared` and `retain_unknown` proved for the two that the package
 // hands out, and for any choice of keys to keep.
 
-pub fn edited_parameters(pairs: [(Name, Value)], key: Name, value: Value) -> Parameters {
+pub fn edited_parameters(
+  pairs: [(Name, Value)],
+  key: Name,
+  value: Value,
+  removed: Str,
+) -> Parameters {
   var parameters = Parameters.of(pairs)
   parameters.set(key, value)
+  parameters.remove(removed)
   parameters
 }
 
-pub fn edited_dictionary(pairs: [(Name, Member)], key: Name, member: Member) -> Dictionary {
+pub fn edited_dictionary(
+  pairs: [(Name, Member)],
+  key: Name,
+  member: Member,
+  removed: Str,
+) -> Dictionary {
   var dictionary = Dictionary.of(pairs)
   dictionary.set(key, member)
+  dictionary.remove(removed)
   dictionary
 }
 
