@@ -213,7 +213,7 @@ pub fn ItemHeader.write(self, value: Item) -> Text fails WriteError {
 
 pub type ListHeader { shape: MemberShape }
 
-internal spec fn ListHeader.declared(self) -> MemberShape { @shape }
+internal spec fn ListHeader.declared_shape(self) -> MemberShape { @shape }
 
 // Declares a list, all of whose members have this shape.
 pub fn ListHeader.new(take member: MemberShape) -> ListHeader { ListHeader { shape: member } }
@@ -265,7 +265,7 @@ pub fn ListHeader.write(self, list: [Member]) -> Text fails WriteError {
 pub type DictionaryHeader { shape: shapes.DictionaryShape, default_entries: List<Entry<Member>> }
   claim defaults.are_listed(@default_entries, @shape.fields)
 
-internal spec fn DictionaryHeader.declared(self) -> shapes.DictionaryShape { @shape }
+internal spec fn DictionaryHeader.declared_shape(self) -> shapes.DictionaryShape { @shape }
 
 // Declares a dictionary with these members. If `free_keys` is given, every other key is declared to
 // have that shape. Otherwise any others that arrive are kept aside as unknown.

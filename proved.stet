@@ -1,5 +1,5 @@
 // Laws about several calls of the package. This file is only here for its proofs, and the package's
-// users can't import it.
+// users can't import it. The lemmas that help to prove the laws are at the end.
 
 import ./headervalues {
   Dictionary, DictionaryHeader, Fields, InnerListShape, Item, ItemHeader, ItemShape, ListHeader,
@@ -12,6 +12,8 @@ import ./src/spec/joined_lines { is_joined, is_same_error, is_split_inside_membe
 import ./src/spec/meaning
 import ./src/spec/spelling
 import ./src/spec/unknown_dropped
+
+// ## Round trips
 
 // Whatever is written reads back as an equal value.
 
@@ -27,42 +29,13 @@ pub proof fn dictionary_reads_back(header: DictionaryHeader, dictionary: Diction
   claim if header.write(dictionary) returns text { header.read(text) == dictionary }
 
   // The text spells a smaller dictionary, and there's only one way to fill that in.
-  shape = header.declared()
+  shape = header.declared_shape()
   written = spelling.written(dictionary.entries, shape.fields)
   prove keyed.keys_ascend(written)
   sent = keyed.from_entries(written)
   if header.write(dictionary) returns text {
     prove fitting.dictionary_fits(sent, shape)
     if header.read(text) returns found { filled_in_one_way(found, dictionary, sent, shape.fields) }
-  }
-}
-
-pub proof fn filled_in_one_way(
-  a: Dictionary,
-  b: Dictionary,
-  sent: Dictionary,
-  fields: Fields<MemberShape>,
-) {
-  require meaning.is_filled_in(a, sent, fields), meaning.is_filled_in(b, sent, fields)
-  claim a == b
-
-  // Neither has an entry that the other lacks.
-  fills_in_no_more(a, b, sent, fields)
-  fills_in_no_more(b, a, sent, fields)
-
-  // They have the same entries, and both are in order of key.
-  same_members_sorted(a.entries, b.entries, (first, second) => first.key < second.key)
-}
-
-proof fn fills_in_no_more(
-  a: Dictionary,
-  b: Dictionary,
-  sent: Dictionary,
-  fields: Fields<MemberShape>,
-) {
-  require meaning.is_filled_in(a, sent, fields), meaning.is_filled_in(b, sent, fields)
-  claim every entry in a.entries {
-    any other in b.entries { identical(other, entry) }
   }
 }
 
@@ -79,6 +52,8 @@ pub proof fn list_can_be_written(header: ListHeader, lines: [Str]) {
 pub proof fn dictionary_can_be_written(header: DictionaryHeader, lines: [Str]) {
   claim if header.read_lines(lines) returns dictionary { header.write(dictionary) succeeds }
 }
+
+// ## One line or several
 
 // All that `read_lines` claims holds for `read` too.
 
@@ -112,7 +87,7 @@ pub proof fn split_list_means_the_same(
     header.read(joined) fails moved and is_same_error(moved, error, lines, separator)
   }
 
-  joined_lines.list(lines, separator, joined, header.declared())
+  joined_lines.list(lines, separator, joined, header.declared_shape())
 }
 
 pub proof fn split_dictionary_means_the_same(
@@ -127,14 +102,16 @@ pub proof fn split_dictionary_means_the_same(
     header.read(joined) fails moved and is_same_error(moved, error, lines, separator)
   }
 
-  joined_lines.dictionary(lines, separator, joined, header.declared())
+  joined_lines.dictionary(lines, separator, joined, header.declared_shape())
 }
+
+// ## Declared, unknown and free keys
 
 // A key that was sent is never lost. It's found by `get` if it's declared and by `unknown` if it
 // isn't, and never by both.
 
 pub proof fn no_member_is_lost(header: DictionaryHeader, lines: [Str]) {
-  spec shape = header.declared()
+  spec shape = header.declared_shape()
 
   claim if header.read_lines(lines) returns dictionary and dictionary.unknown() returns unknown {
     every sent in meaning.dictionary_lines(lines, 0, shape) {
@@ -160,52 +137,11 @@ pub proof fn no_parameter_is_lost(line: Str, at: Int, fields: Fields<ValueShape>
   parameters_are_marked(line, at, fields)
 }
 
-proof fn parameters_are_marked(line: Str, at: Int, fields: Fields<ValueShape>) {
-  require 0 <= at <= line.size
-  decreases line.size - at
-  claim if meaning.parameter_series(line, at, fields) returns (series, _) {
-    every sent in series {
-      sent.is_declared == any field in fields { field.key == sent.key }
-    }
-  }
-
-  if at < line.size
-      and meaning.parameter(line, line.bytes.skip(at + 1, meaning.space), fields) returns (_, end) {
-    parameters_are_marked(line, end, fields)
-  }
-}
-
-// A default never replaces what was sent. The last member that came under a key, on any line, is
-// the one that's read, with its parameters.
-pub proof fn no_member_is_replaced(header: DictionaryHeader, lines: [Str]) {
-  spec arrivals = meaning.dictionary_lines(lines, 0, header.declared())
-
-  claim if header.read_lines(lines) returns dictionary {
-    every index, sent in arrivals {
-      if keyed.is_last_of_key(arrivals, index) { dictionary.entries.has(sent) }
-    }
-  }
-}
-
-// `get` finds each key that has a default, and it holds that default unless a line has the key.
-pub proof fn defaults_are_filled_in(header: DictionaryHeader, lines: [Str], index: Int) {
-  spec shape = header.declared()
-  spec field = shape.fields[index]
-
-  require 0 <= index < shape.fields.size
-
-  claim if field.default is some(value) and header.read_lines(lines) returns dictionary {
-    was_sent = any sent in meaning.dictionary_lines(lines, 0, shape) { sent.key == field.key }
-    dictionary.get(field.key) is some(:item(item))
-      and (was_sent or (item.value == value and item.parameters.entries.is_empty()))
-  }
-}
-
 // Whatever `get` or `declared` hands over under a free key has the shape of the free keys, and
 // nothing is kept aside. Each free key that's written has that shape too.
 
 pub proof fn free_keys_are_checked(header: DictionaryHeader, lines: [Str], key: Str) {
-  spec shape = header.declared()
+  spec shape = header.declared_shape()
 
   require every field in shape.fields { field.key != key }
 
@@ -223,6 +159,36 @@ pub proof fn free_keys_are_checked(header: DictionaryHeader, lines: [Str], key: 
     }
   }
 }
+
+// ## Defaults
+
+// A default never replaces what was sent. The last member that came under a key, on any line, is
+// the one that's read, with its parameters.
+pub proof fn no_member_is_replaced(header: DictionaryHeader, lines: [Str]) {
+  spec arrivals = meaning.dictionary_lines(lines, 0, header.declared_shape())
+
+  claim if header.read_lines(lines) returns dictionary {
+    every index, sent in arrivals {
+      if keyed.is_last_of_key(arrivals, index) { dictionary.entries.has(sent) }
+    }
+  }
+}
+
+// `get` finds each key that has a default, and it holds that default unless a line has the key.
+pub proof fn defaults_are_filled_in(header: DictionaryHeader, lines: [Str], index: Int) {
+  spec shape = header.declared_shape()
+  spec field = shape.fields[index]
+
+  require 0 <= index < shape.fields.size
+
+  claim if field.default is some(value) and header.read_lines(lines) returns dictionary {
+    was_sent = any sent in meaning.dictionary_lines(lines, 0, shape) { sent.key == field.key }
+    dictionary.get(field.key) is some(:item(item))
+      and (was_sent or (item.value == value and item.parameters.entries.is_empty()))
+  }
+}
+
+// ## Dropping everything unknown
 
 // Once everything unknown is dropped from what was read, no unknown key is left at any depth, all
 // else is as it was, and it can be written.
@@ -254,6 +220,8 @@ pub proof fn dictionary_is_passed_on(header: DictionaryHeader, lines: [Str]) {
   }
 }
 
+// ## Values and their shapes
+
 // The order of a value's tokens and alternatives changes neither what's accepted, the value that's
 // read, nor where an error is.
 
@@ -282,19 +250,6 @@ pub proof fn order_is_ignored(line: Str, at: Int, a: ValueShape, b: ValueShape) 
   claim if first fails fault { second fails other and other.at == fault.at }
 }
 
-// An error's message depends only on its position and its problem. `read_lines` claims that the
-// problem holds nothing that was sent.
-pub proof fn message_adds_nothing(a: ReadError, b: ReadError) {
-  require a.line == b.line, a.column == b.column, a.problem == b.problem
-  claim "{a}" == "{b}"
-}
-
-// A quoted string and a bare token are neither equal nor spelled alike, whatever their letters.
-pub proof fn strings_are_not_tokens(string: Printable, token: Token) {
-  claim Value.string(string) != Value.token(token)
-  claim spelling.of_value(:string(string)) != spelling.of_value(:token(token))
-}
-
 // However a header was declared, there's no place in it that refuses every value. Each value's
 // shape is held by an item's or an inner list's.
 
@@ -315,24 +270,22 @@ pub proof fn inner_list_can_be_met(shape: InnerListShape) {
   prove every field in shape.parameters { can_be_met(field.shape) } by { has_example(field.shape) }
 }
 
-proof fn has_example(shape: ValueShape) {
-  require shapes.allows_a_value(shape)
-  claim can_be_met(shape)
-
-  example: Value = match fitting.alternatives(shape)[0] {
-    :integer(low, _) => :integer(low)
-    :decimal(low, _) => :decimal(low)
-    :token => :token("a")
-    :tokens(listed) => :token(listed[0])
-    :string => :string("")
-    :date(low, _) => :date(low)
-    :byte_sequence => :byte_sequence([])
-    :display_string => :display_string("")
-    :flag | :choice(_) | :anything => :flag(true)
-  }
-
-  prove fitting.value_fits(example, shape)
+// A quoted string and a bare token are neither equal nor spelled alike, whatever their letters.
+pub proof fn strings_are_not_tokens(string: Printable, token: Token) {
+  claim Value.string(string) != Value.token(token)
+  claim spelling.of_value(:string(string)) != spelling.of_value(:token(token))
 }
+
+// ## Messages
+
+// An error's message depends only on its position and its problem. `read_lines` claims that the
+// problem holds nothing that was sent.
+pub proof fn message_adds_nothing(a: ReadError, b: ReadError) {
+  require a.line == b.line, a.column == b.column, a.problem == b.problem
+  claim "{a}" == "{b}"
+}
+
+// ## Editing
 
 // A generic function is proved for the types that it's called with. These calls have the claims of
 // `of`, `set`, `remove`, `retain_declared` and `retain_unknown` proved for the two that the package
@@ -380,4 +333,71 @@ pub fn retained_dictionary(
   dictionary.retain_declared(key => declared.has(key))
   dictionary.retain_unknown(key => unknown.has(key))
   dictionary
+}
+
+// ## Lemmas
+
+// There's only one dictionary that holds what was sent and the defaults of the rest.
+pub proof fn filled_in_one_way(
+  a: Dictionary,
+  b: Dictionary,
+  sent: Dictionary,
+  fields: Fields<MemberShape>,
+) {
+  require meaning.is_filled_in(a, sent, fields), meaning.is_filled_in(b, sent, fields)
+  claim a == b
+
+  fills_in_no_more(a, b, sent, fields)  // `a` has no entry that `b` lacks.
+  fills_in_no_more(b, a, sent, fields)  // `b` has none that `a` lacks.
+
+  // They have the same entries, and both are in order of key.
+  same_members_sorted(a.entries, b.entries, (first, second) => first.key < second.key)
+}
+
+proof fn fills_in_no_more(
+  a: Dictionary,
+  b: Dictionary,
+  sent: Dictionary,
+  fields: Fields<MemberShape>,
+) {
+  require meaning.is_filled_in(a, sent, fields), meaning.is_filled_in(b, sent, fields)
+  claim every entry in a.entries {
+    any other in b.entries { identical(other, entry) }
+  }
+}
+
+// Each parameter that arrives is marked as declared exactly if a field has its key.
+proof fn parameters_are_marked(line: Str, at: Int, fields: Fields<ValueShape>) {
+  require 0 <= at <= line.size
+  decreases line.size - at
+  claim if meaning.parameter_series(line, at, fields) returns (series, _) {
+    every sent in series {
+      sent.is_declared == any field in fields { field.key == sent.key }
+    }
+  }
+
+  if at < line.size
+      and meaning.parameter(line, line.bytes.skip(at + 1, meaning.space), fields) returns (_, end) {
+    parameters_are_marked(line, end, fields)
+  }
+}
+
+// Some value fits each shape that could be declared.
+proof fn has_example(shape: ValueShape) {
+  require shapes.allows_a_value(shape)
+  claim can_be_met(shape)
+
+  example: Value = match fitting.alternatives(shape)[0] {
+    :integer(low, _) => :integer(low)
+    :decimal(low, _) => :decimal(low)
+    :token => :token("a")
+    :tokens(listed) => :token(listed[0])
+    :string => :string("")
+    :date(low, _) => :date(low)
+    :byte_sequence => :byte_sequence([])
+    :display_string => :display_string("")
+    :flag | :choice(_) | :anything => :flag(true)
+  }
+
+  prove fitting.value_fits(example, shape)
 }
