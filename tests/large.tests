@@ -1,124 +1,48 @@
 // The package sets no limit on a header's size, so a large one mustn't take quadratic time.
 
 import headervalues {
-  Dictionary, DictionaryHeader, ItemHeader, Keyed, Member, Name, Parameters, Value, defaulted, flag,
+  Dictionary, DictionaryHeader, ItemHeader, Keyed, Name, Parameters, Value, defaulted, flag,
   integer, item,
 }
 import ./helpers { any_dictionary, any_list, member_of, rate_limit }
 
-const count = 50_000
-
-test "a dictionary with many keys, in the worst order and each twice" {
-  var members = List<Text>()
-  for n in reverse 0..2 * count { members.push("k{(n % count).zero_pad(5)}={n}") }
-
-  header = any_dictionary.read_lines(members)
-  expect header.unknown().size == count
-  expect any_dictionary.write(header) == members[count..].reversed().join(", ")
-}
-
-test "a long string, a long inner list and many parameters" {
-  parameters = List.filled_by(count, n => ";p{n.zero_pad(5)}").join("")
-  line = `"` + `\"`.repeat(count) + `", (` + "a ".repeat(count) + "a)" + parameters
-  expect any_list.write(any_list.read(line)) == line
-}
-
-test "a long byte sequence and a long display string" {
-  line = ":" + "aGkh".repeat(10 * count) + `:, %"` + "a%c3%a9".repeat(10 * count) + `"`
-  expect any_list.write(any_list.read(line)) == line
-}
-
-// Quadratic work on short keys is cheap enough that `count` of them would still pass.
+// Quadratic work on short keys is cheap enough that 50,000 of them would still pass.
 const flood = 250_000
 
-test "many unknown members are dropped before a header is passed on" {
-  var header = rate_limit.read("limit=1" + List.filled_by(flood, n => ",k{n}").join(""))
-  header.retain_unknown(_ => false)
-  expect rate_limit.write(header) == "limit=1"
-}
-
-test "a flood of free keys is read, listed, sifted and written" {
-  shape = DictionaryHeader([], free_keys: item(flag()))
-  sent = List.filled_by(flood, n => "k{n}")
-  var header = shape.read(sent.join(","))
-  header.retain_unknown(_ => false)
-  wanted = Dictionary.of(header.declared().filter(pair => not pair.0.ends_with("7")))
-  expect shape.write(wanted) == sent.filter(key => not key.ends_with("7")).sorted().join(", ")
-}
-
-test "defaults are filled in among a flood of keys, and left out again" {
-  fields = List.filled_by(10, n => defaulted("k{n}-", item(flag()), :flag(true)))
-  shape = DictionaryHeader(fields, free_keys: item(flag()))
-  sent = List.filled_by(flood, n => "k{n}")
-  header = shape.read(sent.join(","))
-  expect header.declared().size == flood + 10
-  expect shape.write(header) == sent.sorted().join(", ")
-}
+// Returns `k0`, `k1`, and so on. That isn't their sorted order.
+fn flood_of_keys() -> List<Text> { List.filled_by(flood, n => "k{n}") }
 
 const counters = DictionaryHeader([], free_keys: item(integer()))
 
-// Reads `k0=1;x, k1=1;x, …`, or the same with another member.
-fn many_counters(member: Str) -> Dictionary {
-  counters.read(List.filled_by(200_000, n => "k{n}={member}").join(", "))
+// Reads a flood of free keys, each of which has this member.
+fn flood_of_counters(member: Str) -> Dictionary {
+  counters.read(flood_of_keys().map(key => "{key}={member}").join(", "))
 }
 
-test "each of many free keys is replaced in turn" {
-  var header = many_counters("1;x")
-  for (key, _) in header.declared() { header.set(key, member_of(:integer(2))) }
-  expect header == many_counters("2")
-}
+// Where a sender can put as many parameters as it likes.
+type Place = item | inner_list | inner_item
 
-test "every second one of many free keys is dropped in one go" {
-  dropped = Set.of(List.filled_by(100_000, n => "k{2 * n + 1}"))
-  var header = many_counters("1;x")
-  header.retain_declared(key => not dropped.has(key))
-  expect header == counters.read(List.filled_by(100_000, n => "k{2 * n}=1;x").join(", "))
-}
-
-test "most of a flood of declared parameters are dropped in one go" {
-  sent = List.filled_by(flood, n => (Name("k{n}"), Value.integer(n)))
-  var parameters = Parameters.of(sent)
-  parameters.retain_declared(key => key.ends_with("7"))
-  expect parameters == Parameters.of(sent.filter(pair => pair.0.ends_with("7")))
-}
-
-// Where a sender can put as many keys as it likes.
-type Place = members | item_parameters | inner_list_parameters | inner_item_parameters
-
-test "any share of a flood of unknown keys can be dropped, wherever they were sent" {
-  // The service wants the keys that end with this, which is none, a tenth or all of them.
-  ending = each<Str>("x", "7", "")
-  sent = List.filled_by(flood, n => "k{n}")
-  wanted = sent.filter(key => key.ends_with(ending)).sorted()
-  left = match each(Place.all) {
-    :members => keys_left(any_dictionary.read(sent.join(",")), ending)
-    :item_parameters => keys_left(only_member("a;{sent.join(";")}").parameters(), ending)
-    :inner_list_parameters => keys_left(only_member("();{sent.join(";")}").parameters(), ending)
-    :inner_item_parameters => {
-      member = only_member("(a;{sent.join(";")})")
-      keys_left((try member.items())[0].parameters, ending)
-    }
-  }
-
-  expect left == wanted
-}
-
-test "each of a flood of keys can be replaced in turn, wherever they were sent" {
-  sent = List.filled_by(flood, n => "k{n}")
-  match each(Place.all) {
-    :members => expect_replaced(any_dictionary.read(sent.join(",")), only_member("2"))
-    :item_parameters => expect_replaced(only_member("a;{sent.join(";")}").parameters(), :integer(2))
-    :inner_list_parameters => {
-      expect_replaced(only_member("();{sent.join(";")}").parameters(), :integer(2))
-    }
-    :inner_item_parameters => {
-      member = only_member("(a;{sent.join(";")})")
-      expect_replaced((try member.items())[0].parameters, :integer(2))
+// Reads a flood of unknown parameters that were sent in this place.
+fn flood_of_parameters(place: Place) -> Parameters {
+  sent = flood_of_keys().join(";")
+  match place {
+    :item => any_list.read("a;{sent}")[0].parameters()
+    :inner_list => any_list.read("();{sent}")[0].parameters()
+    :inner_item => {
+      member = any_list.read("(a;{sent})")[0]
+      (member.items() else panic("it's an inner list"))[0].parameters
     }
   }
 }
 
-// The keys are unknown the first time around, and declared the second.
+// A service wants the keys with one of these endings, which is none, a tenth or all of a flood.
+const endings: List<Text> = ["x", "7", ""]
+
+fn sorted_keys_ending_with(ending: Str) -> List<Text> {
+  flood_of_keys().filter(key => key.ends_with(ending)).sorted()
+}
+
+// Sets each of a flood of keys twice. They're unknown the first time, and declared the second.
 fn expect_replaced<T: Copy + Owned + Equal>(take keyed: Keyed<T>, value: T) {
   sent = keyed.unknown()
   for (key, _) in sent { keyed.set(key, value) }
@@ -128,19 +52,104 @@ fn expect_replaced<T: Copy + Owned + Equal>(take keyed: Keyed<T>, value: T) {
   expect keyed.declared() == sent and sent.size == flood
 }
 
-fn only_member(line: Str) -> Member { any_list.read(line)[0] }
+// ## Reading and writing
 
-fn keys_left<T: Copy + Owned>(take keyed: Keyed<T>, ending: Str) -> List<Text> {
-  keyed.retain_unknown(key => key.ends_with(ending))
-  keyed.unknown().map(pair => "{pair.0}")
+test "a flood of keys is read and written, in the worst order and each twice" {
+  var members = List<Text>()
+  for n in reverse 0..2 * flood { members.push("k{(n % flood).zero_pad(6)}={n}") }
+
+  header = any_dictionary.read_lines(members)
+  expect header.unknown().size == flood
+  expect any_dictionary.write(header) == members[flood..].reversed().join(", ")
 }
 
-test "everything unknown is dropped from many free keys" {
-  expect counters.without_unknown(many_counters("1;x")) == many_counters("1")
+test "a long string, a long inner list and a flood of parameters are read and written" {
+  parameters = flood_of_keys().sorted().join(";")
+  line = `"` + `\"`.repeat(flood) + `", (` + "a ".repeat(flood) + "a);" + parameters
+  expect any_list.write(any_list.read(line)) == line
+}
+
+test "a long byte sequence and a long display string are read and written" {
+  line = ":" + "aGkh".repeat(2 * flood) + `:, %"` + "a%c3%a9".repeat(2 * flood) + `"`
+  expect any_list.write(any_list.read(line)) == line
+}
+
+test "defaults are filled in among a flood of keys, and left out again" {
+  fields = List.filled_by(10, n => defaulted("k{n}-", item(flag()), :flag(true)))
+  shape = DictionaryHeader(fields, free_keys: item(flag()))
+  sent = flood_of_keys()
+  header = shape.read(sent.join(","))
+  expect header.declared().size == flood + 10
+  expect shape.write(header) == sent.sorted().join(", ")
+}
+
+// ## Replacing keys
+
+test "each of a flood of free keys is replaced in turn" {
+  var header = flood_of_counters("1;x")
+  for (key, _) in header.declared() { header.set(key, member_of(:integer(2))) }
+  expect header == flood_of_counters("2")
+}
+
+test "each of a flood of unknown members is replaced in turn" {
+  expect_replaced(any_dictionary.read(flood_of_keys().join(",")), member_of(:integer(2)))
+}
+
+test "each of a flood of unknown parameters is replaced in turn, wherever they were sent" {
+  expect_replaced(flood_of_parameters(each(Place.all)), :integer(2))
+}
+
+// ## Dropping declared keys
+
+test "a flood of free keys is read, listed, sifted and written" {
+  shape = DictionaryHeader([], free_keys: item(flag()))
+  sent = flood_of_keys()
+  var header = shape.read(sent.join(","))
+  expect Dictionary.of(header.declared()) == header
+
+  header.retain_unknown(_ => false)
+  header.retain_declared(key => not key.ends_with("7"))
+  expect shape.write(header) == sent.filter(key => not key.ends_with("7")).sorted().join(", ")
+}
+
+test "every second one of a flood of free keys is dropped in one go" {
+  dropped = Set.of(List.filled_by(flood / 2, n => "k{2 * n + 1}"))
+  var header = flood_of_counters("1;x")
+  header.retain_declared(key => not dropped.has(key))
+  expect header == counters.read(List.filled_by(flood / 2, n => "k{2 * n}=1;x").join(", "))
+}
+
+test "most of a flood of declared parameters are dropped in one go" {
+  sent = List.filled_by(flood, n => (Name("k{n}"), Value.integer(n)))
+  var parameters = Parameters.of(sent)
+  parameters.retain_declared(key => key.ends_with("7"))
+  expect parameters == Parameters.of(sent.filter(pair => pair.0.ends_with("7")))
+}
+
+// ## Dropping unknown keys
+
+test "any share of a flood of unknown members is dropped, and the rest is passed on" {
+  ending = each(endings)
+  wanted = sorted_keys_ending_with(ending)
+  var header = rate_limit.read("limit=1,{flood_of_keys().join(",")}")
+  header.retain_unknown(key => key.ends_with(ending))
+  expect header.unknown().map(pair => "{pair.0}") == wanted
+  expect rate_limit.write(header) == (wanted + ["limit=1"]).join(", ")
+}
+
+test "any share of a flood of unknown parameters is dropped, wherever they were sent" {
+  ending = each(endings)
+  var parameters = flood_of_parameters(each(Place.all))
+  parameters.retain_unknown(key => key.ends_with(ending))
+  expect parameters.unknown().map(pair => "{pair.0}") == sorted_keys_ending_with(ending)
+}
+
+test "everything unknown is dropped from a flood of free keys" {
+  expect counters.without_unknown(flood_of_counters("1;x")) == flood_of_counters("1")
 }
 
 test "everything unknown is dropped from a flood of members, items or parameters" {
-  keys = List.filled_by(flood, n => "k{n}")
+  keys = flood_of_keys()
   expect rate_limit.without_unknown(rate_limit.read("limit=1,{keys.join(",")}"))
     == rate_limit.read("limit=1")
 
