@@ -1,5 +1,5 @@
 // Compares choices of random alternatives, in random order and nesting, with a table of what each
-// alternative should do. The table comes from the rules in NOTES.md, and not from the package.
+// alternative should do. The table comes from README.md and NOTES.md, and not from the package.
 
 import sim
 import headervalues {

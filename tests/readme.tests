@@ -1,8 +1,26 @@
-// README.md's worked examples.
+// README.md's examples, each whole as it's shown there, so they share no helpers.
 
 import headervalues {
   Dictionary, DictionaryHeader, InnerList, Item, Name, choice, defaulted, flag, inner_list, integer,
-  item, item_or_inner_list, optional, string, token, tokens,
+  item, item_or_inner_list, optional, required, string, token, tokens,
+}
+
+const rate_limit = DictionaryHeader([
+  required("limit", item(integer(0, 1000), [optional("window", integer(1, 3600))])),
+  optional("regions", inner_list(token(), [optional("strict", flag())])),
+])
+
+test "read a header, change it and write it" {
+  var header = rate_limit.read_lines(["regions=(north south);strict, beta", "limit=100; window=60"])
+  expect header.get("limit")?.value()?.as_integer() == 100
+  expect header.get("limit")?.parameters().get("window") == :integer(60)
+  expect header.get("beta") is none and header.unknown().size == 1
+
+  header.set("limit", :item(Item { value: :integer(50) }))
+  expect rate_limit.write(header) == "beta, limit=50, regions=(north south);strict"
+
+  expect rate_limit.read("limit=5000") fails error
+    and "{error}" == "line 1, column 7: out of range: expected an integer from 0 to 1000"
 }
 
 const priority = DictionaryHeader([
